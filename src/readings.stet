@@ -1,0 +1,76 @@
+// What the laboratory wrote for one result, and the amounts that it stands for.
+import unicode
+
+pub type Figure = Decimal(9)
+pub type Number = Figure where it >= 0
+
+// A concentration in billionths of a nanogram per liter. Any Number in any Unit is a whole number
+// of these, so comparing results in different units never rounds.
+pub type Amount = i128 where 0 <= it <= 10_000_000_000_000_000_000_000_000_000
+
+pub table Unit         | symbol: Str | nanograms: u32 {
+  nanograms_per_liter  | "ng/L"      | 1
+  micrograms_per_liter | "ug/L"      | 1_000
+  milligrams_per_liter | "mg/L"      | 1_000_000
+  grams_per_liter      | "g/L"       | 1_000_000_000
+}
+
+pub fn Unit.parse(text: Str) -> Unit? {
+  // The micro sign and the Greek letter mu look alike, and laboratories use both.
+  spelled = text.replace("\u{b5}", "u").replace("\u{3bc}", "u")
+  Unit.all.first_where(unit => unit.symbol.equals_no_case_ascii(spelled))
+}
+
+// All that's known of a quantity: it's somewhere from `low` to `high`, including both.
+pub data Span { low: i128, high: i128 } where 0 <= low <= high
+
+pub spec fn Span.holds(self, value: i128) -> Bool { @low <= value <= @high }
+
+// If the substance wasn't detected, `number` is the detection limit.
+pub data Reading { number: Number, unit: Unit, is_detected: Bool }
+
+pub Reading is Shown {
+  fn text(self) -> Text {
+    "{if @is_detected { "" } else { "<" }}{@number.text().without_trailing_zeros()} {@unit.symbol}"
+  }
+}
+
+// Returns the amount that was detected, or else the detection limit.
+pub fn Reading.amount(self) -> Amount { i128(@number.units) * @unit.nanograms }
+
+pub fn Reading.span(self) -> Span {
+  // **Detection limits.** A result below the limit is anything from zero to that limit.
+  claim if not @is_detected { result.low == 0 and result.high == @amount() }
+  claim if @is_detected { result.low == @amount() and result.high == @amount() }
+
+  Span { low: if @is_detected { @amount() } else { 0 }, high: @amount() }
+}
+
+pub fn parse_number(text: Str) -> Number? { Number.of(try Figure.read(text)) }
+
+pub table BadValue | expected: Str {
+  not_a_number     | "a number such as 1.5 or <0.01, from 0 to 9 billion with up to 9 decimal places"
+  no_limit         | "given with a detection limit above zero"
+}
+
+// Reads a value such as "1.5", "<0.01" or "ND". The detection limit is in the same unit.
+pub fn Reading.parse(value: Str, unit: Unit, detection_limit: Number?) -> Reading {
+  // **Under the limit.** No number below the stated detection limit counts as detected.
+  claim if succeeds and detection_limit is some(stated) { result.number >= stated }
+
+  limit = detection_limit else 0
+  if value.equals_no_case_ascii("ND") { return below(limit, unit) }
+
+  if value.strip_prefix("<") is some(rest) {
+    written_limit = parse_number(unicode.trim(rest)) else fail BadValue.not_a_number
+    return below(max(written_limit, limit), unit)
+  }
+
+  number = parse_number(value) else fail BadValue.not_a_number
+  if number < limit { below(limit, unit) } else { Reading { number, unit, is_detected: true } }
+}
+
+fn below(limit: Number, unit: Unit) -> Reading {
+  if limit == 0 { fail BadValue.no_limit }
+  Reading { number: limit, unit, is_detected: false }
+}

@@ -1,0 +1,34 @@
+fn parsed(value: Str, limit: Number? = none) -> Text {
+  "{Reading.parse(value, :milligrams_per_liter, limit)}"
+}
+
+test "units are read in any case, and with either micro sign" {
+  expect Unit.parse(each("ug/L", "UG/L", "\u{b5}g/l", "\u{3bc}g/L")) == :micrograms_per_liter
+  expect Unit.parse(each("", "mg", "mg/kg", "mmol/L")) is none
+}
+
+test "an amount is the same in every unit" {
+  (value, symbol) = each(("0.0015", "g/L"), ("1.5", "mg/L"), ("1500", "ug/L"), ("1.5e6", "ng/L"))
+  unit = Unit.parse(symbol) else panic("that's a unit")
+  expect Reading.parse(value, unit, none).amount() == 1_500_000_000_000_000
+}
+
+test "each way to write a result below the detection limit" {
+  expect parsed(each("<0.05", "< 0.050")) == "<0.05 mg/L"
+  expect parsed(each("ND", "nd", "0.049", "0", "<0.05"), 0.05) == "<0.05 mg/L"
+}
+
+test "a result at the detection limit is detected" {
+  expect parsed("0.05", 0.05) == "0.05 mg/L"
+  expect parsed("100", 100) == "100 mg/L"
+}
+
+test "of two limits, the larger counts" {
+  expect parsed("<0.05", 0.01) == "<0.05 mg/L"
+  expect parsed("<0.01", 0.05) == "<0.05 mg/L"
+}
+
+test "a value that isn't an amount is refused" {
+  expect parsed(each("", "-1", "<", "<-1", ">5", "1,5", "1e30", "1e-10")) fails :not_a_number
+  expect parsed(each("ND", "<0")) fails :no_limit
+}
