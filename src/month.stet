@@ -1,0 +1,37 @@
+// One month's samples and results, with each name in the tables resolved to what it names.
+import ./readings { Reading }
+
+pub type Grams = Decimal(6)
+pub type MolarMass = Grams where it >= 1  // Nothing is lighter than hydrogen.
+pub type Charge = i8 where it != 0
+pub type Minutes = Int where it >= 0
+pub type PhScale = Decimal(6)
+pub type Ph = PhScale where -4 <= it <= 15  // Mine water has been measured at pH -3.6.
+
+// A sample's ions are only balanced if it has a result for every major one.
+pub data Ion { molar_mass: MolarMass, charge: Charge, is_major: Bool }
+pub data Substance { name: Text, ion: Ion?, holding_time: Minutes? }
+
+pub type Kind = stream | blank | duplicate(original: Text)
+
+// Only a blank may lack a sampling time, since it can be made in the laboratory.
+pub data Sample { name: Text, kind: Kind, sampled_at: Moment?, ph: Ph? }
+pub data Batch { name: Text, analyzed_at: Moment }
+pub type Fraction = dissolved | total
+
+// One result. Its line in the table of results identifies it.
+pub data Measurement {
+  line: Int,
+  sample: Frozen<Sample>,
+  substance: Frozen<Substance>,
+  fraction: Fraction,
+  batch: Frozen<Batch>,
+  reading: Reading,
+}
+
+// Each list is in the order of its table.
+pub data Month {
+  substances: List<Frozen<Substance>>,
+  samples: List<Frozen<Sample>>,
+  measurements: List<Measurement>,
+}
