@@ -1,6 +1,65 @@
 // Reads the four tables, and refuses whatever can't be understood.
-import ./month { Charge, Grams, Ion, Minutes, MolarMass, Substance }
+import zone
+import ./month {
+  Batch, Fraction, Ion, Kind, Measurement, Month, Sample, Substance, Charge, Grams, Minutes,
+  MolarMass, Ph, PhScale,
+}
+import ./readings { Number, Reading, Unit }
 import ./sheets { BadRow, Row, Sheet }
+
+pub data Tables { constants: Sheet, samples: Sheet, batches: Sheet, results: Sheet }
+
+pub fn Tables.read(self) -> Month {
+  var times = TimeReader {}
+  substances = read_substances(@constants)
+  samples = read_samples(@samples, edit times)
+  batches = read_batches(@batches, edit times)
+
+  var measurements = List<Measurement>(), lines = Map<Slot, Int>()
+  columns = ["sample", "substance", "fraction", "value", "unit", "detection_limit", "batch"]
+  @results.each_row(columns, row => {
+    measurement = Measurement {
+      line: row.line,
+      sample: look_up(row, "sample", samples, @samples),
+      substance: look_up(row, "substance", substances, @constants),
+      fraction: read_fraction(row),
+      batch: look_up(row, "batch", batches, @batches),
+      reading: read_reading(row),
+    }
+
+    first_line = lines.get_or_insert(Slot.of(measurement), row.line)
+    if first_line != row.line {
+      fail BadRow { message: "line {first_line} already has this sample, substance and fraction" }
+    }
+
+    measurements.push(measurement)
+  })
+
+  // An empty export mustn't pass for a clean month.
+  if measurements.is_empty() { fail @results.problem(1, "there are no results") }
+  Month { substances: substances.values(), samples: samples.values(), measurements }
+}
+
+// There's at most one result for each of these. Only a blank may be run again in another batch.
+data Slot { sample: Text, substance: Text, fraction: Fraction, batch: Text? }
+
+fn Slot.of(measurement: Measurement) -> Slot {
+  Slot {
+    sample: measurement.sample.name,
+    substance: measurement.substance.name,
+    fraction: measurement.fraction,
+    batch: if measurement.sample.kind is :blank { measurement.batch.name } else { none },
+  }
+}
+
+fn look_up<T: Owned>(
+  row: Row,
+  column: Str,
+  known: Map<Text, Frozen<T>>,
+  source: Sheet,
+) -> Frozen<T> {
+  known.get(row.filled(column)) else fail row.misfit(column, "listed in {source.name}")
+}
 
 fn add_new<T: Owned>(edit known: Map<Text, Frozen<T>>, name: Str, take item: T) {
   if known.has(name) { fail BadRow { message: "\"{name}\" is listed twice" } }
@@ -58,4 +117,103 @@ fn parse_minutes(text: Str) -> Minutes? {
   period = try Period.all.first_where(period => text.ends_with(period.suffix))
   count = try text.trim_suffix(period.suffix).trim().to_int()
   Minutes.of(try count.checked_mul(period.minutes))
+}
+
+fn read_samples(sheet: Sheet, edit times: TimeReader) -> Map<Text, Frozen<Sample>> {
+  var samples = Map<Text, Frozen<Sample>>(), originals = List<(Int, Text)>()
+  sheet.each_row(["sample", "kind", "sampled_at", "duplicate_of", "ph"], row => {
+    name = row.filled("sample")
+    kind = read_kind(row)
+    is_untimed = kind is :blank and row.cell("sampled_at").is_empty()
+    sampled_at: Moment? = if is_untimed { none } else { times.read(row, "sampled_at") }
+    add_new(edit samples, name, Sample { name, kind, sampled_at, ph: read_ph(row) })
+    if kind is :duplicate(original) { originals.push((row.line, original)) }
+  })
+
+  // A duplicate may be listed before its original.
+  for (line, original) in originals {
+    if not (samples.get(original) is some(sample) and sample.kind is :stream) {
+      fail sheet.problem(line, "duplicate_of \"{original}\" must be a stream sample in this table")
+    }
+  }
+
+  samples
+}
+
+fn read_kind(row: Row) -> Kind {
+  kind: Kind = match row.cell("kind").lower_ascii() {
+    "stream" => :stream
+    "blank" => :blank
+    "duplicate" => return :duplicate(row.filled("duplicate_of"))
+    else => fail row.misfit("kind", "stream, blank or duplicate")
+  }
+
+  if not row.cell("duplicate_of").is_empty() {
+    fail row.misfit("duplicate_of", "empty unless kind is duplicate")
+  }
+
+  kind
+}
+
+fn read_ph(row: Row) -> Ph? {
+  if row.cell("ph").is_empty() { return none }
+  ph = parse_ph(row.cell("ph")) else fail row.misfit("ph", "a number from -4 to 15")
+  ph
+}
+
+fn parse_ph(text: Str) -> Ph? { Ph.of(try PhScale.read(text)) }
+
+fn read_batches(sheet: Sheet, edit times: TimeReader) -> Map<Text, Frozen<Batch>> {
+  var batches = Map<Text, Frozen<Batch>>()
+  sheet.each_row(["batch", "analyzed_at"], row => {
+    name = row.filled("batch")
+    add_new(edit batches, name, Batch { name, analyzed_at: times.read(row, "analyzed_at") })
+  })
+
+  batches
+}
+
+// Times without a UTC offset are all taken to be on one clock. They can't be compared with times
+// that have one, so the first time that's read decides which sort the rest have to be.
+type TimeReader { has_offsets: Bool? = none }
+
+fn TimeReader.read(edit self, row: Row, column: Str) -> Moment {
+  parsed = parse_time(row.filled(column))
+    else fail row.misfit(column, "a date and time, such as 2027-01-04 09:30")
+  has_offset = parsed.offset is not none
+  if @has_offsets is some(expected) and has_offset != expected {
+    preposition = if expected { "with" } else { "without" }
+    fail row.misfit(column, "written {preposition} a UTC offset, like the times before it")
+  }
+
+  @has_offsets = has_offset
+  local = parsed.local_time()
+  parsed.moment() else local.date.at(local.time)
+}
+
+fn parse_time(text: Str) -> zone.ParsedTime? {
+  // A date alone would be read as midnight, which could be most of a day wrong.
+  if text.contains(":") { zone.parse_iso8601(text) } else { none }
+}
+
+fn read_fraction(row: Row) -> Fraction {
+  if row.cell("fraction").is_empty() { return :total }
+  Fraction.from_name(row.cell("fraction").lower_ascii())
+    else fail row.misfit("fraction", "dissolved, total or empty")
+}
+
+fn read_reading(row: Row) -> Reading {
+  unit = Unit.parse(row.filled("unit")) else fail row.misfit("unit", "ng/L, ug/L, mg/L or g/L")
+  limit = read_detection_limit(row)
+  value = row.filled("value")
+  Reading.parse(value, unit, limit) catch e { fail row.misfit("value", e.expected) }
+}
+
+fn read_detection_limit(row: Row) -> Number? {
+  if row.cell("detection_limit").is_empty() { return none }
+  limit = readings.parse_number(row.cell("detection_limit")) else fail row.misfit(
+    "detection_limit",
+    "a number from 0 to 9 billion with up to 9 decimal places",
+  )
+  limit
 }

@@ -1,3 +1,5 @@
+import ./fixtures { sample_tables }
+
 fn constants(rows: Str) -> Sheet {
   Sheet { name: "constants.csv", text: "substance,molar_mass,charge,major,holding_time\n{rows}" }
 }
@@ -33,4 +35,67 @@ test "bad constants are refused" {
   )
   expect refusal(() => { _ = read_substances(constants("Ca,40,2,,\n{row}")) })
     == "constants.csv, line 3: {message}"
+}
+
+test "a result is joined to its sample, substance and batch" {
+  [first, second] = sample_tables("A2,Zn,Dissolved,ND,ug/L,5,B1\nA,Cl,,3,mg/L,,B2")
+      .read().measurements
+    else panic("there are two rows")
+  expect first.line == 2 and first.sample.kind == :duplicate("A") and first.fraction == :dissolved
+  expect "{first.reading}" == "<5 ug/L"
+  expect second.substance.name == "Cl" and second.fraction == :total
+  expect "{second.batch.analyzed_at}" == "2027-01-06T09:00:00.000Z"
+}
+
+test "bad results are refused" {
+  (row, message) = each(
+    ("X,Zn,total,1,mg/L,,B1", "sample \"X\" must be listed in samples.csv"),
+    ("A,ZN,total,1,mg/L,,B1", "substance \"ZN\" must be listed in constants.csv"),
+    ("A,Cu,total,1,mg/L,,B9", "batch \"B9\" must be listed in batches.csv"),
+    ("A,Cu,solid,1,mg/L,,B1", "fraction \"solid\" must be dissolved, total or empty"),
+    ("A,Cu,total,1,mg/kg,,B1", "unit \"mg/kg\" must be ng/L, ug/L, mg/L or g/L"),
+    ("A,Cu,total,,mg/L,,B1", "value is empty"),
+    ("A,Cu,total,ND,mg/L,,B1", "value \"ND\" must be given with a detection limit above zero"),
+    ("A,Zn,,2,mg/L,,B2", "line 2 already has this sample, substance and fraction"),
+  )
+  expect refusal(() => { _ = sample_tables("A,Zn,total,1,mg/L,,B1\n{row}").read() })
+    == "results.csv, line 3: {message}"
+}
+
+test "a month with no results is refused" {
+  expect refusal(() => { _ = sample_tables("").read() })
+    == "results.csv, line 1: there are no results"
+}
+
+test "a blank may be run in several batches" {
+  expect sample_tables("FB,Zn,,<1,ug/L,,B1\nFB,Zn,,<1,ug/L,,B2").read().measurements.size == 2
+}
+
+test "bad samples are refused" {
+  timed = "must be a date and time, such as 2027-01-04 09:30"
+  (row, message) = each(
+    ("X,river,2027-01-04 09:00,,", "kind \"river\" must be stream, blank or duplicate"),
+    ("X,stream,,,", "sampled_at is empty"),
+    ("X,stream,2027-01-04,,", "sampled_at \"2027-01-04\" {timed}"),
+    ("X,stream,2027-01-04-09:00,,", "sampled_at \"2027-01-04-09:00\" {timed}"),
+    ("X,stream,2027-02-30 09:00,,", "sampled_at \"2027-02-30 09:00\" {timed}"),
+    ("X,stream,2027-01-04 09:00,,65", "ph \"65\" must be a number from -4 to 15"),
+    ("X,stream,2027-01-04 09:00,A,", "duplicate_of \"A\" must be empty unless kind is duplicate"),
+    ("X,duplicate,2027-01-04 09:00,,", "duplicate_of is empty"),
+    ("X,duplicate,2027-01-04 09:00,X,", "duplicate_of \"X\" must be a stream sample in this table"),
+    ("X,duplicate,2027-01-04 09:00,Y,", "duplicate_of \"Y\" must be a stream sample in this table"),
+  )
+  var given = sample_tables("A,Zn,total,1,mg/L,,B1")
+  given.samples.text += "\n{row}"
+  expect refusal(() => { _ = given.read() }) == "samples.csv, line 7: {message}"
+}
+
+test "times have offsets everywhere or nowhere" {
+  var given = sample_tables("A,Zn,total,1,mg/L,,B1")
+  given.batches.text = "batch,analyzed_at\nB1,2027-01-05T09:00+01:00"
+  expect refusal(() => { _ = given.read() })
+    .ends_with("without a UTC offset, like the times before it")
+
+  given.samples.text = "sample,kind,sampled_at,duplicate_of,ph\nA,stream,2027-01-04T09:00Z,,"
+  expect "{given.read().measurements[0].batch.analyzed_at}" == "2027-01-05T08:00:00.000Z"
 }

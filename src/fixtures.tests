@@ -1,0 +1,43 @@
+// Small tables that the tests share. The molar masses are rounded, to keep the sums easy to follow.
+import ./sheets { Sheet }
+import ./tables { Tables }
+
+const constants = """
+  substance,molar_mass,charge,major,holding_time
+  Ca,40,+2,yes,180d
+  SO4,96,-2,yes,28d
+  Na,23,+1,no,180d
+  Cl,35,-1,no,28d
+  Zn,,,,180d
+  Cu,,,,180d
+  CN,,,,24h
+  Si,,,,
+  """
+
+const samples = """
+  sample,kind,sampled_at,duplicate_of,ph
+  A2,duplicate,2027-01-04 09:00,A,
+  A,stream,2027-01-04 09:00,,
+  W,stream,2027-01-04 09:00,,
+  Acid,stream,2027-01-04 09:00,,3
+  FB,blank,,,
+  """
+
+const batches = """
+  batch,analyzed_at
+  B1,2027-01-05 09:00
+  B2,2027-01-06 09:00
+  """
+
+// The first of `rows` is line 2 of the results.
+pub fn sample_tables(rows: Str) -> Tables {
+  Tables {
+    constants: Sheet { name: "constants.csv", text: constants },
+    samples: Sheet { name: "samples.csv", text: samples },
+    batches: Sheet { name: "batches.csv", text: batches },
+    results: Sheet {
+      name: "results.csv",
+      text: "sample,substance,fraction,value,unit,detection_limit,batch\n{rows}",
+    },
+  }
+}
