@@ -1,0 +1,66 @@
+// Finds the controls that a month's results allow, and those that can't be run.
+import ./controls { Control }
+import ./month { Fraction, Measurement, Month }
+
+// A check that couldn't be made. It's reported so that nobody takes it for one that passed.
+pub type Omission =
+  | no_original(duplicate: Measurement, original: Text)
+  | no_holding_time(substance: Text)
+  | no_results(sample: Text)
+
+pub data Plan { controls: List<Control> = [], omissions: List<Omission> = [] }
+
+// Results by their sample, substance and fraction.
+type Index = Map<(Text, Text, Fraction), Measurement>
+
+pub fn Plan.of(month: Month) -> Plan {
+  from_streams = month.measurements.filter(each => each.sample.kind is not :blank)
+  index: Index =
+    Map.of(from_streams, each => ((each.sample.name, each.substance.name, each.fraction), each))
+
+  var plan = Plan {}
+  plan.note_empty_samples(month)
+  plan.add_fractions(index)
+  plan.add_pairs(index)
+  plan.add_holding_times(month)
+  plan
+}
+
+fn Plan.note_empty_samples(edit self, month: Month) {
+  measured = Set.of(month.measurements.map(each => each.sample.name))
+  for sample in month.samples {
+    if not measured.has(sample.name) { @omissions.push(:no_results(sample.name)) }
+  }
+}
+
+fn Plan.add_fractions(edit self, index: Index) {
+  for (sample, substance, fraction), measurement in index {
+    if fraction is :dissolved and index.get((sample, substance, :total)) is some(total) {
+      @controls.push(:fractions(measurement, total))
+    }
+  }
+}
+
+fn Plan.add_pairs(edit self, index: Index) {
+  for (_, substance, fraction), duplicate in index {
+    :duplicate(sample) = duplicate.sample.kind else continue
+    match index.get((sample, substance, fraction)) {
+      some(original) => @controls.push(:pair(original, duplicate))
+      none => @omissions.push(:no_original(duplicate, sample))
+    }
+  }
+}
+
+fn Plan.add_holding_times(edit self, month: Month) {
+  var unlimited = Set<Text>()
+  for measurement in month.measurements {
+    if measurement.sample.sampled_at is none { continue }
+
+    // Even with no limit, the two times have to be in order.
+    @controls.push(:holding_time(measurement))
+    substance = measurement.substance
+    if substance.holding_time is none and unlimited.add(substance.name) {
+      @omissions.push(:no_holding_time(substance.name))
+    }
+  }
+}

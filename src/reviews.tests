@@ -1,0 +1,44 @@
+import ./fixtures { sample_tables }
+
+fn review(rows: [Str]) -> Review {
+  Review.of(sample_tables(rows.join("\n")).read(), controls.defaults)
+}
+
+// Returns the lines of the doubtful results. The first row is line 2.
+fn doubted(rows: [Str]) -> List<Int> { review(rows).doubts.map(doubt => doubt.measurement.line) }
+
+test "a dissolved amount over its total weakens both, and nothing else" {
+  expect doubted([
+    "A,Zn,total,1,mg/L,,B1",
+    "A,Cu,dissolved,2,mg/L,,B1",
+    "W,Zn,dissolved,2,mg/L,,B1",
+    "A,Zn,dissolved,2,mg/L,,B2",
+  ]) == [2, 5]
+}
+
+test "a duplicate is compared with the same fraction of its own original" {
+  expect doubted([
+    "A,Zn,total,5,mg/L,,B1",
+    "A,Zn,dissolved,1,mg/L,,B1",
+    "W,Zn,total,50,mg/L,,B1",
+    "A2,Zn,total,5000,ug/L,,B1",
+    "A2,Zn,dissolved,2,mg/L,,B1",
+  ]) == [3, 6]
+}
+
+test "a late analysis weakens only that result" {
+  expect doubted(["A,CN,,1,ug/L,,B1", "W,CN,,<1,ug/L,,B2", "W,Zn,,1,ug/L,,B2"]) == [3]
+}
+
+test "a result with two causes is listed once, with both" {
+  found = review(["A,CN,,1,ug/L,,B1", "A2,CN,,9,ug/L,,B2"])
+  expect found.doubts.map(doubt => doubt.causes) == [[0], [0, 1]]
+}
+
+test "checks that can't be made are noted, and doubt nothing" {
+  found = review(["A2,Si,,1,mg/L,,B1", "W,Si,,1,mg/L,,B1"])
+  expect found.doubts.is_empty()
+  expect found.plan.omissions.count(each => each is :no_original(_, "A")) == 1
+  expect found.plan.omissions.count(each => each is :no_holding_time("Si")) == 1
+  expect found.plan.omissions.has(:no_results("A"))
+}
