@@ -1,0 +1,120 @@
+// Words a review for the person who reads it.
+import printf
+import ./comparisons { Gap, Percent }
+import ./controls { Control, Tolerances }
+import ./month { Measurement }
+import ./plans { Omission }
+import ./reviews { Doubt, Failure, Review }
+
+pub fn write(review: Review, tolerances: Tolerances) -> Text {
+  var failures = List<Text>()
+  for at, failure in review.failures { failures += failure_lines(at, failure, tolerances) }
+
+  lines = section("Failed controls", failures)
+    + section("Doubtful results", review.doubts.flat_map(doubt => doubt_lines(doubt, review)))
+    + section("Not checked", review.plan.omissions.map(omission => omission_line(omission)))
+    + [summary(review)]
+
+  // Names come from the laboratory's files, and mustn't be able to drive the terminal.
+  lines.map(line => printf.replace_control_chars(line) + "\n").join("")
+}
+
+fn section(title: Str, lines: [Text]) -> List<Text> {
+  if lines.is_empty() { return [] }
+  heading: List<Text> = [title]
+  heading + lines.map(line => "  {line}") + [""]
+}
+
+fn summary(review: Review) -> Text {
+  planned = review.plan.controls.size.with_noun("control", "controls")
+  results = review.result_count.with_noun("result", "results")
+  "{review.failures.size.with_commas()} of {planned} failed, "
+    + "leaving {review.doubts.size.with_commas()} of {results} in doubt."
+}
+
+fn label(failure_at: Int) -> Text { "F{failure_at + 1}" }
+
+fn title(control: Control) -> Str {
+  match control {
+    :fractions(_, _) => "dissolved above total"
+    :pair(_, _) => "paired samples disagree"
+    :holding_time(_) => "holding time not met"
+  }
+}
+
+fn failure_lines(at: Int, failure: Failure, tolerances: Tolerances) -> List<Text> {
+  weakened: Text = match failure.lines {
+    [] => "no result"
+    [line] => "line {line}"
+    else => "lines {failure.lines.map(line => "{line}").join(", ")}"
+  }
+
+  [
+    "{label(at)} {title(failure.control)}",
+    "    {evidence(failure.control, tolerances)}.",
+    "    Weakens {weakened}.",
+  ]
+}
+
+fn evidence(control: Control, tolerances: Tolerances) -> Text {
+  match control {
+    :fractions(dissolved, total) =>
+      "{total.substance.name} in {total.sample.name} is {dissolved.reading} dissolved, "
+        + "but {total.reading} in total"
+    :pair(original, duplicate) => pair_evidence(original, duplicate, tolerances.duplicate)
+    :holding_time(measurement) => holding_evidence(measurement)
+  }
+}
+
+fn pair_evidence(original: Measurement, duplicate: Measurement, tolerance: Percent) -> Text {
+  gap = Gap.between(original.reading.span(), duplicate.reading.span())
+    else panic("results that disagree don't overlap")
+  is_exact = original.reading.is_detected and duplicate.reading.is_detected
+  "{subject(original)} is {original.reading}, but {duplicate.reading} in {duplicate.sample.name}: "
+    + difference(2 * gap.width(), gap.sum(), is_exact, tolerance)
+}
+
+// The share is rounded up, so that a failure never appears to be within its tolerance.
+fn difference(part: i128, whole: i128, is_exact: Bool, tolerance: Percent) -> Text {
+  tenths = (part * 1000).div_round(whole, :ceiling) else panic("a gap's sum is above zero")
+  "{tenths / 10}.{tenths % 10}% apart{if is_exact { "" } else { " at best" }} "
+    + "(limit {tolerance.text().without_trailing_zeros()}%)"
+}
+
+fn holding_evidence(measurement: Measurement) -> Text {
+  fault = controls.holding_fault(measurement) else panic("this control failed")
+  when = match fault {
+    :late(held, limit) => "{minutes(held)} after sampling (limit {limit.with_commas()})"
+    :before_sampling(early) => "{minutes(early)} before sampling, so one of the times is wrong"
+  }
+
+  "{subject(measurement)} was analyzed {when}"
+}
+
+fn minutes(count: Int) -> Text { count.with_noun("minute", "minutes") }
+
+fn subject(measurement: Measurement) -> Text {
+  "{measurement.substance.name} ({measurement.fraction.name}) in {measurement.sample.name}"
+}
+
+fn doubt_lines(doubt: Doubt, review: Review) -> List<Text> {
+  measurement = doubt.measurement
+  var lines: List<Text> = [
+    "Line {measurement.line}: {subject(measurement)}, {measurement.reading}, "
+      + "batch {measurement.batch.name}",
+  ]
+  for at in doubt.causes {
+    lines.push("    Cause: {title(review.failures[at].control)} ({label(at)})")
+  }
+
+  lines
+}
+
+fn omission_line(omission: Omission) -> Text {
+  match omission {
+    :no_original(duplicate, original) =>
+      "{subject(duplicate)} has no result in {original} to pair with."
+    :no_holding_time(substance) => "{substance} has no holding time."
+    :no_results(sample) => "{sample} has no results."
+  }
+}
