@@ -1,15 +1,17 @@
 // A control is one test of the results. It holds all that's needed to judge it.
+import ./blanks
 import ./comparisons { Percent }
 import ./holding
 import ./month { Measurement }
 
-pub data Tolerances { dissolved: Percent, duplicate: Percent }
+pub data Tolerances { dissolved: Percent, duplicate: Percent, blank_factor: blanks.Factor }
 
-pub const defaults = Tolerances { dissolved: 0, duplicate: 20 }
+pub const defaults = Tolerances { dissolved: 0, duplicate: 20, blank_factor: 10 }
 
 pub type Control =
   | fractions(dissolved: Measurement, total: Measurement)
   | pair(original: Measurement, duplicate: Measurement)
+  | blank(blank: Measurement, run_with: Frozen<List<Measurement>>)
   | holding_time(Measurement)
 
 pub fn Control.has_failed(self, tolerances: Tolerances) -> Bool {
@@ -18,15 +20,17 @@ pub fn Control.has_failed(self, tolerances: Tolerances) -> Bool {
       comparisons.exceeds_total(dissolved.reading, total.reading, tolerances.dissolved)
     :pair(original, duplicate) =>
       comparisons.disagree(original.reading, duplicate.reading, tolerances.duplicate)
+    :blank(blank, _) => blanks.is_contaminated(blank.reading)
     :holding_time(measurement) => holding_fault(measurement) is not none
   }
 }
 
 // Returns the results that are in doubt if this control has failed. A comparison can't tell which
 // of its results is wrong, so it weakens them all.
-pub fn Control.weakens(self) -> List<Measurement> {
+pub fn Control.weakens(self, tolerances: Tolerances) -> List<Measurement> {
   match self {
     :fractions(first, second) | :pair(first, second) => [first, second]
+    :blank(blank, run_with) => blanks.weakened_by(blank, run_with, tolerances.blank_factor)
     :holding_time(measurement) => [measurement]
   }
 }

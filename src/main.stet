@@ -1,6 +1,7 @@
 import cli
 import io
 import system
+import ./blanks
 import ./comparisons { Percent }
 import ./controls { Tolerances }
 import ./report
@@ -12,16 +13,18 @@ import ./tables { Tables }
 // folder that holds samples.csv, batches.csv and results.csv. Exits with 1 if a control failed.
 data Options {
   month: cli.File,
-  constants: cli.File,                               // the table of chemical constants
+  constants: cli.File,  // the table of chemical constants
   duplicate: Percent = controls.defaults.duplicate,  // how far paired samples may differ
   dissolved: Percent = controls.defaults.dissolved,  // how far dissolved may exceed total
+  blank_factor: blanks.Factor = controls.defaults.blank_factor,  // doubt up to N times a blank
 }
 
 Options is cli.Cli {
   month as "MONTH",
   constants as "--constants FILE",
   duplicate as "--duplicate PERCENT",
-  dissolved as "--dissolved PERCENT"
+  dissolved as "--dissolved PERCENT",
+  blank_factor as "--blank-factor N"
 }
 
 table Exit       | code: u8 {
@@ -54,7 +57,12 @@ fn stop(exit: Exit, message: Str) -> u8 {
 fn main() -> u8 {
   options = cli.read<Options>("waterqc") catch e { return cli.report(e) }
   month = read_tables(options).read() catch e { return stop(:bad_input, "{e}") }
-  tolerances = Tolerances { dissolved: options.dissolved, duplicate: options.duplicate }
+  tolerances = Tolerances {
+    dissolved: options.dissolved,
+    duplicate: options.duplicate,
+    blank_factor: options.blank_factor,
+  }
+
   review = Review.of(month, tolerances)
   io.with_stdout(add => add(report.write(review, tolerances))) catch e {
     return stop(:output_lost, "the report is incomplete: {e}")

@@ -51,6 +51,8 @@ test "each doubtful result is listed with its causes" with scenarios {
       Acid has no results.
       FB has no results.
       Si (total) in A2 has no result in A to pair with.
+      Batch B1 has no blank for CN, Zn, Si.
+      Batch B2 has no blank for CN.
       Si has no holding time.
 
     3 of 7 controls failed, leaving 4 of 5 results in doubt.
@@ -69,6 +71,15 @@ test "a wider tolerance lets a control pass" with scenarios {
   with_results(rows, () => {
     expect run_command(check).exit_code == 1
     expect run_command("{check} {option}").exit_code == 0
+  })
+}
+
+test "a contaminated blank fails even if it weakens nothing" with scenarios {
+  with_results(["FB,Zn,,2,ug/L,,B1", "A,Zn,,21,ug/L,,B1"], () => {
+    run = run_command(check)
+    expect run.exit_code == 1
+    expect run.stdout.contains("Zn (total) in FB is 2 ug/L, in batch B1.\n      Weakens no result.")
+    expect run_command("{check} --blank-factor 11").stdout.contains("Weakens line 3.")
   })
 }
 

@@ -5,6 +5,7 @@ import ./month { Fraction, Measurement, Month }
 // A check that couldn't be made. It's reported so that nobody takes it for one that passed.
 pub type Omission =
   | no_original(duplicate: Measurement, original: Text)
+  | no_blank(batch: Text, substances: List<Text>)
   | no_holding_time(substance: Text)
   | no_results(sample: Text)
 
@@ -22,6 +23,7 @@ pub fn Plan.of(month: Month) -> Plan {
   plan.note_empty_samples(month)
   plan.add_fractions(index)
   plan.add_pairs(index)
+  plan.add_blanks(month.measurements.filter(each => each.sample.kind is :blank), from_streams)
   plan.add_holding_times(month)
   plan
 }
@@ -49,6 +51,27 @@ fn Plan.add_pairs(edit self, index: Index) {
       none => @omissions.push(:no_original(duplicate, sample))
     }
   }
+}
+
+fn Plan.add_blanks(edit self, from_blanks: [Measurement], from_streams: [Measurement]) {
+  var runs = Map<Run, Frozen<List<Measurement>>>()
+  for run, measurements in from_streams.group_by(run_of) { runs[run] = Frozen.of(measurements) }
+  for blank in from_blanks {
+    @controls.push(:blank(blank, runs.get(run_of(blank)) else Frozen.of(List<Measurement>())))
+  }
+
+  covered = Set.of(from_blanks.map(run_of))
+  uncovered = runs.keys().filter(run => not covered.has(run))
+  for batch, missing in uncovered.group_by(run => run.batch) {
+    @omissions.push(:no_blank(batch, missing.map(run => run.substance)))
+  }
+}
+
+// The results for one substance in one batch, which is as far as a blank reaches.
+data Run { batch: Text, substance: Text }
+
+fn run_of(measurement: Measurement) -> Run {
+  Run { batch: measurement.batch.name, substance: measurement.substance.name }
 }
 
 fn Plan.add_holding_times(edit self, month: Month) {

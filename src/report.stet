@@ -38,6 +38,7 @@ fn title(control: Control) -> Str {
   match control {
     :fractions(_, _) => "dissolved above total"
     :pair(_, _) => "paired samples disagree"
+    :blank(_, _) => "contaminated blank"
     :holding_time(_) => "holding time not met"
   }
 }
@@ -62,6 +63,7 @@ fn evidence(control: Control, tolerances: Tolerances) -> Text {
       "{total.substance.name} in {total.sample.name} is {dissolved.reading} dissolved, "
         + "but {total.reading} in total"
     :pair(original, duplicate) => pair_evidence(original, duplicate, tolerances.duplicate)
+    :blank(blank, _) => "{subject(blank)} is {blank.reading}, in batch {blank.batch.name}"
     :holding_time(measurement) => holding_evidence(measurement)
   }
 }
@@ -114,6 +116,7 @@ fn omission_line(omission: Omission) -> Text {
   match omission {
     :no_original(duplicate, original) =>
       "{subject(duplicate)} has no result in {original} to pair with."
+    :no_blank(batch, substances) => "Batch {batch} has no blank for {substances.join(", ")}."
     :no_holding_time(substance) => "{substance} has no holding time."
     :no_results(sample) => "{sample} has no results."
   }

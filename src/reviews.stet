@@ -19,9 +19,10 @@ pub fn Review.of(month: Month, tolerances: Tolerances) -> Review {
 }
 
 fn find_failures(planned: [Control], tolerances: Tolerances) -> List<Failure> {
-  planned
-    .filter(control => control.has_failed(tolerances))
-    .map(control => Failure { control, lines: control.weakens().map(each => each.line).sorted() })
+  planned.filter(control => control.has_failed(tolerances)).map(control => Failure {
+    control,
+    lines: control.weakens(tolerances).map(each => each.line).sorted(),
+  })
 }
 
 fn find_doubts(measurements: [Measurement], failures: [Failure]) -> List<Doubt> {

@@ -42,3 +42,33 @@ test "checks that can't be made are noted, and doubt nothing" {
   expect found.plan.omissions.count(each => each is :no_holding_time("Si")) == 1
   expect found.plan.omissions.has(:no_results("A"))
 }
+
+test "a contaminated blank weakens only the same substance in its own batch" {
+  expect doubted([
+    "FB,Zn,total,2,ug/L,,B1",
+    "A,Zn,total,3,ug/L,,B1",
+    "A,Zn,dissolved,3,ug/L,,B1",
+    "A,Cu,total,3,ug/L,,B1",
+    "W,Zn,total,3,ug/L,,B2",
+  ]) == [3, 4]
+}
+
+test "a result stands if it's far above the blank, or wasn't detected" {
+  expect doubted([
+    "FB,Zn,,2,ug/L,,B1",
+    "A,Zn,,0.02,mg/L,,B1",
+    "W,Zn,,0.020001,mg/L,,B1",
+    "Acid,Zn,,<1,ug/L,,B1",
+  ]) == [3]
+}
+
+test "a blank below its detection limit is clean" {
+  blank = each("FB,Zn,,<5,ug/L,,B1", "FB,Zn,,4,ug/L,5,B1", "FB,Zn,,0,ug/L,,B1")
+  expect review([blank, "A,Zn,,3,ug/L,,B1"]).failures.is_empty()
+}
+
+test "a blank vouches for no other substance or batch" {
+  found = review(["FB,Zn,,<1,ug/L,,B1", "A,Zn,,3,ug/L,,B1", "A,Cu,,3,ug/L,,B1", "W,Zn,,3,ug/L,,B2"])
+  expect found.plan.omissions.filter(each => each is :no_blank(_, _))
+    == [:no_blank("B1", ["Cu"]), :no_blank("B2", ["Zn"])]
+}

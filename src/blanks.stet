@@ -1,0 +1,41 @@
+// A blank is clean water, so whatever is found in it got there by contamination.
+import ./month { Measurement }
+import ./readings { Reading }
+
+pub type Factor = u32 where it >= 1, "must be at least 1"
+
+pub fn is_contaminated(blank: Reading) -> Bool {
+  // **Clean blanks.** A blank is contaminated only if it can't be zero.
+  claim result == not blank.span().holds(0)
+
+  blank.is_detected and blank.number > 0
+}
+
+// Returns the results that the blank's contamination could be a large part of. Contamination only
+// adds, so it can't explain a result that's below the detection limit.
+pub fn weakened_by(blank: Measurement, others: [Measurement], factor: Factor) -> List<Measurement> {
+  // **A blank's reach.** It never touches another substance or another batch.
+  claim every other in result {
+    other.substance.name == blank.substance.name and other.batch.name == blank.batch.name
+  }
+
+  claim if not is_contaminated(blank.reading) { result.is_empty() }
+
+  // Within that reach, a stream's result that could be nothing but contamination never stands.
+  claim every other in others {
+    if other.substance == blank.substance
+        and other.batch == blank.batch
+        and other.sample.kind is not :blank
+        and 0 < other.reading.span().low <= blank.reading.span().low {
+      result.has(other)
+    }
+  }
+
+  ceiling = blank.reading.span().low * factor
+  others.filter(
+    other => other.substance.name == blank.substance.name
+      and other.batch.name == blank.batch.name
+      and other.sample.kind is not :blank
+      and 0 < other.reading.span().low <= ceiling
+  )
+}
