@@ -2,13 +2,20 @@
 import ./blanks
 import ./comparisons { Percent }
 import ./holding
+import ./ions { Balance }
 import ./month { Measurement }
 
-pub data Tolerances { dissolved: Percent, duplicate: Percent, blank_factor: blanks.Factor }
+pub data Tolerances {
+  balance: Percent,
+  dissolved: Percent,
+  duplicate: Percent,
+  blank_factor: blanks.Factor,
+}
 
-pub const defaults = Tolerances { dissolved: 0, duplicate: 20, blank_factor: 10 }
+pub const defaults = Tolerances { balance: 10, dissolved: 0, duplicate: 20, blank_factor: 10 }
 
 pub type Control =
+  | balance(Balance)
   | fractions(dissolved: Measurement, total: Measurement)
   | pair(original: Measurement, duplicate: Measurement)
   | blank(blank: Measurement, run_with: Frozen<List<Measurement>>)
@@ -16,6 +23,8 @@ pub type Control =
 
 pub fn Control.has_failed(self, tolerances: Tolerances) -> Bool {
   match self {
+    :balance(balance) =>
+      comparisons.is_unbalanced(balance.positive(), balance.negative(), tolerances.balance)
     :fractions(dissolved, total) =>
       comparisons.exceeds_total(dissolved.reading, total.reading, tolerances.dissolved)
     :pair(original, duplicate) =>
@@ -29,6 +38,7 @@ pub fn Control.has_failed(self, tolerances: Tolerances) -> Bool {
 // of its results is wrong, so it weakens them all.
 pub fn Control.weakens(self, tolerances: Tolerances) -> List<Measurement> {
   match self {
+    :balance(balance) => balance.terms.map(term => term.measurement)
     :fractions(first, second) | :pair(first, second) => [first, second]
     :blank(blank, run_with) => blanks.weakened_by(blank, run_with, tolerances.blank_factor)
     :holding_time(measurement) => [measurement]

@@ -14,6 +14,7 @@ import ./tables { Tables }
 data Options {
   month: cli.File,
   constants: cli.File,  // the table of chemical constants
+  balance: Percent = controls.defaults.balance,  // how far the ions may be out of balance
   duplicate: Percent = controls.defaults.duplicate,  // how far paired samples may differ
   dissolved: Percent = controls.defaults.dissolved,  // how far dissolved may exceed total
   blank_factor: blanks.Factor = controls.defaults.blank_factor,  // doubt up to N times a blank
@@ -22,6 +23,7 @@ data Options {
 Options is cli.Cli {
   month as "MONTH",
   constants as "--constants FILE",
+  balance as "--balance PERCENT",
   duplicate as "--duplicate PERCENT",
   dissolved as "--dissolved PERCENT",
   blank_factor as "--blank-factor N"
@@ -58,6 +60,7 @@ fn main() -> u8 {
   options = cli.read<Options>("waterqc") catch e { return cli.report(e) }
   month = read_tables(options).read() catch e { return stop(:bad_input, "{e}") }
   tolerances = Tolerances {
+    balance: options.balance,
     dissolved: options.dissolved,
     duplicate: options.duplicate,
     blank_factor: options.blank_factor,

@@ -48,6 +48,9 @@ test "each doubtful result is listed with its causes" with scenarios {
           Cause: dissolved above total (F1)
 
     Not checked
+      A2 has no ion balance, since it lacks Ca, SO4.
+      A has no ion balance, since it lacks Ca, SO4.
+      W has no ion balance, since it lacks Ca, SO4.
       Acid has no results.
       FB has no results.
       Si (total) in A2 has no result in A to pair with.
@@ -67,6 +70,7 @@ test "a wider tolerance lets a control pass" with scenarios {
   (rows, option) = each(
     (["W,Zn,dissolved,1.1,mg/L,,B1", "W,Zn,total,1,mg/L,,B1"], "--dissolved 10"),
     (["A,Zn,,3,mg/L,,B1", "A2,Zn,,5,mg/L,,B1"], "--duplicate 50"),
+    (["A,Ca,,60,mg/L,,B1", "A,SO4,,96,mg/L,,B1"], "--balance 20"),
   )
   with_results(rows, () => {
     expect run_command(check).exit_code == 1
@@ -80,6 +84,14 @@ test "a contaminated blank fails even if it weakens nothing" with scenarios {
     expect run.exit_code == 1
     expect run.stdout.contains("Zn (total) in FB is 2 ug/L, in batch B1.\n      Weakens no result.")
     expect run_command("{check} --blank-factor 11").stdout.contains("Weakens line 3.")
+  })
+}
+
+test "a failed balance shows the range of each side" with scenarios {
+  with_results(["A,Ca,,20,mg/L,,B1", "A,Na,,<23,mg/L,,B1", "A,SO4,,144,mg/L,,B1"], () => {
+    expect run_command(check).stdout.contains(
+      "A has 1.000 to 2.000 meq/L positive and 3.000 negative: 20.0% apart at best (limit 10%)."
+    )
   })
 }
 

@@ -1,9 +1,12 @@
 // Finds the controls that a month's results allow, and those that can't be run.
 import ./controls { Control }
-import ./month { Fraction, Measurement, Month }
+import ./ions { Balance, Term }
+import ./month { Fraction, Measurement, Month, Sample, Substance }
 
 // A check that couldn't be made. It's reported so that nobody takes it for one that passed.
 pub type Omission =
+  | missing_ions(sample: Text, ions: List<Text>)
+  | one_sided(sample: Text)
   | no_original(duplicate: Measurement, original: Text)
   | no_blank(batch: Text, substances: List<Text>)
   | no_holding_time(substance: Text)
@@ -20,7 +23,15 @@ pub fn Plan.of(month: Month) -> Plan {
     Map.of(from_streams, each => ((each.sample.name, each.substance.name, each.fraction), each))
 
   var plan = Plan {}
-  plan.note_empty_samples(month)
+  measured = Set.of(month.measurements.map(each => each.sample.name))
+  for sample in month.samples {
+    if not measured.has(sample.name) {
+      plan.omissions.push(:no_results(sample.name))
+    } else if sample.kind is not :blank {
+      plan.add_balance(sample, month.substances, index)
+    }
+  }
+
   plan.add_fractions(index)
   plan.add_pairs(index)
   plan.add_blanks(month.measurements.filter(each => each.sample.kind is :blank), from_streams)
@@ -28,10 +39,31 @@ pub fn Plan.of(month: Month) -> Plan {
   plan
 }
 
-fn Plan.note_empty_samples(edit self, month: Month) {
-  measured = Set.of(month.measurements.map(each => each.sample.name))
-  for sample in month.samples {
-    if not measured.has(sample.name) { @omissions.push(:no_results(sample.name)) }
+fn Plan.add_balance(
+  edit self,
+  sample: Frozen<Sample>,
+  substances: [Frozen<Substance>],
+  index: Index,
+) {
+  var terms = List<Term>(), missing = List<Text>()
+  for substance in substances {
+    ion = substance.ion else continue
+
+    // Only what's dissolved carries charge, but anions are often reported with no fraction.
+    found = index.get((sample.name, substance.name, :dissolved))
+      else index.get((sample.name, substance.name, :total))
+    match found {
+      some(measurement) => terms.push(Term { ion, measurement })
+      none => if ion.is_major { missing.push(substance.name) }
+    }
+  }
+
+  if not missing.is_empty() {
+    @omissions.push(:missing_ions(sample.name, missing))
+  } else if terms.all(term => term.ion.charge > 0) or terms.all(term => term.ion.charge < 0) {
+    @omissions.push(:one_sided(sample.name))
+  } else {
+    @controls.push(:balance(Balance { sample, terms }))
   }
 }
 

@@ -2,8 +2,10 @@
 import printf
 import ./comparisons { Gap, Percent }
 import ./controls { Control, Tolerances }
+import ./ions { Balance }
 import ./month { Measurement }
 import ./plans { Omission }
+import ./readings { Span }
 import ./reviews { Doubt, Failure, Review }
 
 pub fn write(review: Review, tolerances: Tolerances) -> Text {
@@ -36,6 +38,7 @@ fn label(failure_at: Int) -> Text { "F{failure_at + 1}" }
 
 fn title(control: Control) -> Str {
   match control {
+    :balance(_) => "ions out of balance"
     :fractions(_, _) => "dissolved above total"
     :pair(_, _) => "paired samples disagree"
     :blank(_, _) => "contaminated blank"
@@ -59,6 +62,7 @@ fn failure_lines(at: Int, failure: Failure, tolerances: Tolerances) -> List<Text
 
 fn evidence(control: Control, tolerances: Tolerances) -> Text {
   match control {
+    :balance(balance) => balance_evidence(balance, tolerances.balance)
     :fractions(dissolved, total) =>
       "{total.substance.name} in {total.sample.name} is {dissolved.reading} dissolved, "
         + "but {total.reading} in total"
@@ -66,6 +70,22 @@ fn evidence(control: Control, tolerances: Tolerances) -> Text {
     :blank(blank, _) => "{subject(blank)} is {blank.reading}, in batch {blank.batch.name}"
     :holding_time(measurement) => holding_evidence(measurement)
   }
+}
+
+fn balance_evidence(balance: Balance, tolerance: Percent) -> Text {
+  positive = balance.positive()
+  negative = balance.negative()
+  gap = Gap.between(positive, negative) else panic("charges that are out of balance don't overlap")
+  is_exact = balance.terms.all(term => term.measurement.reading.is_detected)
+  "{balance.sample.name} has {milliequivalents(positive)} meq/L positive and "
+    + "{milliequivalents(negative)} negative: "
+    + difference(gap.width(), gap.sum(), is_exact, tolerance)
+}
+
+fn milliequivalents(charge: Span) -> Text {
+  low = (F64(charge.low) / 1e9).to_fixed(3)
+  high = (F64(charge.high) / 1e9).to_fixed(3)
+  if low == high { low } else { "{low} to {high}" }
 }
 
 fn pair_evidence(original: Measurement, duplicate: Measurement, tolerance: Percent) -> Text {
@@ -114,6 +134,9 @@ fn doubt_lines(doubt: Doubt, review: Review) -> List<Text> {
 
 fn omission_line(omission: Omission) -> Text {
   match omission {
+    :missing_ions(sample, missing) =>
+      "{sample} has no ion balance, since it lacks {missing.join(", ")}."
+    :one_sided(sample) => "{sample} has no ion balance, which needs ions of both signs."
     :no_original(duplicate, original) =>
       "{subject(duplicate)} has no result in {original} to pair with."
     :no_blank(batch, substances) => "Batch {batch} has no blank for {substances.join(", ")}."

@@ -72,3 +72,40 @@ test "a blank vouches for no other substance or batch" {
   expect found.plan.omissions.filter(each => each is :no_blank(_, _))
     == [:no_blank("B1", ["Cu"]), :no_blank("B2", ["Zn"])]
 }
+
+test "a failed balance weakens the results that were added up" {
+  expect doubted([
+    "A,Ca,dissolved,20,mg/L,,B1",
+    "A,Ca,total,40,mg/L,,B1",
+    "A,SO4,,96,mg/L,,B2",
+    "A,Zn,,1,mg/L,,B1",
+    "W,Ca,dissolved,40,mg/L,,B1",
+    "W,SO4,,96,mg/L,,B2",
+  ]) == [2, 4]
+}
+
+test "an ion below its detection limit may close the gap, or add nothing" {
+  uneven: List<Str> = ["A,Ca,,20,mg/L,,B1", "A,SO4,,96,mg/L,,B1"]
+  expect doubted(uneven + ["A,Na,,<2300,mg/L,,B1"]).is_empty()
+  expect doubted(uneven + ["A,Na,,<2,mg/L,,B1"]) == [2, 3, 4]
+  expect doubted(uneven + ["A,Cl,,<3500,mg/L,,B1"]) == [2, 3, 4]
+}
+
+test "acid counts as positive charge" {
+  expect doubted(["Acid,Ca,,20,mg/L,,B1", "Acid,SO4,,96,mg/L,,B1"]).is_empty()
+  expect doubted(["Acid,Ca,,40,mg/L,,B1", "Acid,SO4,,96,mg/L,,B1"]) == [2, 3]
+}
+
+test "a blank, or a sample that lacks a major ion, isn't balanced" {
+  found =
+    review(["A,Ca,,20,mg/L,,B1", "A,Cl,,1,mg/L,,B1", "FB,Ca,,9,mg/L,,B2", "FB,SO4,,1,mg/L,,B2"])
+  expect not found.plan.controls.any(control => control is :balance(_))
+  expect found.plan.omissions.has(:missing_ions("A", ["SO4"]))
+}
+
+test "with no major ions, a balance still needs both signs" {
+  var given = sample_tables("A,Ca,,20,mg/L,,B1")
+  given.constants.text = given.constants.text.replace("yes", "no")
+  found = Review.of(given.read(), controls.defaults)
+  expect found.failures.is_empty() and found.plan.omissions.has(:one_sided("A"))
+}
