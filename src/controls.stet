@@ -34,12 +34,20 @@ pub fn Control.has_failed(self, tolerances: Tolerances) -> Bool {
   }
 }
 
+// Returns the results whose amounts are set against each other.
+pub fn Control.compares(self) -> List<Measurement> {
+  match self {
+    :balance(balance) => balance.terms.map(term => term.measurement)
+    :fractions(first, second) | :pair(first, second) => [first, second]
+    :blank(_, _) | :holding_time(_) => []
+  }
+}
+
 // Returns the results that are in doubt if this control has failed. A comparison can't tell which
 // of its results is wrong, so it weakens them all.
 pub fn Control.weakens(self, tolerances: Tolerances) -> List<Measurement> {
   match self {
-    :balance(balance) => balance.terms.map(term => term.measurement)
-    :fractions(first, second) | :pair(first, second) => [first, second]
+    :balance(_) | :fractions(_, _) | :pair(_, _) => @compares()
     :blank(blank, run_with) => blanks.weakened_by(blank, run_with, tolerances.blank_factor)
     :holding_time(measurement) => [measurement]
   }

@@ -95,6 +95,14 @@ test "a failed balance shows the range of each side" with scenarios {
   })
 }
 
+test "a result with a likely unit mistake stays in doubt" with scenarios {
+  with_results(["A,Zn,dissolved,4,mg/L,,B1", "A,Zn,,5,ug/L,,B1", "A2,Zn,,5,ug/L,,B1"], () => {
+    run = run_command(check)
+    expect run.exit_code == 1
+    expect run.stdout.contains("total (F1)\n      Likely unit mistake: read it as 4 ug/L\n")
+  })
+}
+
 test "bad input exits with 2 and prints no report" with scenarios {
   with_results(["A,Pb,,1,mg/L,,B1"], () => {
     expect run_command(check) == CommandResult {

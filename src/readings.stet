@@ -21,6 +21,11 @@ pub fn Unit.parse(text: Str) -> Unit? {
   Unit.all.first_where(unit => unit.symbol.equals_no_case_ascii(spelled))
 }
 
+// Returns the units that are 1,000 times smaller or larger.
+pub fn Unit.neighbors(self) -> List<Unit> {
+  Unit.all.filter(other => (Int(other) - Int(self)).abs() == 1)
+}
+
 // All that's known of a quantity: it's somewhere from `low` to `high`, including both.
 pub data Span { low: i128, high: i128 } where 0 <= low <= high
 

@@ -5,8 +5,9 @@ import ./controls { Control, Tolerances }
 import ./ions { Balance }
 import ./month { Measurement }
 import ./plans { Omission }
-import ./readings { Span }
+import ./readings { Reading, Span }
 import ./reviews { Doubt, Failure, Review }
+import ./unit_mistakes { Mistake }
 
 pub fn write(review: Review, tolerances: Tolerances) -> Text {
   var failures = List<Text>()
@@ -129,7 +130,24 @@ fn doubt_lines(doubt: Doubt, review: Review) -> List<Text> {
     lines.push("    Cause: {title(review.failures[at].control)} ({label(at)})")
   }
 
+  if review.mistakes_by_line.get(measurement.line) is some(mistake) {
+    lines.push("    {advice(mistake, measurement.reading)}")
+  }
+
   lines
+}
+
+fn advice(mistake: Mistake, written: Reading) -> Text {
+  rereading = mistake.rereading
+  others: Text = match rereading.scope {
+    :line(_) => ""
+    :sample(name) => ", and likewise the other {rereading.substance} in {name}"
+    :batch(name) =>
+      ", and likewise all {rereading.substance} given in {written.unit.symbol} in batch {name}"
+  }
+
+  meant = Reading { ..written, unit: rereading.meant }
+  "{if mistake.is_likely { "Likely" } else { "Possible" }} unit mistake: read it as {meant}{others}"
 }
 
 fn omission_line(omission: Omission) -> Text {

@@ -2,6 +2,7 @@
 import ./controls { Control, Tolerances }
 import ./month { Measurement, Month }
 import ./plans { Plan }
+import ./unit_mistakes { Mistake }
 
 // `lines` identifies the results that it weakens.
 pub data Failure { control: Control, lines: List<Int> }
@@ -9,13 +10,20 @@ pub data Failure { control: Control, lines: List<Int> }
 // Each cause is a position in the review's failures.
 pub data Doubt { measurement: Measurement, causes: List<Int> }
 
-pub data Review { result_count: Int, plan: Plan, failures: List<Failure>, doubts: List<Doubt> }
+pub data Review {
+  result_count: Int,
+  plan: Plan,
+  failures: List<Failure>,
+  doubts: List<Doubt>,
+  mistakes_by_line: Map<Int, Mistake>,
+}
 
 pub fn Review.of(month: Month, tolerances: Tolerances) -> Review {
   plan = Plan.of(month)
   failures = find_failures(plan.controls, tolerances)
   doubts = find_doubts(month.measurements, failures)
-  Review { result_count: month.measurements.size, plan, failures, doubts }
+  mistakes_by_line = unit_mistakes.find(month.measurements, plan.controls, tolerances)
+  Review { result_count: month.measurements.size, plan, failures, doubts, mistakes_by_line }
 }
 
 fn find_failures(planned: [Control], tolerances: Tolerances) -> List<Failure> {

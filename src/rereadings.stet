@@ -1,0 +1,52 @@
+// A guess that some results were labeled with the wrong unit, and its effect on a control.
+import ./controls { Control, Tolerances }
+import ./ions { Balance, Term }
+import ./month { Measurement }
+import ./readings { Reading, Unit }
+
+// A wrong label may be on one row, on both fractions of a sample, or on a whole batch.
+pub type Scope = line(Int) | sample(Text) | batch(Text)
+
+pub data Rereading { substance: Text, scope: Scope, written: Unit, meant: Unit }
+
+// Returns the ways to give this result another unit, with the narrowest first.
+pub fn into_unit(measurement: Measurement, meant: Unit) -> List<Rereading> {
+  scopes: List<Scope> = [
+    :line(measurement.line),
+    :sample(measurement.sample.name),
+    :batch(measurement.batch.name),
+  ]
+  substance = measurement.substance.name
+  scopes.map(scope => Rereading { substance, scope, written: measurement.reading.unit, meant })
+}
+
+pub fn Rereading.covers(self, measurement: Measurement) -> Bool {
+  is_in_scope = match @scope {
+    :line(line) => measurement.line == line
+    :sample(name) => measurement.sample.name == name
+    :batch(name) => measurement.batch.name == name
+  }
+
+  is_in_scope and measurement.substance.name == @substance and measurement.reading.unit == @written
+}
+
+pub fn Rereading.passes(self, control: Control, tolerances: Tolerances) -> Bool {
+  not @apply_to_control(control).has_failed(tolerances)
+}
+
+fn Rereading.apply(self, measurement: Measurement) -> Measurement {
+  if not @covers(measurement) { return measurement }
+  Measurement { ..measurement, reading: Reading { ..measurement.reading, unit: @meant } }
+}
+
+fn Rereading.apply_to_control(self, control: Control) -> Control {
+  match control {
+    :balance(balance) => {
+      terms = balance.terms.map(term => Term { ..term, measurement: @apply(term.measurement) })
+      :balance(Balance { sample: balance.sample, terms })
+    }
+    :fractions(dissolved, total) => :fractions(@apply(dissolved), @apply(total))
+    :pair(original, duplicate) => :pair(@apply(original), @apply(duplicate))
+    :blank(_, _) | :holding_time(_) => control  // No unit changes these verdicts.
+  }
+}

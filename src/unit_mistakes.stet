@@ -1,0 +1,157 @@
+// Looks for a wrong unit behind each failed comparison. What it finds is only advice.
+import ./controls { Control, Tolerances }
+import ./month { Measurement }
+import ./rereadings { Rereading }
+
+// It's likely if nothing else explains a failure, and another result's size bears it out.
+pub data Mistake { rereading: Rereading, is_likely: Bool }
+
+// A rereading of the result on `line` that would mend a failed control.
+data Candidate { line: Int, rereading: Rereading, is_borne_out: Bool }
+
+// Two amounts that differ by this factor are nearer to being 1,000 times apart than to being equal.
+const telling_factor = 32
+
+// Returns at most one mistake for each result, by its line.
+pub fn find(
+  measurements: [Measurement],
+  planned: [Control],
+  tolerances: Tolerances,
+) -> Map<Int, Mistake> {
+  yardsticks = Yardsticks.of(measurements, planned)
+  by_failure = planned
+    .filter(control => control.has_failed(tolerances))
+    .map(control => find_candidates(control, yardsticks, tolerances))
+  proposed = Set.of(by_failure.flat_map(candidates => candidates.map(each => each.rereading)))
+  harmful = find_harmful(proposed, planned, tolerances)
+
+  var mistakes = Map<Int, Mistake>()
+  for candidates in by_failure {
+    best = best_of(candidates.filter(each => not harmful.has(each.rereading)))
+    for candidate in best {
+      is_likely = best.size == 1 and candidate.is_borne_out
+      if is_likely or not mistakes.has(candidate.line) {
+        mistakes[candidate.line] = Mistake { rereading: candidate.rereading, is_likely }
+      }
+    }
+  }
+
+  mistakes
+}
+
+// Prefers an explanation that's borne out, and then one that needs fewer labels to be wrong.
+fn best_of(candidates: [Candidate]) -> List<Candidate> {
+  best = candidates.map(rank).min() else return []
+  candidates.filter(candidate => rank(candidate) == best)
+}
+
+fn rank(candidate: Candidate) -> (Bool, Int) {
+  breadth = match candidate.rereading.scope {
+    :line(_) => 0
+    :sample(_) => 1
+    :batch(_) => 2
+  }
+
+  (not candidate.is_borne_out, breadth)
+}
+
+fn rereadings_of(measurement: Measurement) -> List<Rereading> {
+  measurement.reading.unit.neighbors().flat_map(unit => rereadings.into_unit(measurement, unit))
+}
+
+// Dividing by 1,000 would mend any dissolved amount that's a little over its total, and many a
+// balance by chance. So a rereading also has to bring the result nearer to its yardstick.
+fn find_candidates(
+  failed: Control,
+  yardsticks: Yardsticks,
+  tolerances: Tolerances,
+) -> List<Candidate> {
+  var candidates = List<Candidate>()
+  for measurement in failed.compares() {
+    // A large enough detection limit would excuse anything, so that it does is no evidence.
+    if not measurement.reading.is_detected { continue }
+    for rereading in rereadings_of(measurement) {
+      if not rereading.passes(failed, tolerances) { continue }
+      yardstick = yardsticks.find(measurement, rereading, failed)
+      if yardstick is some(other) and not moves_toward(rereading, measurement, other) { continue }
+      candidates.push(Candidate {
+        line: measurement.line,
+        rereading,
+        is_borne_out: yardstick?.reading.is_detected == true,
+      })
+    }
+  }
+
+  candidates
+}
+
+fn moves_toward(rereading: Rereading, measurement: Measurement, yardstick: Measurement) -> Bool {
+  written = measurement.reading.amount()
+  expected = yardstick.reading.amount()
+  if rereading.meant.nanograms > rereading.written.nanograms {
+    written * telling_factor <= expected
+  } else {
+    written >= expected * telling_factor
+  }
+}
+
+// Returns those of `proposed` that would make a control fail that now passes.
+fn find_harmful(
+  proposed: Set<Rereading>,
+  planned: [Control],
+  tolerances: Tolerances,
+) -> Set<Rereading> {
+  var harmful = Set<Rereading>()
+  for control in planned {
+    if control.has_failed(tolerances) { continue }
+    for rereading in control.compares().flat_map(rereadings_of) {
+      if proposed.has(rereading) and not rereading.passes(control, tolerances) {
+        harmful.add(rereading)
+      }
+    }
+  }
+
+  harmful
+}
+
+// Other results that show roughly how large a result should be.
+type Yardsticks {
+  total_by_dissolved_line: Map<Int, Measurement>,
+  rising_by_substance: Map<Text, List<Measurement>>,
+}
+
+fn Yardsticks.of(measurements: [Measurement], planned: [Control]) -> Yardsticks {
+  var totals = Map<Int, Measurement>()
+  for control in planned {
+    if control is :fractions(dissolved, total) { totals[dissolved.line] = total }
+  }
+
+  rising = measurements
+    .filter(each => each.sample.kind is not :blank)
+    .sorted_by(each => each.reading.amount())
+  Yardsticks {
+    total_by_dissolved_line: totals,
+    rising_by_substance: rising.group_by(each => each.substance.name),
+  }
+}
+
+// Returns the most closely related result that the rereading leaves alone.
+fn Yardsticks.find(
+  self,
+  measurement: Measurement,
+  rereading: Rereading,
+  failed: Control,
+) -> Measurement? {
+  if failed is :fractions(first, second) | :pair(first, second) {
+    return if first.line == measurement.line { second } else { first }
+  }
+
+  if @total_by_dissolved_line.get(measurement.line) is some(total) and not rereading.covers(total) {
+    return total
+  }
+
+  rising = try @rising_by_substance.get(measurement.substance.name)
+  middle = rising.size / 2
+  rising[middle..].first_where(other => not rereading.covers(other))
+    else rising[..middle].last_where(other => not rereading.covers(other))
+}

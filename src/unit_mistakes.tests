@@ -1,0 +1,74 @@
+import ./fixtures { sample_tables }
+import ./plans { Plan }
+
+// The first row is line 2.
+fn advice(rows: [Str]) -> Text {
+  given = sample_tables(rows.join("\n")).read()
+  find(given.measurements, Plan.of(given).controls, controls.defaults)
+    .map((line, mistake) => describe(line, mistake))
+    .sorted()
+    .join("; ")
+}
+
+fn describe(line: Int, mistake: Mistake) -> Text {
+  scope = match mistake.rereading.scope {
+    :line(_) => ""
+    :sample(_) => " in its sample"
+    :batch(_) => " in its batch"
+  }
+
+  "{line} {if mistake.is_likely { "is" } else { "may be" }} {mistake.rereading.meant.symbol}{scope}"
+}
+
+test "two results alone can't show which has the wrong unit" {
+  expect advice(["A,Zn,dissolved,40,mg/L,,B1", "A,Zn,total,42,ug/L,,B1"])
+    == "2 may be ug/L; 3 may be mg/L"
+}
+
+test "a duplicate settles it" {
+  expect advice(["A,Zn,dissolved,40,mg/L,,B1", "A,Zn,total,42,ug/L,,B1", "A2,Zn,total,44,ug/L,,B1"])
+    == "2 is ug/L"
+}
+
+test "a small excess isn't blamed on a unit" {
+  expect advice(["A,Zn,dissolved,44,ug/L,,B1", "A,Zn,total,{each("42", "<40")},ug/L,,B1"]) == ""
+}
+
+test "a pair that's 100 times apart isn't blamed on a unit" {
+  expect advice(["A,Zn,,1,ug/L,,B1", "A2,Zn,,100,ug/L,,B1"]) == ""
+}
+
+const balanced: List<Str> = ["W,Ca,,44,mg/L,,B2", "W,SO4,,100,mg/L,,B2"]
+
+test "a balance points to the ion whose unit would restore it" {
+  rows: List<Str> = ["A,Ca,,40,ug/L,,B1", "A,SO4,,96,mg/L,,B1"]
+  expect advice(rows + balanced) == "2 is mg/L"
+  expect advice(rows) == "2 may be mg/L; 3 may be ug/L"
+}
+
+test "an ion of ordinary size isn't blamed because dropping it would restore the balance" {
+  rows: List<Str> = [
+    "A,Ca,,40,mg/L,,B1", "A,Na,,23,mg/L,,B1", "A,SO4,,96,mg/L,,B1", "W,Na,,2,mg/L,,B2",
+  ]
+  expect advice(rows + balanced) == ""
+}
+
+test "both fractions of a sample may be mislabeled" {
+  rows: List<Str> = ["A,Ca,dissolved,40,ug/L,,B1", "A,Ca,total,41,ug/L,,B1", "A,SO4,,96,mg/L,,B1"]
+  expect advice(rows + balanced) == "2 is mg/L in its sample"
+}
+
+test "a whole batch may be mislabeled" {
+  rows: List<Str> = [
+    "A,Ca,,40,ug/L,,B1", "A2,Ca,,41,ug/L,,B1", "A,SO4,,96,mg/L,,B2", "A2,SO4,,96,mg/L,,B2",
+  ]
+  expect advice(rows + balanced) == "2 is mg/L in its batch; 3 is mg/L in its batch"
+}
+
+test "a detection limit isn't stretched to cover a gap in the balance" {
+  expect advice(["A,Ca,,20,mg/L,,B1", "A,SO4,,96,mg/L,,B1", "A,Na,,<1,mg/L,,B1"]) == ""
+}
+
+test "blanks and holding times say nothing about units" {
+  expect advice(["FB,CN,,5,mg/L,,B2", "A,CN,,5,ug/L,,B2"]) == ""
+}
