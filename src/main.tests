@@ -127,3 +127,21 @@ test "a reader that goes away ends the tool with 141" with scenarios {
     expect process.wait_for_exit(1m) == 141
   })
 }
+
+const example_constants: [u8] = embed "../example/constants.csv"
+const example_samples: [u8] = embed "../example/2027-01/samples.csv"
+const example_batches: [u8] = embed "../example/2027-01/batches.csv"
+const example_results: [u8] = embed "../example/2027-01/results.csv"
+const example_report: [u8] = embed "../example/report.txt"
+
+test "the example month gives the example report" with scenarios {
+  files: List<(Str, [u8])> = [
+    ("constants.csv", example_constants),
+    ("jan/samples.csv", example_samples),
+    ("jan/batches.csv", example_batches),
+    ("jan/results.csv", example_results),
+  ]
+  scenarios.run(main, autostart: false, files: files, () => {
+    expect run_command(check) == CommandResult { exit_code: 1, stdout: example_report.utf8_lossy() }
+  })
+}
