@@ -27,6 +27,11 @@ pub fn Review.of(month: Month, tolerances: Tolerances) -> Review {
 }
 
 fn find_failures(planned: [Control], tolerances: Tolerances) -> List<Failure> {
+  // **No failure is lost or made up.**
+  claim every control in planned {
+    control.has_failed(tolerances) == result.any(failure => failure.control == control)
+  }
+
   planned.filter(control => control.has_failed(tolerances)).map(control => Failure {
     control,
     lines: control.weakens(tolerances).map(each => each.line).sorted(),
