@@ -120,24 +120,33 @@ fn parse_minutes(text: Str) -> Minutes? {
 }
 
 fn read_samples(sheet: Sheet, edit times: TimeReader) -> Map<Text, Frozen<Sample>> {
-  var samples = Map<Text, Frozen<Sample>>(), originals = List<(Int, Text)>()
+  var samples = Map<Text, Frozen<Sample>>(), duplicates = List<(Int, Text, Text)>()
   sheet.each_row(["sample", "kind", "sampled_at", "duplicate_of", "ph"], row => {
     name = row.filled("sample")
     kind = read_kind(row)
     is_untimed = kind is :blank and row.cell("sampled_at").is_empty()
     sampled_at: Moment? = if is_untimed { none } else { times.read(row, "sampled_at") }
     add_new(edit samples, name, Sample { name, kind, sampled_at, ph: read_ph(row) })
-    if kind is :duplicate(original) { originals.push((row.line, original)) }
+    if kind is :duplicate(original) { duplicates.push((row.line, name, original)) }
   })
 
   // A duplicate may be listed before its original.
-  for (line, original) in originals {
-    if not (samples.get(original) is some(sample) and sample.kind is :stream) {
-      fail sheet.problem(line, "duplicate_of \"{original}\" must be a stream sample in this table")
-    }
+  for (line, name, original_name) in duplicates {
+    original = stream_named(samples, original_name) else fail sheet.problem(
+      line,
+      "duplicate_of \"{original_name}\" must be a stream sample in this table",
+    )
+
+    // The pH is often measured once for both bottles, and acid water won't balance without it.
+    samples[name].edit_value(duplicate => { duplicate.ph = duplicate.ph else original.ph })
   }
 
   samples
+}
+
+fn stream_named(samples: Map<Text, Frozen<Sample>>, name: Str) -> Frozen<Sample>? {
+  sample = try samples.get(name)
+  if sample.kind is :stream { sample } else { none }
 }
 
 fn read_kind(row: Row) -> Kind {

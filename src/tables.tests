@@ -99,3 +99,9 @@ test "times have offsets everywhere or nowhere" {
   given.samples.text = "sample,kind,sampled_at,duplicate_of,ph\nA,stream,2027-01-04T09:00Z,,"
   expect "{given.read().measurements[0].batch.analyzed_at}" == "2027-01-05T08:00:00.000Z"
 }
+
+test "a duplicate with no pH of its own has its original's" {
+  var given = sample_tables("X,Zn,,1,mg/L,,B1\nY,Zn,,1,mg/L,,B1")
+  given.samples.text += "\nX,duplicate,2027-01-04 09:00,Acid,\nY,duplicate,2027-01-04 09:00,Acid,4"
+  expect given.read().measurements.map(each => each.sample.ph) == [3, 4]
+}
