@@ -12,3 +12,15 @@
 4. Every result that a failed control weakens is listed with that cause, and no other result is listed.
 5. A unit mistake is suggested only if the other unit would mend a failed control and break none. It never changes a verdict.
 6. A table that can't be understood is refused, with its line. No row is skipped or guessed at.
+
+## Other rules
+- A number under its row's detection limit counts as below the limit. If a value such as `<0.05` and that column differ, the larger is the limit.
+- The balance uses an ion's dissolved result, or else its total. It needs measured ions of both signs, and blanks aren't balanced.
+- A duplicate with no pH has its original's.
+- Each of a duplicate's results is paired with the same substance and fraction in its original. It needn't repeat them all, and there's no extra allowance near the detection limit.
+- A contaminated blank is a failed control even if it weakens nothing.
+- A second result for one sample, substance and fraction is refused, except that a blank may be run in several batches. So is a month with no results, and a row that isn't a concentration, such as conductivity.
+- Names are matched exactly, apart from spaces around them, since Co isn't CO. Headings, units and keywords may be in any case.
+- Either all times have a UTC offset, or none do. Without offsets, a change of the clocks isn't seen. A date with no time is refused.
+- A suggested unit is 1,000 times larger or smaller, for a detected result, and may extend to that substance in the whole sample or batch. It has to bring the result nearer to a related one, if there is any: its partner in the control, its total, or a middling result for that substance. It's "likely" if a detected result bears it out and nothing explains the failure as simply, and otherwise "possible".
+- Checks that couldn't be made don't change the exit code.
