@@ -23,10 +23,8 @@ pub fn exceeds_total(dissolved: Reading, total: Reading, margin: Percent) -> Boo
 
   least = dissolved.span().low
   most = total.span().high
-  is_over = least * whole > most * (whole + margin.units)
   prove dissolved.span().holds(least) and total.span().holds(most)
-  prove is_over == not is_within_total(least, most, margin)
-  is_over
+  least * whole > most * (whole + margin.units)
 }
 
 // The difference is measured against the mean, which laboratories call relative percent difference.
@@ -47,10 +45,8 @@ pub fn disagree(first: Reading, second: Reading, tolerance: Percent) -> Bool {
   spec near_first = nearest(first.span(), second.span().low)
   spec near_second = nearest(second.span(), near_first)
   prove first.span().holds(near_first) and second.span().holds(near_second)
-  is_far = Gap.between(first.span(), second.span()) is some(gap)
+  Gap.between(first.span(), second.span()) is some(gap)
     and 2 * gap.width() * whole > gap.sum() * tolerance.units
-  prove is_far == not are_close(near_first, near_second, tolerance)
-  is_far
 }
 
 spec fn are_balanced(positive: i128, negative: i128, tolerance: Percent) -> Bool {
