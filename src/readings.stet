@@ -41,7 +41,18 @@ pub Reading is Shown {
 }
 
 // Returns the amount that was detected, or else the detection limit.
-pub fn Reading.amount(self) -> Amount { i128(@number.units) * @unit.nanograms }
+pub fn Reading.amount(self) -> Amount {
+  // **Units.** Each is 1,000 times the one before it.
+  claim result
+    == @number.units * match @unit {
+      :nanograms_per_liter => 1
+      :micrograms_per_liter => 1000
+      :milligrams_per_liter => 1000 * 1000
+      :grams_per_liter => 1000 * 1000 * 1000
+    }
+
+  i128(@number.units) * @unit.nanograms
+}
 
 pub fn Reading.span(self) -> Span {
   // **Detection limits.** A result below the limit is anything from zero to that limit.
@@ -58,10 +69,46 @@ pub table BadValue | expected: Str {
   no_limit         | "given with a detection limit above zero"
 }
 
+// The number in a value that doesn't say that it's below a limit.
+spec fn bare_number(value: Str) -> Number? {
+  if value.equals_no_case_ascii("ND") or value.starts_with("<") {
+    none
+  } else {
+    parse_number(value)
+  }
+}
+
+// The number in a value of any form, which is zero for "ND".
+spec fn written_number(value: Str) -> Number? {
+  if value.equals_no_case_ascii("ND") { return 0 }
+  if value.strip_prefix("<") is some(rest) {
+    parse_number(unicode.trim(rest))
+  } else {
+    parse_number(value)
+  }
+}
+
 // Reads a value such as "1.5", "<0.01" or "ND". The detection limit is in the same unit.
 pub fn Reading.parse(value: Str, unit: Unit, detection_limit: Number?) -> Reading {
   // **Under the limit.** No number below the stated detection limit counts as detected.
   claim if succeeds and detection_limit is some(stated) { result.number >= stated }
+
+  // A result is detected exactly when it's a bare number that reaches the limit.
+  spec stated_limit = detection_limit else 0
+  spec bare = bare_number(value)
+  claim if succeeds {
+    result.is_detected == (bare is some(number) and number >= stated_limit)
+  }
+
+  // It's read as the largest amount that its row allows, in the unit that its row gives.
+  spec written = written_number(value)
+  claim if succeeds {
+    written is some(number) and result.number == max(number, stated_limit) and result.unit == unit
+  }
+
+  // It's refused only if it has no number, or is said to be below a limit of zero.
+  claim succeeds
+    == (written is some(number) and (bare is not none or max(number, stated_limit) > 0))
 
   limit = detection_limit else 0
   if value.equals_no_case_ascii("ND") { return below(limit, unit) }
