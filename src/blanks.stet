@@ -11,6 +11,17 @@ pub fn is_contaminated(blank: Reading) -> Bool {
   blank.is_detected and blank.number > 0
 }
 
+// The rule for one result: a detected amount from a stream, of the blank's substance and in its
+// batch, that's at most `factor` times what was detected in the blank.
+pub spec fn weakens(blank: Measurement, other: Measurement, factor: Factor) -> Bool {
+  other.substance.name == blank.substance.name
+    and other.batch.name == blank.batch.name
+    and other.sample.kind is not :blank
+    and blank.reading.is_detected
+    and other.reading.is_detected
+    and 0 < other.reading.amount() <= blank.reading.amount() * factor
+}
+
 // Returns the results that the blank's contamination could be a large part of. Contamination only
 // adds, so it can't explain a result that's below the detection limit.
 pub fn weakened_by(blank: Measurement, others: [Measurement], factor: Factor) -> List<Measurement> {
@@ -30,6 +41,9 @@ pub fn weakened_by(blank: Measurement, others: [Measurement], factor: Factor) ->
       result.has(other)
     }
   }
+
+  // **The factor.** It weakens every result that the rule covers, and no other.
+  claim result == others.filter(other => weakens(blank, other, factor))
 
   ceiling = blank.reading.span().low * factor
   others.filter(
