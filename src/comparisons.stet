@@ -49,7 +49,7 @@ pub fn disagree(first: Reading, second: Reading, tolerance: Percent) -> Bool {
     and 2 * gap.width() * whole > gap.sum() * tolerance.units
 }
 
-spec fn are_balanced(positive: i128, negative: i128, tolerance: Percent) -> Bool {
+pub spec fn are_balanced(positive: i128, negative: i128, tolerance: Percent) -> Bool {
   (max(positive, negative) - min(positive, negative)) * 10_000
     <= (positive + negative) * tolerance.units
 }

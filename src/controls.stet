@@ -23,8 +23,7 @@ pub type Control =
 
 pub fn Control.has_failed(self, tolerances: Tolerances) -> Bool {
   match self {
-    :balance(balance) =>
-      comparisons.is_unbalanced(balance.positive(), balance.negative(), tolerances.balance)
+    :balance(balance) => balance.has_failed(tolerances.balance)
     :fractions(dissolved, total) =>
       comparisons.exceeds_total(dissolved.reading, total.reading, tolerances.dissolved)
     :pair(original, duplicate) =>
