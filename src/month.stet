@@ -35,3 +35,20 @@ pub data Month {
   samples: List<Frozen<Sample>>,
   measurements: List<Measurement>,
 }
+
+// No two results share a line, and a stream sample has one result for each substance and fraction.
+pub spec fn are_unambiguous(measurements: [Measurement]) -> Bool {
+  every a in measurements {
+    every b in measurements {
+      if a.line == b.line or are_same_analysis(a, b) { a == b }
+    }
+  }
+}
+
+pub spec fn are_same_analysis(a: Measurement, b: Measurement) -> Bool {
+  a.sample.kind is not :blank
+    and b.sample.kind is not :blank
+    and a.sample.name == b.sample.name
+    and a.substance.name == b.substance.name
+    and a.fraction == b.fraction
+}

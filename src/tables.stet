@@ -10,14 +10,29 @@ import ./sheets { BadRow, Row, Sheet }
 pub data Tables { constants: Sheet, samples: Sheet, batches: Sheet, results: Sheet }
 
 pub fn Tables.read(self) -> Month {
+  // **One result for each analysis.** A second one is refused, so neither can hide the other.
+  claim if succeeds { month.are_unambiguous(result.measurements) }
+
+  claim if succeeds { not result.measurements.is_empty() }
+
   var times = TimeReader {}
   substances = read_substances(@constants)
   samples = read_samples(@samples, edit times)
   batches = read_batches(@batches, edit times)
 
-  var measurements = List<Measurement>(), lines = Map<Slot, Int>()
+  var measurements = List<Measurement>(), lines = Map<Slot, Int>(), last_line = 0
   columns = ["sample", "substance", "fraction", "value", "unit", "detection_limit", "batch"]
   @results.each_row(columns, row => {
+    invariant month.are_unambiguous(measurements)
+    invariant every earlier in measurements {
+      earlier.line <= last_line and lines.has(Slot.of(earlier))
+    }
+
+    if row.line <= last_line {
+      panic("each row starts on a later line than the one before it")
+    }
+
+    last_line = row.line
     measurement = Measurement {
       line: row.line,
       sample: look_up(row, "sample", samples, @samples),
@@ -27,8 +42,7 @@ pub fn Tables.read(self) -> Month {
       reading: read_reading(row),
     }
 
-    first_line = lines.get_or_insert(Slot.of(measurement), row.line)
-    if first_line != row.line {
+    if lines.put(Slot.of(measurement), row.line) is some(first_line) {
       fail BadRow { message: "line {first_line} already has this sample, substance and fraction" }
     }
 
