@@ -8,7 +8,7 @@ pub type Percent = Hundredths where 0 <= it <= 200, "must be a percentage from 0
 // 100%, in the units of a Percent.
 const whole = 10_000
 
-spec fn is_within_total(dissolved: i128, total: i128, margin: Percent) -> Bool {
+pub spec fn is_within_total(dissolved: i128, total: i128, margin: Percent) -> Bool {
   (dissolved - total) * 10_000 <= total * margin.units
 }
 
@@ -28,7 +28,7 @@ pub fn exceeds_total(dissolved: Reading, total: Reading, margin: Percent) -> Boo
 }
 
 // The difference is measured against the mean, which laboratories call relative percent difference.
-spec fn are_close(a: i128, b: i128, tolerance: Percent) -> Bool {
+pub spec fn are_close(a: i128, b: i128, tolerance: Percent) -> Bool {
   2 * (max(a, b) - min(a, b)) * 10_000 <= (a + b) * tolerance.units
 }
 

@@ -21,7 +21,38 @@ pub type Control =
   | blank(blank: Measurement, run_with: Frozen<List<Measurement>>)
   | holding_time(Measurement)
 
+// The rule for each control: it's met if any values that its results allow would meet it.
+pub spec fn Control.can_be_met(self, tolerances: Tolerances) -> Bool {
+  match self {
+    :balance(balance) => any p: i128, n: i128 {
+      balance.allows_sums(p, n) and comparisons.are_balanced(p, n, tolerances.balance)
+    }
+    :fractions(dissolved, total) => any d: i128, t: i128 {
+      dissolved.reading.span().holds(d)
+        and total.reading.span().holds(t)
+        and comparisons.is_within_total(d, t, tolerances.dissolved)
+    }
+    :pair(original, duplicate) => any a: i128, b: i128 {
+      original.reading.span().holds(a)
+        and duplicate.reading.span().holds(b)
+        and comparisons.are_close(a, b, tolerances.duplicate)
+    }
+    :blank(blank, _) => blank.reading.span().holds(0)
+    :holding_time(measurement) => is_on_time(measurement)
+  }
+}
+
+spec fn is_on_time(measurement: Measurement) -> Bool {
+  sampled_at = measurement.sample.sampled_at else return true
+  held = measurement.batch.analyzed_at.micros() - sampled_at.micros()
+  held > -60_000_000
+    and if measurement.substance.holding_time is some(minutes) { held < (minutes + 1) * 60_000_000 }
+}
+
 pub fn Control.has_failed(self, tolerances: Tolerances) -> Bool {
+  // **Each control has its own rule and its own tolerance.**
+  claim result == not @can_be_met(tolerances)
+
   match self {
     :balance(balance) => balance.has_failed(tolerances.balance)
     :fractions(dissolved, total) =>
@@ -42,9 +73,25 @@ pub fn Control.compares(self) -> List<Measurement> {
   }
 }
 
+// The rule for which results are in doubt if this control has failed.
+pub spec fn Control.reaches(self, measurement: Measurement, tolerances: Tolerances) -> Bool {
+  match self {
+    :balance(balance) => any term in balance.terms { term.measurement == measurement }
+    :fractions(first, second) | :pair(first, second) =>
+      measurement == first or measurement == second
+    :blank(blank, run_with) =>
+      run_with.has(measurement) and blanks.weakens(blank, measurement, tolerances.blank_factor)
+    :holding_time(held) => measurement == held
+  }
+}
+
 // Returns the results that are in doubt if this control has failed. A comparison can't tell which
 // of its results is wrong, so it weakens them all.
 pub fn Control.weakens(self, tolerances: Tolerances) -> List<Measurement> {
+  claim every measurement: Measurement {
+    result.has(measurement) == @reaches(measurement, tolerances)
+  }
+
   match self {
     :balance(_) | :fractions(_, _) | :pair(_, _) => @compares()
     :blank(blank, run_with) => blanks.weakened_by(blank, run_with, tolerances.blank_factor)
