@@ -1,6 +1,6 @@
 // Runs a month's controls, and traces each failure to the results that it weakens.
 import ./controls { Control, Tolerances }
-import ./month { Measurement, Month }
+import ./month { Measurement, Month, are_unambiguous }
 import ./plans { Plan }
 import ./unit_mistakes { Mistake }
 
@@ -19,6 +19,8 @@ pub data Review {
 }
 
 pub fn Review.of(month: Month, tolerances: Tolerances) -> Review {
+  proved require are_unambiguous(month.measurements)
+
   plan = Plan.of(month)
   failures = find_failures(plan.controls, tolerances)
   doubts = find_doubts(month.measurements, failures)
