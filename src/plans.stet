@@ -1,5 +1,5 @@
 // Finds the controls that a month's results allow, and those that can't be run.
-import ./controls { Control }
+import ./controls { Control, Tolerances }
 import ./ions { Balance, Term }
 import ./month { Fraction, Measurement, Month, Sample, Substance, are_unambiguous }
 
@@ -93,6 +93,13 @@ spec fn result_for(sample: Str, substance: Str, fraction: Fraction, month: Month
       and each.substance.name == substance
       and each.fraction == fraction
   )
+}
+
+pub proof fn reaches_only_the_month(control: Control, month: Month, tolerances: Tolerances) {
+  require is_due(control, month)
+  claim every each: Measurement {
+    if control.reaches(each, tolerances) { month.measurements.has(each) }
+  }
 }
 
 spec fn key_of(measurement: Measurement) -> (Text, Text, Fraction) {

@@ -21,11 +21,63 @@ pub data Review {
 pub fn Review.of(month: Month, tolerances: Tolerances) -> Review {
   proved require are_unambiguous(month.measurements)
 
+  // **Failures.** They're exactly the controls that the month allows and its results can't meet.
+  claim every control: Control {
+    result.failures.any(failure => failure.control == control)
+      == (plans.is_due(control, month) and control.has_failed(tolerances))
+  }
+
+  // **Lines.** Each failure names the results that it weakens, and no other line.
+  claim every failure in result.failures {
+    every line: Int {
+      failure.lines.has(line) == any each in month.measurements {
+        each.line == line and failure.control.reaches(each, tolerances)
+      }
+    }
+  }
+
+  // **Doubts.** A result is listed with a failure as its cause exactly when that weakens it.
+  claim every each in month.measurements {
+    every at in 0..result.failures.size {
+      result.blames(each, at) == result.failures[at].control.reaches(each, tolerances)
+    }
+  }
+
+  // Whatever is listed is one of the month's results, and has a cause among the failures.
+  claim every doubt in result.doubts {
+    month.measurements.has(doubt.measurement)
+      and are_causes(doubt.causes, doubt.measurement.line, result.failures)
+  }
+
+  // **A blank's reach.** It never casts doubt on another substance, or on another batch.
+  claim every doubt in result.doubts {
+    every at in doubt.causes {
+      if result.failures.get(at) is some(failure) and failure.control is :blank(blank, _) {
+        doubt.measurement.substance.name == blank.substance.name
+          and doubt.measurement.batch.name == blank.batch.name
+      }
+    }
+  }
+
   plan = Plan.of(month)
   failures = find_failures(plan.controls, tolerances)
+  prove every failure in failures {
+    every each: Measurement {
+      if failure.control.reaches(each, tolerances) { month.measurements.has(each) }
+    }
+  } by {
+    plans.reaches_only_the_month(failure.control, month, tolerances)
+  }
+
   doubts = find_doubts(month.measurements, failures)
   mistakes_by_line = unit_mistakes.find(month.measurements, plan.controls, tolerances)
   Review { result_count: month.measurements.size, plan, failures, doubts, mistakes_by_line }
+}
+
+spec fn Review.blames(self, measurement: Measurement, failure_at: Int) -> Bool {
+  any doubt in @doubts {
+    doubt.measurement == measurement and doubt.causes.has(failure_at)
+  }
 }
 
 fn find_failures(planned: [Control], tolerances: Tolerances) -> List<Failure> {
@@ -34,10 +86,27 @@ fn find_failures(planned: [Control], tolerances: Tolerances) -> List<Failure> {
     control.has_failed(tolerances) == result.any(failure => failure.control == control)
   }
 
-  planned.filter(control => control.has_failed(tolerances)).map(control => Failure {
-    control,
-    lines: control.weakens(tolerances).map(each => each.line).sorted(),
-  })
+  claim every failure in result { planned.has(failure.control) }
+  claim every failure in result {
+    every line: Int {
+      failure.lines.has(line) == any each: Measurement {
+        each.line == line and failure.control.reaches(each, tolerances)
+      }
+    }
+  }
+
+  planned
+    .filter(control => control.has_failed(tolerances))
+    .map(control => Failure { control, lines: weakened_lines(control, tolerances) })
+}
+
+fn weakened_lines(control: Control, tolerances: Tolerances) -> List<Int> {
+  claim every line: Int {
+    result.has(line)
+      == any each: Measurement { each.line == line and control.reaches(each, tolerances) }
+  }
+
+  control.weakens(tolerances).map(each => each.line).sorted()
 }
 
 fn find_doubts(measurements: [Measurement], failures: [Failure]) -> List<Doubt> {
@@ -54,6 +123,8 @@ fn find_doubts(measurements: [Measurement], failures: [Failure]) -> List<Doubt> 
 
   // No result is listed without a cause, or blamed on a failure that doesn't weaken it.
   claim every doubt in result { are_causes(doubt.causes, doubt.measurement.line, failures) }
+
+  claim every doubt in result { measurements.has(doubt.measurement) }
 
   causes = causes_by_line(failures)
   measurements.filter_map(measurement => Doubt {
