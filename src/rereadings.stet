@@ -11,6 +11,10 @@ pub data Rereading { substance: Text, scope: Scope, written: Unit, meant: Unit }
 
 // Returns the ways to give this result another unit, with the narrowest first.
 pub fn into_unit(measurement: Measurement, meant: Unit) -> List<Rereading> {
+  claim every rereading: Rereading {
+    result.has(rereading) == (rereading.covers(measurement) and rereading.meant == meant)
+  }
+
   scopes: List<Scope> = [
     :line(measurement.line),
     :sample(measurement.sample.name),
@@ -31,6 +35,11 @@ pub fn Rereading.covers(self, measurement: Measurement) -> Bool {
 }
 
 pub fn Rereading.passes(self, control: Control, tolerances: Tolerances) -> Bool {
+  // It can't change the verdict of a control that compares none of the results that it covers.
+  claim if control.compares().all(each => not @covers(each)) {
+    result == not control.has_failed(tolerances)
+  }
+
   not @apply_to_control(control).has_failed(tolerances)
 }
 
@@ -40,6 +49,8 @@ fn Rereading.apply(self, measurement: Measurement) -> Measurement {
 }
 
 fn Rereading.apply_to_control(self, control: Control) -> Control {
+  claim if control.compares().all(each => not @covers(each)) { result == control }
+
   match control {
     :balance(balance) => {
       terms = balance.terms.map(term => Term { ..term, measurement: @apply(term.measurement) })

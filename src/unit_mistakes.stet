@@ -18,17 +18,74 @@ pub fn find(
   planned: [Control],
   tolerances: Tolerances,
 ) -> Map<Int, Mistake> {
-  yardsticks = Yardsticks.of(measurements, planned)
-  by_failure = planned
+  // **Advice on units.** It mends a control that failed, and breaks none that passed.
+  claim every line, mistake in result {
+    any control in planned {
+      control.has_failed(tolerances)
+        and mistake.rereading.passes(control, tolerances)
+        and is_about(mistake.rereading, line, control)
+    }
+  }
+
+  claim every _, mistake in result {
+    every control in planned {
+      control.has_failed(tolerances) or mistake.rereading.passes(control, tolerances)
+    }
+  }
+
+  by_failure = candidates_by_failure(planned, Yardsticks.of(measurements, planned), tolerances)
+  choose(by_failure, find_harmful(proposals(by_failure), planned, tolerances))
+}
+
+// It makes the detected result on `line`, which the control compares, 1,000 times larger or
+// smaller.
+spec fn is_about(rereading: Rereading, line: Int, control: Control) -> Bool {
+  is_one_step(rereading) and any each in control.compares() {
+    each.line == line and each.reading.is_detected and rereading.covers(each)
+  }
+}
+
+fn candidates_by_failure(
+  planned: [Control],
+  yardsticks: Yardsticks,
+  tolerances: Tolerances,
+) -> List<List<Candidate>> {
+  claim every candidates in result {
+    every each in candidates {
+      any control in planned {
+        control.has_failed(tolerances)
+          and each.rereading.passes(control, tolerances)
+          and is_about(each.rereading, each.line, control)
+      }
+    }
+  }
+
+  planned
     .filter(control => control.has_failed(tolerances))
     .map(control => find_candidates(control, yardsticks, tolerances))
-  proposed = Set.of(by_failure.flat_map(candidates => candidates.map(each => each.rereading)))
-  harmful = find_harmful(proposed, planned, tolerances)
+}
+
+fn proposals(by_failure: [List<Candidate>]) -> Set<Rereading> {
+  claim every rereading: Rereading {
+    result.has(rereading) == any candidates in by_failure {
+      any each in candidates { each.rereading == rereading }
+    }
+  }
+
+  Set.of(by_failure.flat_map(candidates => candidates.map(each => each.rereading)))
+}
+
+fn choose(by_failure: [List<Candidate>], harmful: Set<Rereading>) -> Map<Int, Mistake> {
+  claim are_harmless_candidates(result, by_failure, harmful)
 
   var mistakes = Map<Int, Mistake>()
   for candidates in by_failure {
+    invariant are_harmless_candidates(mistakes, by_failure, harmful)
+
     best = best_of(candidates.filter(each => not harmful.has(each.rereading)))
     for candidate in best {
+      invariant are_harmless_candidates(mistakes, by_failure, harmful)
+
       is_likely = best.size == 1 and candidate.is_borne_out
       if is_likely or not mistakes.has(candidate.line) {
         mistakes[candidate.line] = Mistake { rereading: candidate.rereading, is_likely }
@@ -39,8 +96,22 @@ pub fn find(
   mistakes
 }
 
+spec fn are_harmless_candidates(
+  mistakes: Map<Int, Mistake>,
+  by_failure: [List<Candidate>],
+  harmful: Set<Rereading>,
+) -> Bool {
+  every line, mistake in mistakes {
+    not harmful.has(mistake.rereading) and any candidates in by_failure {
+      any each in candidates { each.line == line and each.rereading == mistake.rereading }
+    }
+  }
+}
+
 // Prefers an explanation that's borne out, and then one that needs fewer labels to be wrong.
 fn best_of(candidates: [Candidate]) -> List<Candidate> {
+  claim every candidate in result { candidates.has(candidate) }
+
   best = candidates.map(rank).min() else return []
   candidates.filter(candidate => rank(candidate) == best)
 }
@@ -55,7 +126,16 @@ fn rank(candidate: Candidate) -> (Bool, Int) {
   (not candidate.is_borne_out, breadth)
 }
 
+spec fn is_one_step(rereading: Rereading) -> Bool {
+  rereading.meant.nanograms == rereading.written.nanograms * 1000
+    or rereading.written.nanograms == rereading.meant.nanograms * 1000
+}
+
 fn rereadings_of(measurement: Measurement) -> List<Rereading> {
+  claim every rereading: Rereading {
+    result.has(rereading) == (rereading.covers(measurement) and is_one_step(rereading))
+  }
+
   measurement.reading.unit.neighbors().flat_map(unit => rereadings.into_unit(measurement, unit))
 }
 
@@ -66,11 +146,23 @@ fn find_candidates(
   yardsticks: Yardsticks,
   tolerances: Tolerances,
 ) -> List<Candidate> {
+  claim every each in result {
+    is_about(each.rereading, each.line, failed) and each.rereading.passes(failed, tolerances)
+  }
+
   var candidates = List<Candidate>()
   for measurement in failed.compares() {
+    invariant every each in candidates {
+      is_about(each.rereading, each.line, failed) and each.rereading.passes(failed, tolerances)
+    }
+
     // A large enough detection limit would excuse anything, so that it does is no evidence.
     if not measurement.reading.is_detected { continue }
     for rereading in rereadings_of(measurement) {
+      invariant every each in candidates {
+        is_about(each.rereading, each.line, failed) and each.rereading.passes(failed, tolerances)
+      }
+
       if not rereading.passes(failed, tolerances) { continue }
       yardstick = yardsticks.find(measurement, rereading, failed)
       if yardstick is some(other) and not moves_toward(rereading, measurement, other) { continue }
@@ -101,10 +193,41 @@ fn find_harmful(
   planned: [Control],
   tolerances: Tolerances,
 ) -> Set<Rereading> {
+  proved require every rereading in proposed { is_one_step(rereading) }
+  claim every control in planned {
+    every rereading in proposed {
+      control.has_failed(tolerances)
+        or result.has(rereading)
+        or rereading.passes(control, tolerances)
+    }
+  }
+
   var harmful = Set<Rereading>()
-  for control in planned {
+  for at, control in planned {
+    invariant every done in planned[..at] {
+      every each in proposed {
+        done.has_failed(tolerances) or harmful.has(each) or each.passes(done, tolerances)
+      }
+    }
+
     if control.has_failed(tolerances) { continue }
-    for rereading in control.compares().flat_map(rereadings_of) {
+    touching = control.compares().flat_map(rereadings_of)
+    prove every each in proposed {
+      touching.has(each) or control.compares().all(compared => not each.covers(compared))
+    }
+
+    prove every each in proposed { touching.has(each) or each.passes(control, tolerances) }
+    for index, rereading in touching {
+      invariant every done in planned[..at] {
+        every each in proposed {
+          done.has_failed(tolerances) or harmful.has(each) or each.passes(done, tolerances)
+        }
+      }
+
+      invariant every each in touching[..index] {
+        not proposed.has(each) or harmful.has(each) or each.passes(control, tolerances)
+      }
+
       if proposed.has(rereading) and not rereading.passes(control, tolerances) {
         harmful.add(rereading)
       }
