@@ -1,4 +1,7 @@
 // Small tables that the tests share. The molar masses are rounded, to keep the sums easy to follow.
+import ./comparisons { Hundredths, Percent }
+import ./controls { Tolerances }
+import ./model { Limits, Share, World }
 import ./sheets { Sheet }
 import ./tables { Tables }
 
@@ -41,3 +44,23 @@ pub fn sample_tables(rows: Str) -> Tables {
     },
   }
 }
+
+pub fn tables_of(world: World) -> Tables {
+  Tables {
+    constants: Sheet { name: "constants.csv", text: world.constants() },
+    samples: Sheet { name: "samples.csv", text: world.samples() },
+    batches: Sheet { name: "batches.csv", text: model.batches },
+    results: Sheet { name: "results.csv", text: world.results() },
+  }
+}
+
+pub fn tolerances_of(limits: Limits) -> Tolerances {
+  Tolerances {
+    balance: percent(limits.balance),
+    dissolved: percent(limits.dissolved),
+    duplicate: percent(limits.duplicate),
+    blank_factor: limits.blank.times,
+  }
+}
+
+fn percent(share: Share) -> Percent { Hundredths.units(share.hundredths) }

@@ -1,19 +1,23 @@
-// A slow, plain version of the rules, for the fixtures' tables and the default tolerances. It calls
-// nothing of the program's.
+// A slow, plain version of the rules, and the small months that it's tried on. It calls nothing of
+// the program's.
 
-pub table Bottle | label: Str {
-  a              | "A"
-  a2             | "A2"
-  acid           | "Acid"
-  blank          | "FB"
+// `hydrogen` is in microequivalents. Acid2 has its original's pH, and A3 has its own.
+pub table Bottle | label: Str | kind: Str   | original: Str | ph: Str | hydrogen: Int {
+  a              | "A"        | "stream"    | ""            | ""      | 0
+  a2             | "A2"       | "duplicate" | "A"           | ""      | 0
+  a3             | "A3"       | "duplicate" | "A"           | "6"     | 1
+  acid2          | "Acid2"    | "duplicate" | "Acid"        | ""      | 1000
+  acid           | "Acid"     | "stream"    | ""            | "3"     | 1000
+  field_blank    | "FB"       | "blank"     | ""            | ""      | 0
+  lab_blank      | "LB"       | "blank"     | ""            | ""      | 0
 }
 
 // `weight` is the micrograms in one microequivalent, or 1 for a substance that has no charge.
-pub table Chemical | label: Str | sign: Int | weight: Int {
-  calcium          | "Ca"       | 1         | 20
-  sodium           | "Na"       | 1         | 23
-  sulfate          | "SO4"      | -1        | 48
-  cyanide          | "CN"       | 0         | 1
+pub table Chemical | label: Str | charge: Int | weight: Int | hours: Int? {
+  calcium          | "Ca"       | 2           | 20          | 4320
+  sodium           | "Na"       | 1           | 23          | none
+  sulfate          | "SO4"      | -2          | 48          | 48
+  cyanide          | "CN"       | 0           | 1           | 24
 }
 
 // With these, ties at each tolerance are common.
@@ -25,87 +29,283 @@ pub table Level | count: Int {
   twelve        | 12
 }
 
+// `seconds` is how long before batch B1 it was. B2 is a day after B1.
+pub table Sampling | time: Str             | seconds: Int {
+  a_day_before     | "2027-01-04 09:00"    | 86_400
+  seconds_earlier  | "2027-01-04 08:59:01" | 86_459
+  a_minute_earlier | "2027-01-04 08:59"    | 86_460
+  seconds_after    | "2027-01-05 09:00:59" | -59
+  a_minute_after   | "2027-01-05 09:01"    | -60
+}
+
+pub table Share | hundredths: Int {
+  ten           | 1000
+  twenty        | 2000
+  zero          | 0
+  under_twenty  | 1999
+  largest       | 20_000
+}
+
+pub table Factor | times: u32 {
+  ten            | 10
+  one            | 1
+  nine           | 9
+  thousand       | 1000
+}
+
+pub data Limits { balance: Share, dissolved: Share, duplicate: Share, blank: Factor }
+
+// The ways to write a result. `Entry.cells` has each, above and below the detection limit.
+pub type Style = plain | own_limit | low_limit | other
+
 pub data Entry {
   bottle: Bottle,
   chemical: Chemical,
   is_dissolved: Bool,
   level: Level,
   is_below_limit: Bool,
+  style: Style,
   is_milligrams: Bool,
   is_second_batch: Bool,
 }
 
-pub fn Entry.row(self) -> Text {
-  fraction = if @is_dissolved { "dissolved" } else { "total" }
-  value = "{if @is_below_limit { "<" } else { "" }}{@level.count * @chemical.weight}"
-  unit = if @is_milligrams { "mg/L" } else { "ug/L" }
-  "{@bottle.label},{@chemical.label},{fraction},{value},{unit},,B{if @is_second_batch { 2 } else { 1 }}"
+// The first entry is line 2 of the results.
+pub data World { entries: List<Entry>, times: [Sampling; 7], has_major_ions: Bool, limits: Limits }
+
+// A fixed number of rows keeps a month full enough for its results to meet, and a sparse one keeps
+// only a few of them.
+pub data Draw {
+  entries: [Entry; 48],
+  is_sparse: Bool,
+  times: [Sampling; 7],
+  has_major_ions: Bool,
+  limits: Limits,
 }
 
-pub fn without_repeats(entries: [Entry]) -> List<Entry> {
-  Map.of(entries, entry => ((entry.bottle, entry.chemical, entry.is_dissolved), entry)).values()
+pub fn World.of(draw: Draw) -> World {
+  slots = Map.of(draw.entries[..if draw.is_sparse { 12 } else { 48 }], entry => {
+    is_rerun = entry.is_blank() and entry.is_second_batch
+    ((entry.bottle, entry.chemical, entry.is_dissolved, is_rerun), entry)
+  })
+
+  World {
+    entries: slots.values(),
+    times: draw.times,
+    has_major_ions: draw.has_major_ions,
+    limits: draw.limits,
+  }
+}
+
+pub fn World.constants(self) -> Text {
+  rows = Chemical.all.map(chemical => {
+    major = if @is_major(chemical) { "yes" } else { "" }
+    held: Text = if chemical.hours is some(hours) { "{hours}h" } else { "" }
+    "{chemical.label},{chemical.weight * chemical.charge.abs()},{chemical.charge},{major},{held}\n"
+  })
+
+  "substance,molar_mass,charge,major,holding_time\n{rows.join("")}"
+}
+
+pub fn World.samples(self) -> Text {
+  rows = Bottle.all.map(bottle => {
+    time = if bottle is :lab_blank { "" } else { @times[Int(bottle)].time }
+    "{bottle.label},{bottle.kind},{time},{bottle.original},{bottle.ph}\n"
+  })
+
+  "sample,kind,sampled_at,duplicate_of,ph\n{rows.join("")}"
+}
+
+pub const batches = "batch,analyzed_at\nB1,2027-01-05 09:00\nB2,2027-01-06 09:00\n"
+
+pub fn World.results(self) -> Text {
+  rows = @entries.map(entry => {
+    (value, limit) = entry.cells()
+    unit = if entry.is_milligrams { "mg/L" } else { "ug/L" }
+    "{entry.bottle.label},{entry.chemical.label},{entry.fraction()},{value},{unit},{limit},{entry.batch()}\n"
+  })
+
+  "sample,substance,fraction,value,unit,detection_limit,batch\n{rows.join("")}"
+}
+
+// Returns the value and the detection limit.
+fn Entry.cells(self) -> (Text, Text) {
+  number = "{@level.count * @chemical.weight}"
+  match (@is_below_limit, @style) {
+    (false, :plain) => (number, "")
+    (false, :own_limit) => (number, number)
+    (false, :low_limit) => (number, "0.5")
+    (false, :other) => (if @is_zero() { "0" } else { number }, "")
+    (true, :plain) => ("<{number}", "")
+    (true, :own_limit) => ("ND", number)
+    (true, :low_limit) => ("<{number}", "0.5")
+    (true, :other) => (if @level is :one | :nine { "<0.5" } else { "0.5" }, number)
+  }
+}
+
+fn Entry.is_zero(self) -> Bool { not @is_below_limit and @style is :other and @level is :one }
+fn Entry.is_blank(self) -> Bool { @bottle.kind == "blank" }
+
+fn Entry.fraction(self) -> Str {
+  if @is_dissolved { "dissolved" } else { "total" }
+}
+
+fn Entry.batch(self) -> Str {
+  if @is_second_batch { "B2" } else { "B1" }
 }
 
 fn Entry.most(self) -> Int {
-  @level.count * if @is_milligrams { 1000 } else { 1 }
+  if @is_zero() {
+    0
+  } else {
+    @level.count * if @is_milligrams { 1000 } else { 1 }
+  }
 }
 
 fn Entry.least(self) -> Int {
   if @is_below_limit { 0 } else { @most() }
 }
 
-// Returns one word for each reason to doubt `entry`, in alphabetical order.
-pub fn causes(entry: Entry, entries: [Entry]) -> List<Text> {
-  var found = List<Text>()
-  if entry.bottle is :blank { return found }
-  if entry.chemical is :cyanide and entry.is_second_batch { found.push("holding") }
-  if is_summed(entry, entries) and is_unbalanced(entry.bottle, entries) { found.push("balance") }
+fn World.is_major(self, chemical: Chemical) -> Bool {
+  @has_major_ions and chemical is :calcium | :sulfate
+}
 
-  for other in entries {
-    if other.chemical != entry.chemical { continue }
-    if other.bottle is :blank
-        and other.is_second_batch == entry.is_second_batch
-        and not entry.is_below_limit
-        and entry.most() <= 10 * other.least() {
-      found.push("blank")
+// One control, with the title that it has if it fails and the lines that it then weakens.
+pub data Check { title: Text, has_failed: Bool, lines: List<Int> }
+
+pub fn World.checks(self) -> List<Check> {
+  var checks = Bottle.all.filter_map(bottle => @balance(bottle))
+  for entry in @entries {
+    if entry.bottle is not :lab_blank { checks.push(@holding_time(entry)) }
+    if entry.is_blank() { checks.push(@blank(entry)) }
+    for other in @entries {
+      if is_total_of(other, entry) { checks.push(@fractions(entry, other)) }
+      if is_original_of(other, entry) { checks.push(@pair(other, entry)) }
     }
-
-    if other.bottle == entry.bottle
-        and (is_over_total(entry, other) or is_over_total(other, entry)) {
-      found.push("fractions")
-    }
-
-    is_pair = (entry.bottle, other.bottle) is (:a, :a2) | (:a2, :a)
-    is_far = is_far_above(entry.least(), other.most()) or is_far_above(other.least(), entry.most())
-    if is_pair and other.is_dissolved == entry.is_dissolved and is_far { found.push("pair") }
   }
 
-  found.sorted()
+  checks
 }
 
-fn is_over_total(part: Entry, total: Entry) -> Bool {
-  part.is_dissolved and not total.is_dissolved and part.least() > total.most()
+fn World.check(self, title: Str, has_failed: Bool, weakened: [Entry]) -> Check {
+  lines = weakened.map(entry => 2 + (@entries.find(entry) else panic("it's one of the entries")))
+  Check { title, has_failed, lines: lines.sorted() }
 }
 
-// 11 and 9 are 20% of their mean apart, and 10% of their sum.
-fn is_far_above(a: Int, b: Int) -> Bool { 9 * a > 11 * b }
+fn World.holding_time(self, entry: Entry) -> Check {
+  seconds = @times[Int(entry.bottle)].seconds + if entry.is_second_batch { 86_400 } else { 0 }
+  is_late = entry.chemical.hours is some(hours) and seconds >= hours * 3600 + 60
+  @check("holding time not met", is_late or seconds <= -60, [entry])
+}
 
-fn is_summed(entry: Entry, entries: [Entry]) -> Bool {
-  has_dissolved = entries.any(
-    other => other.bottle == entry.bottle
-      and other.chemical == entry.chemical
-      and other.is_dissolved
+fn World.blank(self, blank: Entry) -> Check {
+  weakened = @entries.filter(
+    entry => not entry.is_blank()
+      and are_run_together(entry, blank)
+      and 0 < entry.least() <= @limits.blank.times * blank.least()
   )
-  entry.chemical.sign != 0 and entry.is_dissolved == has_dissolved
+  @check("contaminated blank", blank.least() > 0, weakened)
 }
 
-fn is_unbalanced(bottle: Bottle, entries: [Entry]) -> Bool {
-  summed = entries.filter(entry => entry.bottle == bottle and is_summed(entry, entries))
-  if summed.count(entry => entry.chemical is :calcium | :sulfate) < 2 { return false }
+fn are_run_together(a: Entry, b: Entry) -> Bool {
+  a.chemical == b.chemical and a.is_second_batch == b.is_second_batch
+}
 
-  hydrogen = if bottle is :acid { 1000 } else { 0 }
-  plus = summed.filter(entry => entry.chemical.sign > 0)
-  minus = summed.filter(entry => entry.chemical.sign < 0)
-  is_far_above(hydrogen + plus.sum(entry => entry.least()), minus.sum(entry => entry.most()))
-    or is_far_above(minus.sum(entry => entry.least()), hydrogen + plus.sum(entry => entry.most()))
+fn is_total_of(total: Entry, part: Entry) -> Bool {
+  total.bottle == part.bottle
+    and total.chemical == part.chemical
+    and part.is_dissolved
+    and not total.is_dissolved
+    and not part.is_blank()
+}
+
+fn World.fractions(self, part: Entry, total: Entry) -> Check {
+  is_over = (part.least() - total.most()) * 10_000 > total.most() * @limits.dissolved.hundredths
+  @check("dissolved above total", is_over, [part, total])
+}
+
+fn is_original_of(original: Entry, duplicate: Entry) -> Bool {
+  original.bottle.label == duplicate.bottle.original
+    and original.chemical == duplicate.chemical
+    and original.is_dissolved == duplicate.is_dissolved
+}
+
+fn World.pair(self, a: Entry, b: Entry) -> Check {
+  // A pair is measured against its mean, which is half of its sum.
+  is_far = is_far_above(a.least(), b.most(), @limits.duplicate, 2)
+    or is_far_above(b.least(), a.most(), @limits.duplicate, 2)
+  @check("paired samples disagree", is_far, [a, b])
+}
+
+fn is_far_above(a: Int, b: Int, share: Share, parts: Int) -> Bool {
+  (a - b) * parts * 10_000 > (a + b) * share.hundredths
+}
+
+fn World.summed(self, bottle: Bottle) -> List<Entry> {
+  @entries.filter(
+    entry => entry.bottle == bottle
+      and entry.chemical.charge != 0
+      and not @entries.any(other => is_total_of(entry, other))
+  )
+}
+
+fn World.missing_ions(self, bottle: Bottle) -> List<Chemical> {
+  summed = @summed(bottle)
+  Chemical.all.filter(each => @is_major(each) and not summed.any(entry => entry.chemical == each))
+}
+
+fn World.balance(self, bottle: Bottle) -> Check? {
+  summed = @summed(bottle)
+  plus = summed.filter(entry => entry.chemical.charge > 0)
+  minus = summed.filter(entry => entry.chemical.charge < 0)
+  if bottle.kind == "blank" or plus.is_empty() or minus.is_empty() { return none }
+  if not @missing_ions(bottle).is_empty() { return none }
+
+  least_plus = bottle.hydrogen + plus.sum(entry => entry.least())
+  most_plus = bottle.hydrogen + plus.sum(entry => entry.most())
+  is_far = is_far_above(least_plus, minus.sum(entry => entry.most()), @limits.balance, 1)
+    or is_far_above(minus.sum(entry => entry.least()), most_plus, @limits.balance, 1)
+  @check("ions out of balance", is_far, summed)
+}
+
+// Returns the lines of the report's "Not checked", in alphabetical order.
+pub fn World.not_checked(self) -> List<Text> {
+  var notes = Bottle.all.filter_map(bottle => @sample_note(bottle))
+  notes += ["B1", "B2"].filter_map(batch => @batch_note(batch))
+  for entry in @entries {
+    original = entry.bottle.original
+    if original != "" and not @entries.any(other => is_original_of(other, entry)) {
+      subject = "{entry.chemical.label} ({entry.fraction()}) in {entry.bottle.label}"
+      notes.push("{subject} has no result in {original} to pair with.")
+    }
+
+    if entry.chemical.hours is none and entry.bottle is not :lab_blank {
+      notes.push_unique("{entry.chemical.label} has no holding time.")
+    }
+  }
+
+  notes.sorted()
+}
+
+fn World.sample_note(self, bottle: Bottle) -> Text? {
+  if not @entries.any(entry => entry.bottle == bottle) { return "{bottle.label} has no results." }
+  if bottle.kind == "blank" or @balance(bottle) is not none { return none }
+
+  missing = @missing_ions(bottle).map(each => each.label).join(", ")
+  reason: Text = if missing == "" {
+    "which needs ions of both signs"
+  } else {
+    "since it lacks {missing}"
+  }
+
+  "{bottle.label} has no ion balance, {reason}."
+}
+
+fn World.batch_note(self, batch: Str) -> Text? {
+  var uncovered = List<Text>()
+  for entry in @entries {
+    has_blank = @entries.any(other => other.is_blank() and are_run_together(entry, other))
+    if entry.batch() == batch and not has_blank { uncovered.push_unique(entry.chemical.label) }
+  }
+
+  if uncovered.is_empty() { none } else { "Batch {batch} has no blank for {uncovered.join(", ")}." }
 }

@@ -1,5 +1,5 @@
-import ./fixtures { sample_tables }
-import ./model { Entry }
+import ./fixtures { sample_tables, tables_of }
+import ./model { Draw, World }
 
 fn review(rows: [Str]) -> Review {
   Review.of(sample_tables(rows.join("\n")).read(), controls.defaults)
@@ -111,31 +111,8 @@ test "with no major ions, a balance still needs both signs" {
   expect found.failures.is_empty() and found.plan.omissions.has(:one_sided("A"))
 }
 
-fn word_for(control: Control) -> Text {
-  match control {
-    :balance(_) => "balance"
-    :fractions(_, _) => "fractions"
-    :pair(_, _) => "pair"
-    :blank(_, _) => "blank"
-    :holding_time(_) => "holding"
-  }
-}
-
-// A fixed number of rows keeps each month full enough for its results to meet.
-test "each result has just the causes that a plain model gives it" (drawn: [Entry; 24]) {
-  entries = model.without_repeats(drawn)
-  given = sample_tables(entries.map(entry => entry.row()).join("\n")).read()
-  found = Review.of(given, controls.defaults)
-  for at, entry in entries {
-    causes = found.doubts
-      .filter(doubt => doubt.measurement.line == at + 2)
-      .flat_map(doubt => doubt.causes.map(cause => word_for(found.failures[cause].control)))
-    expect causes.sorted() == model.causes(entry, entries)
-  }
-}
-
-test "following any advice on units mends a control and breaks none" (drawn: [Entry; 24]) {
-  given = sample_tables(model.without_repeats(drawn).map(entry => entry.row()).join("\n")).read()
+test "following any advice on units mends a control and breaks none" (draw: Draw) {
+  given = tables_of(World.of(draw)).read()
   found = Review.of(given, controls.defaults)
   before = verdicts(given)
   for line, mistake in found.mistakes_by_line {
