@@ -1,5 +1,7 @@
-import ./fixtures { sample_tables, tables_of }
+import ./fixtures { sample_tables, tables_of, tolerances_of }
 import ./model { Draw, World }
+import ./readings { Unit }
+import ./rereadings { Rereading }
 
 fn review(rows: [Str]) -> Review {
   Review.of(sample_tables(rows.join("\n")).read(), controls.defaults)
@@ -113,24 +115,79 @@ test "with no major ions, a balance still needs both signs" {
 
 test "following any advice on units mends a control and breaks none" (draw: Draw) {
   given = tables_of(World.of(draw)).read()
-  found = Review.of(given, controls.defaults)
-  before = verdicts(given)
+  tolerances = tolerances_of(draw.limits)
+  found = Review.of(given, tolerances)
   for line, mistake in found.mistakes_by_line {
     expect found.doubts.any(doubt => doubt.measurement.line == line)
-
-    var mended = copy given
-    for edit measurement in mended.measurements {
-      if mistake.rereading.covers(measurement) {
-        measurement.reading.unit = mistake.rereading.meant
-      }
-    }
-
-    after = verdicts(mended)
-    expect after != before
-    for at, has_failed in after { expect before[at] or not has_failed }
+    expect only_mends(mistake.rereading, given, tolerances)
   }
 }
 
-fn verdicts(given: Month) -> List<Bool> {
-  Plan.of(given).controls.map(control => control.has_failed(controls.defaults))
+test "advice is given whenever one unit would reconcile two results, and break nothing" (
+  draw: Draw,
+) {
+  given = tables_of(World.of(draw)).read()
+  tolerances = tolerances_of(draw.limits)
+  found = Review.of(given, tolerances)
+  for failure in found.failures {
+    if failure.control is not :fractions(_, _) | :pair(_, _) { continue }
+    [small, large] = failure.control.compares().sorted_by(each => each.reading.amount())
+      else panic("it compares two results")
+    if not small.reading.is_detected or not large.reading.is_detected { continue }
+    if large.reading.amount() < 32 * small.reading.amount() { continue }
+
+    for (wrong, step) in [(small, 1), (large, -1)] {
+      written = wrong.reading.unit
+      meant = Unit.all[Int(written) + step]
+      rereading = Rereading {
+        substance: wrong.substance.name,
+        scope: :line(wrong.line),
+        written,
+        meant,
+      }
+
+      if rereading.passes(failure.control, tolerances)
+          and only_mends(rereading, given, tolerances) {
+        expect found.mistakes_by_line.has(wrong.line)
+      }
+    }
+  }
+}
+
+test "a wrong unit on any one result of a clean month is named, with the right one" {
+  tolerances = each(
+    controls.defaults,
+    Tolerances { balance: 0, dissolved: 0, duplicate: 0, blank_factor: 1 },
+    Tolerances { balance: 90, dissolved: 200, duplicate: 150, blank_factor: 1000 },
+  )
+  results: List<Str> = [
+    "Ca,dissolved,40,mg/L", "Ca,total,40,mg/L", "SO4,,96,mg/L", "Zn,dissolved,5,ug/L",
+    "Zn,total,5,ug/L",
+  ]
+  rows = ["A", "A2", "W"].flat_map(sample => results.map(row => "{sample},{row},,B1"))
+  var given = sample_tables(rows.join("\n")).read()
+  expect Review.of(given, tolerances).failures.is_empty()
+
+  // W has no duplicate, so some of its mistakes would fail no control.
+  at = each(0..10)
+  right = given.measurements[at].reading.unit
+  given.measurements[at].reading.unit = Unit.all[Int(right) + each(-1, 1)]
+  advice = Review.of(given, tolerances).mistakes_by_line.get(at + 2)
+  expect advice?.rereading.meant == right and advice?.rereading.scope == :line(at + 2)
+}
+
+// Relabels the month itself and plans it again, so as not to rely on `Rereading.passes`.
+fn only_mends(rereading: Rereading, given: Month, tolerances: Tolerances) -> Bool {
+  var mended = copy given
+  for edit measurement in mended.measurements {
+    if rereading.covers(measurement) { measurement.reading.unit = rereading.meant }
+  }
+
+  before = verdicts(given, tolerances)
+  after = verdicts(mended, tolerances)
+  after != before and every at, has_failed in after { before[at] or not has_failed }
+}
+
+fn verdicts(given: Month, tolerances: Tolerances) -> List<Bool> {
+  Plan.of(given).controls.map(control => control.has_failed(tolerances))
 }
