@@ -37,15 +37,12 @@ table Exit       | code: u8 {
 }
 
 fn read_sheet(folder: cli.File, name: Str) -> Sheet {
-  Sheet { name, text: io.read_text("{folder.path()}/{name}") }
+  Sheet.decode(name, io.read("{folder.path()}/{name}"))
 }
 
 fn read_tables(options: Options) -> Tables {
   Tables {
-    constants: Sheet {
-      name: options.constants.text(),
-      text: io.read_text(options.constants.path()),
-    },
+    constants: Sheet.decode(options.constants.text(), io.read(options.constants.path())),
     samples: read_sheet(options.month, "samples.csv"),
     batches: read_sheet(options.month, "batches.csv"),
     results: read_sheet(options.month, "results.csv"),

@@ -1,5 +1,5 @@
 // These tests run the real main on a simulated machine.
-import server/scenarios { CommandResult, run_command, start_command }
+import server/scenarios { CommandResult, run_command, start_command, write_file }
 import ./fixtures { sample_tables }
 
 const check = "jan --constants constants.csv"
@@ -117,6 +117,16 @@ test "bad input exits with 2 and prints no report" with scenarios {
 
     expect run_command("jan").exit_code == 2
     expect run_command("{check} --duplicate -1").stderr.contains("must be a percentage")
+  })
+}
+
+test "a table that isn't UTF-8 is refused with its line" with scenarios {
+  (path, name) = each(("constants.csv", "constants.csv"), ("jan/results.csv", "results.csv"))
+  latin1_micro: [u8; 1] = [0xb5]
+  with_results(["A,Zn,,1,mg/L,,B1"], () => {
+    write_file(path, concat(["heading\r\n\u{b5}g/L\r\n", latin1_micro, "g/L\r\n"]))
+    expect run_command(check)
+      == CommandResult { exit_code: 2, stderr: "waterqc: {name}, line 3: it isn't UTF-8 text\n" }
   })
 }
 

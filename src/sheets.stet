@@ -12,6 +12,16 @@ pub BadSheet is Shown {
   fn text(self) -> Text { "{@name}, line {@line}: {@message}" }
 }
 
+// A spreadsheet that isn't saved as UTF-8 is usually given away by one micro sign.
+pub fn Sheet.decode(name: Str, take bytes: List<u8>) -> Sheet {
+  if bytes.find_invalid_utf8() is some(at) {
+    line = 1 + bytes[..at].count(byte => byte == '\n')
+    fail BadSheet { name, line, message: "it isn't UTF-8 text" }
+  }
+
+  Sheet { name, text: bytes.into_text() else panic("no byte was invalid") }
+}
+
 pub type Row { pub readonly line: Int, reader: read csv.Reader }
 
 // The column has to be one of those that `each_row` was given.
