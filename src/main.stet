@@ -54,6 +54,21 @@ fn stop(exit: Exit, message: Str) -> u8 {
 }
 
 fn main() -> u8 {
+  // **Options.** Each one sets its own tolerance.
+  claim before Review.of(_, used) {
+    any cli.read<Options>(_, _, _, _, _) returned given {
+      used.balance == given.balance
+        and used.dissolved == given.dissolved
+        and used.duplicate == given.duplicate
+        and used.blank_factor == given.blank_factor
+    }
+  }
+
+  // **Exit code.** After a review, it's 0 only if no control failed, and 1 only if one did.
+  claim every Review.of(_, _) returned reviewed {
+    result == 3 or result == if reviewed.failures.is_empty() { 0 } else { 1 }
+  }
+
   options = cli.read<Options>("waterqc") catch e { return cli.report(e) }
   month = read_tables(options).read() catch e { return stop(:bad_input, "{e}") }
   tolerances = Tolerances {

@@ -15,6 +15,13 @@ pub fn Tables.read(self) -> Month {
 
   claim if succeeds { not result.measurements.is_empty() }
 
+  // A balance is planned from the samples and the substances, so none may be missing there.
+  claim if succeeds {
+    every each in result.measurements {
+      result.samples.has(each.sample) and result.substances.has(each.substance)
+    }
+  }
+
   var times = TimeReader {}
   substances = read_substances(@constants)
   samples = read_samples(@samples, edit times)
@@ -24,6 +31,10 @@ pub fn Tables.read(self) -> Month {
   columns = ["sample", "substance", "fraction", "value", "unit", "detection_limit", "batch"]
   @results.each_row(columns, row => {
     invariant month.are_unambiguous(measurements)
+    invariant every each in measurements {
+      samples.values().has(each.sample) and substances.values().has(each.substance)
+    }
+
     invariant every earlier in measurements {
       earlier.line <= last_line and lines.has(Slot.of(earlier))
     }
