@@ -1,5 +1,6 @@
-import ./fixtures { tables_of, tolerances_of }
+import ./fixtures { sample_tables, tables_of, tolerances_of }
 import ./model { Draw, World }
+import ./tables { Tables }
 
 // Returns the lines under a heading, without their indentation.
 fn lines_under(heading: Str, report: Str) -> List<Text> {
@@ -47,4 +48,44 @@ test "the report has just the failures, doubts and omissions of a plain model" (
     "\n{failed.size} of {checks.size.with_noun("control", "controls")} failed, "
       + "leaving {doubted.size} of {world.entries.size.with_noun("result", "results")} in doubt.\n"
   )
+}
+
+fn report_on(given: Tables) -> Text {
+  write(Review.of(given.read(), controls.defaults), controls.defaults)
+}
+
+test "advice says how sure it is, and how far it extends" {
+  balanced = "W,Ca,,44,mg/L,,B2\nW,SO4,,100,mg/L,,B2\nA,SO4,,96,mg/L,,B2"
+  (rows, expected) = each(
+    (
+      "A,Zn,dissolved,40,mg/L,,B1\nA,Zn,total,42,ug/L,,B1",
+      "Possible unit mistake: read it as 40 ug/L",
+    ),
+    (
+      "A,Ca,dissolved,40,ug/L,,B1\nA,Ca,total,41,ug/L,,B1\n{balanced}",
+      "Likely unit mistake: read it as 40 mg/L, and likewise the other Ca in A",
+    ),
+    (
+      "A,Ca,,40,ug/L,,B1\nA2,Ca,,41,ug/L,,B1\n{balanced}",
+      "Likely unit mistake: read it as 40 mg/L, and likewise all Ca given in ug/L in batch B1",
+    ),
+  )
+  expect lines_under("Doubtful results", report_on(sample_tables(rows)))[2] == expected
+}
+
+test "an analysis that's dated before its sampling says so" {
+  var given = sample_tables("A,Si,,1,mg/L,,B3")
+  given.batches.text += "\nB3,2027-01-04 08:59"
+  expect lines_under("Failed controls", report_on(given))[1]
+    == "Si (total) in A was analyzed 1 minute before sampling, so one of the times is wrong."
+}
+
+test "a name can't drive the terminal, or forge a line of the report" {
+  name = each("X\u{1b}[2J", "X\nFailed controls", "X\rY")
+  var given = sample_tables("A,Zn,,1,mg/L,,B1")
+  plain_size = report_on(given).lines().size
+  given.samples.text += "\n\"{name}\",blank,,,"
+  report = report_on(given)
+  expect report.lines().size == plain_size + 1
+  expect report.bytes.all(byte => byte >= ' ' or byte == '\n')
 }

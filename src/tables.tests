@@ -56,6 +56,10 @@ test "bad results are refused" {
     ("A,Cu,total,1,mg/kg,,B1", "unit \"mg/kg\" must be ng/L, ug/L, mg/L or g/L"),
     ("A,Cu,total,,mg/L,,B1", "value is empty"),
     ("A,Cu,total,ND,mg/L,,B1", "value \"ND\" must be given with a detection limit above zero"),
+    (
+      "A,Cu,total,1,mg/L,<5,B1",
+      "detection_limit \"<5\" must be a number from 0 to 9 billion with up to 9 decimal places",
+    ),
     ("A,Zn,,2,mg/L,,B2", "line 2 already has this sample, substance and fraction"),
   )
   expect refusal(() => { _ = sample_tables("A,Zn,total,1,mg/L,,B1\n{row}").read() })
@@ -69,6 +73,12 @@ test "a month with no results is refused" {
 
 test "a blank may be run in several batches" {
   expect sample_tables("FB,Zn,,<1,ug/L,,B1\nFB,Zn,,<1,ug/L,,B2").read().measurements.size == 2
+}
+
+test "a blank can't be run twice in one batch" {
+  expect refusal(() => {
+    _ = sample_tables("FB,Zn,,<1,ug/L,,B1\nFB,Zn,,9,ug/L,,B1").read()
+  }) == "results.csv, line 3: line 2 already has this sample, substance and fraction"
 }
 
 test "bad samples are refused" {
@@ -98,6 +108,10 @@ test "times have offsets everywhere or nowhere" {
 
   given.samples.text = "sample,kind,sampled_at,duplicate_of,ph\nA,stream,2027-01-04T09:00Z,,"
   expect "{given.read().measurements[0].batch.analyzed_at}" == "2027-01-05T08:00:00.000Z"
+
+  given.batches.text += "\nB2,2027-01-05 09:00"
+  expect refusal(() => { _ = given.read() })
+    .ends_with("with a UTC offset, like the times before it")
 }
 
 test "a duplicate with no pH of its own has its original's" {

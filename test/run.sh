@@ -32,6 +32,12 @@ printf 'batch,analyzed_at\nB1,2027-01-05 09:01\n' > jan/batches.csv
 expect_exit 1 "$PROGRAM" jan/ --constants constants.csv
 expect_text out 'analyzed 1,441 minutes after sampling'
 
+# A report that couldn't be written mustn't pass for a verdict.
+if [ -w /dev/full ]; then
+  expect_exit 3 sh -c '"$0" jan --constants constants.csv > /dev/full' "$PROGRAM"
+  expect_text err 'the report is incomplete'
+fi
+
 expect_exit 2 "$PROGRAM" missing --constants constants.csv
 expect_text err 'no such file or folder'
 
