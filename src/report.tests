@@ -24,6 +24,7 @@ test "the report has just the failures, doubts and omissions of a plain model" (
   var unmatched = copy failed, causes = List<(Int, Text)>()
   for entry in lines_under("Failed controls", report).chunks(3) {
     (name, some(heading)) = entry[0].cut(' ') else panic("a failure has a label and a title")
+    expect name == "F{failed.size - unmatched.size + 1}"
     at = unmatched.find_where(
       check => check.title == heading and words_for(check.lines) == entry[2]
     ) else panic("the model has no such failure as {entry}")
@@ -88,4 +89,12 @@ test "a name can't drive the terminal, or forge a line of the report" {
   report = report_on(given)
   expect report.lines().size == plain_size + 1
   expect report.bytes.all(byte => byte >= ' ' or byte == '\n')
+}
+
+test "a failure shows the tolerance that it was judged by" {
+  given = sample_tables("A,Ca,,40,mg/L,,B1\nA,SO4,,48,mg/L,,B1\nA2,Ca,,20,mg/L,,B1").read()
+  tolerances = Tolerances { ..controls.defaults, balance: 12.5, duplicate: 35 }
+  failures = lines_under("Failed controls", write(Review.of(given, tolerances), tolerances))
+  expect failures[1].ends_with("negative: 33.4% apart (limit 12.5%).")
+  expect failures[4].ends_with("in A2: 66.7% apart (limit 35%).")
 }

@@ -19,6 +19,10 @@ test "a dissolved amount over its total weakens both, and nothing else" {
   ]) == [2, 5]
 }
 
+test "by default, a dissolved amount has no margin over its total" {
+  expect doubted(["A,Zn,total,1,mg/L,,B1", "A,Zn,dissolved,1.000000001,mg/L,,B1"]) == [2, 3]
+}
+
 test "a duplicate is compared with the same fraction of its own original" {
   expect doubted([
     "A,Zn,total,5,mg/L,,B1",

@@ -34,6 +34,12 @@ test "a small excess isn't blamed on a unit" {
   expect advice(["A,Zn,dissolved,44,ug/L,,B1", "A,Zn,total,{each("42", "<40")},ug/L,,B1"]) == ""
 }
 
+test "a unit is blamed only if the other one brings the two results nearer" {
+  expect advice(["A,Zn,dissolved,31,ug/L,,B1", "A,Zn,total,1,ug/L,,B1"]) == ""
+  expect advice(["A,Zn,dissolved,32,ug/L,,B1", "A,Zn,total,1,ug/L,,B1"])
+    == "2 may be ng/L; 3 may be mg/L"
+}
+
 test "a pair that's 100 times apart isn't blamed on a unit" {
   expect advice(["A,Zn,,1,ug/L,,B1", "A2,Zn,,100,ug/L,,B1"]) == ""
 }
