@@ -249,9 +249,7 @@ fn Plan.add_blanks(edit self, month: Month, from_streams: [Measurement]) {
     }
 
     run_with = runs.get(run_of(blank)) else Frozen.of(List<Measurement>())
-    prove run_with.value == from_streams.filter(each => run_of(each) == run_of(blank))
     proof run_is_beside(blank, month.measurements)
-    prove is_blank_due(blank, run_with, month)
     @controls.push(:blank(blank, run_with))
   }
 

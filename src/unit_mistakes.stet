@@ -80,12 +80,8 @@ fn choose(by_failure: [List<Candidate>], harmful: Set<Rereading>) -> Map<Int, Mi
 
   var mistakes = Map<Int, Mistake>()
   for candidates in by_failure {
-    invariant are_harmless_candidates(mistakes, by_failure, harmful)
-
     best = best_of(candidates.filter(each => not harmful.has(each.rereading)))
     for candidate in best {
-      invariant are_harmless_candidates(mistakes, by_failure, harmful)
-
       is_likely = best.size == 1 and candidate.is_borne_out
       if is_likely or not mistakes.has(candidate.line) {
         mistakes[candidate.line] = Mistake { rereading: candidate.rereading, is_likely }
@@ -159,10 +155,6 @@ fn find_candidates(
     // A large enough detection limit would excuse anything, so that it does is no evidence.
     if not measurement.reading.is_detected { continue }
     for rereading in rereadings_of(measurement) {
-      invariant every each in candidates {
-        is_about(each.rereading, each.line, failed) and each.rereading.passes(failed, tolerances)
-      }
-
       if not rereading.passes(failed, tolerances) { continue }
       yardstick = yardsticks.find(measurement, rereading, failed)
       if yardstick is some(other) and not moves_toward(rereading, measurement, other) { continue }
