@@ -69,6 +69,9 @@ fn main() -> u8 {
     result == 3 or result == if reviewed.failures.is_empty() { 0 } else { 1 }
   }
 
+  // Apart from --help, it never gives a verdict without a review.
+  claim if result == 0 or result == 1 { cli.read<Options> failed _ or Review.of returned _ }
+
   options = cli.read<Options>("waterqc") catch e { return cli.report(e) }
   month = read_tables(options).read() catch e { return stop(:bad_input, "{e}") }
   tolerances = Tolerances {
