@@ -48,11 +48,23 @@ All four are comma-separated UTF-8, and the last three go in the month's folder.
 
 ## What's proved, and what's tested
 
-Proved, for all values:
-- A result that wasn't detected spans zero to its limit. A dissolved amount and its total, a pair, and the two sums of a balance fail exactly when every value in their ranges breaks the rule.
-- Each ion's charge is rounded outward, so that rounding can't fail a balance.
-- A blank counts as contaminated exactly when it can't be zero, and weakens no other substance or batch.
-- A result is late exactly when it's a whole minute or more over its limit.
-- Of the controls that are run, exactly those that fail are kept as failures. Each result that a failure names becomes a doubt with that cause, and no other does.
+**Proved,** for every month that's accepted and all tolerances:
+- **Values.** A result counts as detected exactly when it's a bare number that reaches its row's detection limit. `ND`, `<0.05` and a number under the limit span zero to the limit, or to the larger of two limits. Units convert exactly.
+- **Which controls run.** Every control that the month allows is run, and no other. No stream sample has two results for one substance and fraction, so neither can hide the other.
+- **Verdicts.** Each control is judged by its own tolerance, and fails exactly when no values in its results' ranges would pass. For a balance, that's proved from the sample's results, through both sums, to the verdict. Each ion's charge is rounded outward, by less than a picoequivalent per liter, so rounding never fails water that's in balance.
+- **Holding times.** A result fails exactly when it was analyzed a whole minute or more over its limit, or a whole minute or more before its sampling.
+- **Blanks.** A contaminated blank weakens exactly the stream and duplicate results for its substance in its batch that were detected, above zero and up to the factor times its amount. No review blames it for another substance or batch.
+- **Tracing.** A review's failures are exactly the controls that failed. Each names the lines of just the results that it weakens. Each of those is a doubt with that cause, and no other result is.
+- **Advice on units.** Each suggestion is 1,000 times larger or smaller, and is for a detected result in a failed control. Taken alone, it mends that control and breaks none that passed. Verdicts and doubts don't depend on it.
+- **The command.** Each option sets its own tolerance. Apart from `--help`, it exits with 0 only after a review in which no control failed, and with 1 only after one in which a control did.
 
-Only tested, by examples and in part against a plain model: reading the tables, finding which controls to run and which results each one names, adding up the charges and the pH's share, the advice on units, and the report's text. Arithmetic that isn't proved to fit is checked at run time, and a script tries the largest numbers. A million results take about 2 seconds and 400 MB.
+**Where the proofs stop.** They begin at the cells that were read, end before the report is worded, and cover only runs that don't panic. So these are only tested:
+- Reading the tables: which cell goes where, the digits of a number, units' names, times, a duplicate's pH, and that good tables are accepted and bad ones refused with their line.
+- The charge that a pH stands for. The proofs of a balance take it as given.
+- The "Not checked" list, that no control is counted twice, and the report's text.
+- That advice is given when it should be, whether it's "likely", and that it relabels just the results that its wording names.
+- The default tolerances.
+
+Besides examples, the tests compare the report's failures, doubts, "Not checked" list and counts with a plain model, on generated months with varied tolerances, times, duplicates, blanks and ways to write a limit. They also plant wrong units in a clean month, and expect each to be named.
+
+**Checked at run time:** that each result starts on a later line than the one before it, which tracing relies on, and arithmetic that isn't proved to fit. A script tries the largest numbers. A million results take about 2 seconds and 400 MB.
