@@ -62,7 +62,7 @@ All four are comma-separated UTF-8, and the last three go in the month's folder.
 - Reading the tables: which cell goes where, the digits of a number, units' names, times, a duplicate's pH, and that good tables are accepted and bad ones refused with their line.
 - The charge that a pH stands for. The proofs of a balance take it as given.
 - The "Not checked" list, that no control is counted twice, and the report's text.
-- That advice is given when it should be, whether it's "likely", and that it relabels just the results that its wording names.
+- That advice is given when it should be, whether it's "likely", and the relabeling by which a suggestion is tried, which its proof takes as given.
 - The default tolerances.
 
 Besides examples, the tests compare the report's failures, doubts, "Not checked" list and counts with a plain model, on generated months with varied tolerances, times, duplicates, blanks and ways to write a limit. They also plant wrong units in a clean month, and expect each to be named.
