@@ -30,6 +30,15 @@ test "a duplicate settles it" {
     == "2 is ug/L"
 }
 
+test "a pair that's apart in both fractions can't show which sample has the wrong unit" {
+  rows: List<Str> = [
+    "A,Zn,dissolved,5,mg/L,,B1", "A,Zn,total,6,mg/L,,B1",
+    "A2,Zn,dissolved,5,ug/L,,B1", "A2,Zn,total,6,ug/L,,B1",
+  ]
+  expect advice(rows)
+    == "2 may be ug/L; 3 may be ug/L in its sample; 4 may be mg/L in its sample; 5 may be mg/L"
+}
+
 test "a small excess isn't blamed on a unit" {
   expect advice(["A,Zn,dissolved,44,ug/L,,B1", "A,Zn,total,{each("42", "<40")},ug/L,,B1"]) == ""
 }
