@@ -1,0 +1,90 @@
+// Plants a wrong unit in a month that's otherwise clean, so that the right advice is known.
+import ./controls
+import ./fixtures { sample_tables }
+import ./month { Measurement, Month }
+import ./readings { Unit }
+import ./reviews { Review }
+
+table Fractions | names: List<Str> {
+  both          | ["dissolved", "total"]
+  dissolved     | ["dissolved"]
+  total         | ["total"]
+}
+
+type Reach = line | sample | batch
+type Size1To9 = Int where 1 <= it <= 9
+
+// One stream's water, which its duplicate shares. Each size is in milliequivalents per liter.
+data Stream { calcium: Size1To9, sodium: Size1To9, has_duplicate: Bool, is_second_batch: [Bool; 2] }
+
+data Planting {
+  streams: [Stream; 3],
+  fractions: [Fractions; 3],
+  target: u8,
+  reach: Reach,
+  is_too_large: Bool,
+}
+
+fn Planting.clean_month(self) -> Month {
+  var samples = "sample,kind,sampled_at,duplicate_of,ph", rows = ""
+  for site, stream in @streams {
+    for bottle in 0..if stream.has_duplicate { 2 } else { 1 } {
+      name = "S{site}-{bottle}"
+      samples += if bottle == 0 {
+        "\n{name},stream,2027-01-04 09:00,,"
+      } else {
+        "\n{name},duplicate,2027-01-04 09:00,S{site}-0,"
+      }
+
+      batch = if stream.is_second_batch[bottle] { "B2" } else { "B1" }
+      rows += "{name},SO4,,{48 * (stream.calcium + stream.sodium)},mg/L,,{batch}\n"
+      metals = [
+        ("Ca", 20 * stream.calcium, "mg/L"),
+        ("Na", 23 * stream.sodium, "mg/L"),
+        ("Zn", 5, "ug/L"),
+      ]
+      for at, (metal, value, unit) in metals {
+        for fraction in @fractions[at].names {
+          rows += "{name},{metal},{fraction},{value},{unit},,{batch}\n"
+        }
+      }
+    }
+  }
+
+  var given = sample_tables(rows)
+  given.samples.text = samples
+  given.read()
+}
+
+fn Planting.is_mislabeled(self, measurement: Measurement, clean: Month) -> Bool {
+  target = clean.measurements[@target % clean.measurements.size]
+  measurement.substance == target.substance and match @reach {
+    :line => measurement.line == target.line
+    :sample => measurement.sample == target.sample
+    :batch => measurement.batch == target.batch
+  }
+}
+
+test "one wrong label never makes a right result a likely mistake" (planting: Planting) {
+  clean = planting.clean_month()
+  expect Review.of(clean, controls.defaults).failures.is_empty()
+
+  var given = copy clean
+  for edit measurement in given.measurements {
+    if not planting.is_mislabeled(measurement, clean) { continue }
+    step = if planting.is_too_large { 1 } else { -1 }
+    measurement.reading.unit = Unit.all[Int(measurement.reading.unit) + step]
+  }
+
+  found = Review.of(given, controls.defaults)
+  var is_named = false
+  for right in clean.measurements {
+    mistake = found.mistakes_by_line.get(right.line) else continue
+    is_right = mistake.rereading.meant == right.reading.unit
+    expect is_right or not mistake.is_likely
+    is_named = is_named or is_right
+  }
+
+  // Silence would meet that too, so the true mistake has to be among the suggestions.
+  expect is_named or found.failures.is_empty()
+}
