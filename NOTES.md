@@ -23,5 +23,6 @@
 - Names are matched exactly, apart from spaces around them, since Co isn't CO. Headings, units and keywords may be in any case.
 - Two columns with the same heading are refused, even if neither is used.
 - Either all times have a UTC offset, or none do. Without offsets, a change of the clocks isn't seen. A date with no time is refused.
-- A suggested unit is 1,000 times larger or smaller, for a detected result, and may extend to that substance in the whole sample or batch. It has to bring the result nearer to a related one, if there is any: its partner in the control, its total, or a middling result for that substance. It's "likely" if a detected result bears it out and nothing explains the failure as simply, and otherwise "possible". Each suggestion is judged alone, so two of them may be alternatives.
+- A suggested unit is 1,000 times larger or smaller, for a detected result, and may extend to that substance in the whole sample or batch. It has to bring the result nearer to a related one, if there is any: its partner in the control, its total, or a middling result for that substance.
+- A suggestion is "likely" if a detected result bears it out, and blaming another result would neither take as few wrong labels nor explain more failures. Otherwise it's "possible". Each is judged alone, so two of them may be alternatives.
 - Checks that couldn't be made don't change the exit code.

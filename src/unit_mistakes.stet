@@ -78,9 +78,10 @@ fn proposals(by_failure: [List<Candidate>]) -> Set<Rereading> {
 fn choose(by_failure: [List<Candidate>], harmful: Set<Rereading>) -> Map<Int, Mistake> {
   claim are_harmless_candidates(result, by_failure, harmful)
 
+  mended = count_mended(by_failure)
   var mistakes = Map<Int, Mistake>()
   for candidates in by_failure {
-    best = best_of(candidates.filter(each => not harmful.has(each.rereading)))
+    best = best_of(candidates.filter(each => not harmful.has(each.rereading)), mended)
     for candidate in best {
       is_likely = best.size == 1 and candidate.is_borne_out
       if is_likely or not mistakes.has(candidate.line) {
@@ -104,22 +105,44 @@ spec fn are_harmless_candidates(
   }
 }
 
-// Prefers an explanation that's borne out, and then one that needs fewer labels to be wrong.
-fn best_of(candidates: [Candidate]) -> List<Candidate> {
-  claim every candidate in result { candidates.has(candidate) }
+// Returns how many failures each rereading explains.
+fn count_mended(by_failure: [List<Candidate>]) -> Map<Rereading, Int> {
+  var counts = Map<Rereading, Int>()
+  for candidates in by_failure {
+    for candidate in candidates { counts.increment(candidate.rereading) }
+  }
 
-  best = candidates.map(rank).min() else return []
-  candidates.filter(candidate => rank(candidate) == best)
+  counts
 }
 
-fn rank(candidate: Candidate) -> (Bool, Int) {
-  breadth = match candidate.rereading.scope {
+// Prefers an explanation that's borne out. Of those, one may be simplest because it needs the
+// fewest labels to be wrong, and another because it explains the most failures. If they blame
+// different results, neither rules the other out.
+fn best_of(candidates: [Candidate], mended: Map<Rereading, Int>) -> List<Candidate> {
+  claim every candidate in result { candidates.has(candidate) }
+
+  narrowest = least_by(candidates, each => (not each.is_borne_out, breadth(each)))
+  fullest =
+    least_by(candidates, each => (not each.is_borne_out, -mended[each.rereading], breadth(each)))
+  narrowest + fullest.filter(rival => narrowest.all(each => each.line != rival.line))
+}
+
+fn least_by<K: Ordered + Plain>(
+  candidates: [Candidate],
+  rank: fn(Candidate) -> K,
+) -> List<Candidate> {
+  claim every candidate in result { candidates.has(candidate) }
+
+  least = candidates.map(rank).min() else return []
+  candidates.filter(candidate => rank(candidate) == least)
+}
+
+fn breadth(candidate: Candidate) -> Int {
+  match candidate.rereading.scope {
     :line(_) => 0
     :sample(_) => 1
     :batch(_) => 2
   }
-
-  (not candidate.is_borne_out, breadth)
 }
 
 spec fn is_one_step(rereading: Rereading) -> Bool {
