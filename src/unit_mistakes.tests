@@ -68,6 +68,11 @@ test "an ion of ordinary size isn't blamed because dropping it would restore the
   expect advice(rows + balanced) == ""
 }
 
+test "a zero elsewhere doesn't make an ordinary amount a likely mistake" {
+  rows: List<Str> = ["A,Ca,,40,mg/L,,B1", "A,Na,,23,mg/L,,B1", "A,SO4,,96,mg/L,,B1"]
+  expect advice(rows + balanced + ["W,Na,,0,mg/L,,B2"]) == "3 may be ug/L"
+}
+
 test "both fractions of a sample may be mislabeled" {
   rows: List<Str> = ["A,Ca,dissolved,40,ug/L,,B1", "A,Ca,total,41,ug/L,,B1", "A,SO4,,96,mg/L,,B1"]
   expect advice(rows + balanced) == "2 is mg/L in its sample"
