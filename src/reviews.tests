@@ -158,6 +158,22 @@ test "advice is given whenever one unit would reconcile two results, and break n
   }
 }
 
+test "results that may be zero never bear out a unit mistake" (draw: Draw, is_detected: Bool) {
+  given = tables_of(World.of(draw)).read()
+  tolerances = tolerances_of(draw.limits)
+  for line, mistake in Review.of(given, tolerances).mistakes_by_line {
+    var bare = copy given
+    for edit other in bare.measurements {
+      if other.substance.name == mistake.rereading.substance and other.line != line {
+        other.reading.is_detected = is_detected
+        if is_detected { other.reading.number = 0 }
+      }
+    }
+
+    expect Review.of(bare, tolerances).mistakes_by_line.get(line)?.is_likely != true
+  }
+}
+
 test "a wrong unit on any one result of a clean month is named, with the right one" {
   tolerances = each(
     controls.defaults,
