@@ -24,5 +24,5 @@
 - Two columns with the same heading are refused, even if neither is used.
 - Either all times have a UTC offset, or none do. Without offsets, a change of the clocks isn't seen. A date with no time is refused.
 - A suggested unit is 1,000 times larger or smaller, for a detected result, and may extend to that substance in the whole sample or batch. It has to bring the result nearer to a related one, if there is any: its partner in the control, its total, or a middling result for that substance.
-- A suggestion is "likely" if a detected result bears it out, and blaming another result would neither take as few wrong labels nor explain more failures. Otherwise it's "possible". Each is judged alone, so two of them may be alternatives.
+- A suggestion is "likely" if a detected result above zero bears it out, and blaming another result would neither take as few wrong labels nor explain more failures. Otherwise it's "possible". Each is judged alone, so two of them may be alternatives.
 - Checks that couldn't be made don't change the exit code.

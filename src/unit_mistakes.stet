@@ -184,7 +184,7 @@ fn find_candidates(
       candidates.push(Candidate {
         line: measurement.line,
         rereading,
-        is_borne_out: yardstick?.reading.is_detected == true,
+        is_borne_out: yardstick is some(other) and other.reading.span().low > 0,
       })
     }
   }
