@@ -22,6 +22,11 @@ test "constants give each substance its ion and its holding time" {
   ]
 }
 
+test "a holding time's unit may be in capitals" {
+  substances = read_substances(constants("Ca,,,,180D\nNO3,,,,48 H\nSi,,,,15Min")).values()
+  expect substances.map(each => each.holding_time) == [259_200, 2880, 15]
+}
+
 test "bad constants are refused" {
   (row, message) = each(
     ("Ca,40,2,,", "\"Ca\" is listed twice"),
