@@ -55,6 +55,16 @@ fn report_on(given: Tables) -> Text {
   write(Review.of(given.read(), controls.defaults), controls.defaults)
 }
 
+test "tables in capitals give the same report" (draw: Draw) {
+  given = tables_of(World.of(draw))
+  var capitals = copy given
+  capitals.constants.text = given.constants.text.upper_ascii()
+  capitals.samples.text = given.samples.text.upper_ascii()
+  capitals.batches.text = given.batches.text.upper_ascii()
+  capitals.results.text = given.results.text.upper_ascii()
+  expect report_on(capitals).upper_ascii() == report_on(given).upper_ascii()
+}
+
 test "advice says how sure it is, and how far it extends" {
   balanced = "W,Ca,,44,mg/L,,B2\nW,SO4,,100,mg/L,,B2\nA,SO4,,96,mg/L,,B2"
   (rows, expected) = each(
