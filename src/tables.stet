@@ -133,7 +133,7 @@ table Period | suffix: Str | minutes: Int {
 
 fn read_holding_time(row: Row) -> Minutes? {
   if row.cell("holding_time").is_empty() { return none }
-  minutes = parse_minutes(row.cell("holding_time"))
+  minutes = parse_minutes(row.cell("holding_time").lower_ascii())
     else fail row.misfit("holding_time", "a whole number of min, h or d, such as 48h")
   minutes
 }
