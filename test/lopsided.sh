@@ -1,0 +1,44 @@
+#!/bin/sh
+# Runs months in which very many results share one thing, and every sample has a failed control.
+# Each takes a second or two, and would take minutes if the work grew with the square of the results.
+set -eu
+
+samples=150000
+mkdir month
+cat > constants.csv <<END
+substance,molar_mass,charge,major,holding_time
+Ca,40,+2,yes,48h
+SO4,96,-2,yes,48h
+END
+
+# Prints its argument once for each sample, with the sample's number in place of each #.
+for_each_sample() {
+  awk -v samples="$samples" -v row="$1" 'BEGIN {
+    count = split(row, parts, "#")
+    for (s = 1; s <= samples; s++) {
+      for (at = 1; at < count; at++) printf "%s%d", parts[at], s
+      print parts[count]
+    }
+  }'
+}
+
+# Each of these takes its table's rows from standard input.
+write_samples() { { echo sample,kind,sampled_at,duplicate_of,ph; cat; } > month/samples.csv; }
+write_batches() { { echo batch,analyzed_at; cat; } > month/batches.csv; }
+write_results() {
+  { echo sample,substance,fraction,value,unit,detection_limit,batch; cat; } > month/results.csv
+}
+
+# Expects the report in good time, with a line like $2 for every sample.
+expect_prompt() {
+  code=0
+  timeout 30 "$PROGRAM" month --constants constants.csv > out || code=$?
+  test "$code" = 1 || { echo "$1: exit code $code (124 is a timeout)"; exit 1; }
+  found=$(grep -cF -- "$2" out || true)
+  test "$found" = "$samples" || { echo "$1: $found lines have '$2'"; exit 1; }
+}
+
+for_each_sample 'S#,stream,2027-01-04 09:00,,' | write_samples
+echo 'B,2027-01-05 09:00' | write_batches
+for_each_sample 'S#,Ca,,40,ug/L,,B\nS#,SO4,,96,mg/L,,B' | write_results
+expect_prompt 'one mislabeled batch' 'read it as 40 mg/L, and likewise all Ca'
