@@ -42,3 +42,24 @@ for_each_sample 'S#,stream,2027-01-04 09:00,,' | write_samples
 echo 'B,2027-01-05 09:00' | write_batches
 for_each_sample 'S#,Ca,,40,ug/L,,B\nS#,SO4,,96,mg/L,,B' | write_results
 expect_prompt 'one mislabeled batch' 'read it as 40 mg/L, and likewise all Ca'
+
+for_each_sample 'S#,Ca,dissolved,40,mg/L,,B\nS#,Ca,total,41,ug/L,,B' | write_results
+expect_prompt 'every total mislabeled' 'read it as 41 mg/L'
+
+for_each_sample 'B#,2027-01-05 09:00' | write_batches
+for_each_sample 'S#,Ca,,40,mg/L,,B#\nS#,SO4,,48,mg/L,,B#' | write_results
+expect_prompt 'a batch for each sample' '33.4% apart'
+
+echo 'B,2027-01-07 09:00' | write_batches
+for_each_sample 'S#,Ca,,40,mg/L,,B' | write_results
+expect_prompt 'one late batch' 'Cause: holding time not met'
+
+echo 'B,2027-01-05 09:00' | write_batches
+echo 'F,blank,,,' >> month/samples.csv
+echo 'F,Ca,,5,mg/L,,B' >> month/results.csv
+expect_prompt 'one contaminated blank' 'Cause: contaminated blank'
+
+{ echo 'A,stream,2027-01-04 09:00,,'; for_each_sample 'S#,duplicate,2027-01-04 09:00,A,'; } \
+  | write_samples
+{ echo 'A,Ca,,40,ug/L,,B'; for_each_sample 'S#,Ca,,40,mg/L,,B'; } | write_results
+expect_prompt 'one original of every sample' '199.7% apart'
