@@ -255,7 +255,24 @@ fn find_harmful(
 // Other results that show roughly how large a result should be.
 type Yardsticks {
   total_by_dissolved_line: Map<Int, Measurement>,
-  rising_by_substance: Map<Text, List<Measurement>>,
+  middling_by_substance: Map<Text, Middling>,
+}
+
+// A substance's median result. For each rereading that would change it, `stand_ins` has the next
+// result that's left alone, if any. That's found just once, since a batch may be most of a month.
+data Middling { median: Measurement, stand_ins: Map<Rereading, Measurement> }
+
+fn Middling.of(results: [Measurement]) -> Middling {
+  rising = results.sorted_by(each => each.reading.amount())
+  middle = rising.size / 2
+  var stand_ins = Map<Rereading, Measurement>()
+  for rereading in rereadings_of(rising[middle]) {
+    stand_in = rising[middle..].first_where(other => not rereading.covers(other))
+      else rising[..middle].last_where(other => not rereading.covers(other))
+    if stand_in is some(other) { stand_ins[rereading] = other }
+  }
+
+  Middling { median: rising[middle], stand_ins }
 }
 
 fn Yardsticks.of(measurements: [Measurement], planned: [Control]) -> Yardsticks {
@@ -264,13 +281,13 @@ fn Yardsticks.of(measurements: [Measurement], planned: [Control]) -> Yardsticks 
     if control is :fractions(dissolved, total) { totals[dissolved.line] = total }
   }
 
-  rising = measurements
-    .filter(each => each.sample.kind is not :blank)
-    .sorted_by(each => each.reading.amount())
-  Yardsticks {
-    total_by_dissolved_line: totals,
-    rising_by_substance: rising.group_by(each => each.substance.name),
+  from_streams = measurements.filter(each => each.sample.kind is not :blank)
+  var middling = Map<Text, Middling>()
+  for substance, results in from_streams.group_by(each => each.substance.name) {
+    middling[substance] = Middling.of(results)
   }
+
+  Yardsticks { total_by_dissolved_line: totals, middling_by_substance: middling }
 }
 
 // Returns the most closely related result that the rereading leaves alone.
@@ -288,8 +305,10 @@ fn Yardsticks.find(
     return total
   }
 
-  rising = try @rising_by_substance.get(measurement.substance.name)
-  middle = rising.size / 2
-  rising[middle..].first_where(other => not rereading.covers(other))
-    else rising[..middle].last_where(other => not rereading.covers(other))
+  middling = @middling_by_substance[measurement.substance.name]
+  if rereading.covers(middling.median) {
+    middling.stand_ins.get(rereading)
+  } else {
+    middling.median
+  }
 }
