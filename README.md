@@ -12,7 +12,7 @@ That prints [example/report.txt](example/report.txt), in which a doubtful result
         Cause: paired samples disagree (F2)
         Likely unit mistake: read it as 21 ug/L
 
-It exits with 0 if no control failed, 1 if any did, 2 for input that it can't understand, and 3 if the report couldn't be written. It changes no file.
+It exits with 0 if no control failed, 1 if any did, 2 for input that it can't understand, and 3 if the report couldn't be written (or 141 if its reader stopped early, as `head` does). It changes no file.
 
 ## The controls
 
@@ -56,15 +56,15 @@ All four are comma-separated UTF-8, and the last three go in the month's folder.
 - **Blanks.** A contaminated blank weakens exactly the stream and duplicate results for its substance in its batch that were detected, above zero and up to the factor times its amount. No review blames it for another substance or batch.
 - **Tracing.** A review's failures are exactly the controls that failed. Each names the lines of just the results that it weakens. Each of those is a doubt with that cause, and no other result is.
 - **Advice on units.** Each suggestion is 1,000 times larger or smaller, and is for a detected result in a failed control. Taken alone, it mends that control and breaks none that passed. Verdicts and doubts don't depend on it.
-- **The command.** Each option sets its own tolerance. Apart from `--help`, it exits with 0 only after a review in which no control failed, and with 1 only after one in which a control did.
+- **The command.** Each option sets its own tolerance. Once its command line is accepted, it exits with 0 only after a review in which no control failed, and with 1 only after one in which a control did.
 
 **Where the proofs stop.** They begin at the cells that were read, end before the report is worded, and cover only runs that don't panic. So these are only tested:
 - Reading the tables: which cell goes where, the digits of a number, units' names, times, a duplicate's pH, and that good tables are accepted and bad ones refused with their line.
 - The charge that a pH stands for. The proofs of a balance take it as given.
 - The "Not checked" list, that no control is counted twice, and the report's text.
 - That advice is given when it should be, whether it's "likely", and the relabeling by which a suggestion is tried, which its proof takes as given.
-- The default tolerances.
+- The default tolerances, and that a wrong command line exits with 2.
 
-Besides examples, the tests compare the report's failures, doubts, "Not checked" list and counts with a plain model, on generated months with varied tolerances, times, duplicates, blanks and ways to write a limit. They also plant wrong units in a clean month, and expect each to be named.
+Besides examples, the tests compare the report's failures, doubts, "Not checked" list and counts with a plain model, on generated months with varied tolerances, times, duplicates, blanks and ways to write a limit. They also plant a wrong unit on a row, a sample or a batch of a clean month. It has to be named, and no right result may be called a likely mistake.
 
 **Checked at run time:** that each result starts on a later line than the one before it, which tracing relies on, and arithmetic that isn't proved to fit. A script tries the largest numbers. A million results take about 2 seconds and 400 MB.
