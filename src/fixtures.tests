@@ -45,6 +45,15 @@ pub fn sample_tables(rows: Str) -> Tables {
   }
 }
 
+// Takes each table's rows. The only batch is B1.
+pub fn one_batch_tables(substances: [Str], bottles: [Str], results: [Str]) -> Tables {
+  var given = sample_tables(results.join("\n"))
+  given.constants.text = "{constants.lines()[0]}\n{substances.join("\n")}"
+  given.samples.text = "{samples.lines()[0]}\n{bottles.join("\n")}"
+  given.batches.text = "batch,analyzed_at\nB1,2027-01-05 10:00"
+  given
+}
+
 pub fn tables_of(world: World) -> Tables {
   Tables {
     constants: Sheet { name: "constants.csv", text: world.constants() },

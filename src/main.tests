@@ -1,11 +1,13 @@
 // These tests run the real main on a simulated machine.
 import server/scenarios { CommandResult, run_command, start_command, write_file }
-import ./fixtures { sample_tables }
+import ./fixtures { one_batch_tables, sample_tables }
+import ./tables { Tables }
 
 const check = "jan --constants constants.csv"
 
-fn with_results(rows: [Str], scene: fn()) {
-  given = sample_tables(rows.join("\n"))
+fn with_results(rows: [Str], scene: fn()) { with_tables(sample_tables(rows.join("\n")), scene) }
+
+fn with_tables(given: Tables, scene: fn()) {
   scenarios.run(
     main,
     autostart: false,
@@ -100,6 +102,75 @@ test "a result with a likely unit mistake stays in doubt" with scenarios {
     run = run_command(check)
     expect run.exit_code == 1
     expect run.stdout.contains("total (F1)\n      Likely unit mistake: read it as 4 ug/L\n")
+  })
+}
+
+const major_ions: List<Str> = ["Ca,40,+2,yes,180d", "Fe,56,+2,no,180d", "SO4,96,-2,yes,28d"]
+
+fn adit_beside_clean_streams(adit_rows: [Str]) -> Tables {
+  samples: List<Str> = [
+    "Up,stream,2027-01-04 09:00,,7",
+    "Side,stream,2027-01-04 09:00,,7",
+    "Adit,stream,2027-01-04 09:00,,6",
+  ]
+  clean_rows: List<Str> = [
+    "Up,Ca,,20,mg/L,,B1", "Up,Fe,,0.05,mg/L,,B1", "Up,SO4,,48,mg/L,,B1",
+    "Side,Ca,,20,mg/L,,B1", "Side,Fe,,0.05,mg/L,,B1", "Side,SO4,,48,mg/L,,B1",
+  ]
+  one_batch_tables(major_ions, samples, clean_rows + adit_rows)
+}
+
+test "clean streams make an adit's iron only a possible unit mistake" with scenarios {
+  rows = ["Adit,Ca,,40,mg/L,,B1", "Adit,Fe,,28,mg/L,,B1", "Adit,SO4,,96,mg/L,,B1"]
+  expected = """
+    Failed controls
+      F1 ions out of balance
+          Adit has 3.001 meq/L positive and 2.000 negative: 20.1% apart (limit 10%).
+          Weakens lines 8, 9, 10.
+
+    Doubtful results
+      Line 8: Ca (total) in Adit, 40 mg/L, batch B1
+          Cause: ions out of balance (F1)
+      Line 9: Fe (total) in Adit, 28 mg/L, batch B1
+          Cause: ions out of balance (F1)
+          Possible unit mistake: read it as 28 ug/L
+      Line 10: SO4 (total) in Adit, 96 mg/L, batch B1
+          Cause: ions out of balance (F1)
+
+    Not checked
+      Batch B1 has no blank for Ca, Fe, SO4.
+
+    1 of 12 controls failed, leaving 3 of 9 results in doubt.
+
+    """
+  with_tables(adit_beside_clean_streams(rows), () => {
+    expect run_command(check) == CommandResult { exit_code: 1, stdout: expected }
+  })
+}
+
+test "a result's own total makes a unit mistake likely" with scenarios {
+  rows = ["Adit,Ca,dissolved,40,ug/L,,B1", "Adit,Ca,total,41,mg/L,,B1", "Adit,SO4,,96,mg/L,,B1"]
+  expected = """
+    Failed controls
+      F1 ions out of balance
+          Adit has 0.003 meq/L positive and 2.000 negative: 99.8% apart (limit 10%).
+          Weakens lines 8, 10.
+
+    Doubtful results
+      Line 8: Ca (dissolved) in Adit, 40 ug/L, batch B1
+          Cause: ions out of balance (F1)
+          Likely unit mistake: read it as 40 mg/L
+      Line 10: SO4 (total) in Adit, 96 mg/L, batch B1
+          Cause: ions out of balance (F1)
+
+    Not checked
+      Batch B1 has no blank for Ca, Fe, SO4.
+
+    1 of 13 controls failed, leaving 2 of 9 results in doubt.
+
+    """
+  with_tables(adit_beside_clean_streams(rows), () => {
+    expect run_command(check) == CommandResult { exit_code: 1, stdout: expected }
   })
 }
 
