@@ -174,6 +174,21 @@ test "results that may be zero never bear out a unit mistake" (draw: Draw, is_de
   }
 }
 
+test "other samples alone never make a unit mistake likely" (draw: Draw) {
+  given = tables_of(World.of(draw)).read()
+  tolerances = tolerances_of(draw.limits)
+
+  // Each water is left with one result for each substance, so none has a total or a partner.
+  var apart = copy given
+  apart.measurements =
+    Map.of(given.measurements, each => ((water_of(each), each.substance.name), each)).values()
+  expect Review.of(apart, tolerances).mistakes_by_line.all((_, mistake) => not mistake.is_likely)
+}
+
+fn water_of(measurement: Measurement) -> Text {
+  if measurement.sample.kind is :duplicate(original) { original } else { measurement.sample.name }
+}
+
 test "a wrong unit on any one result of a clean month is named, with the right one" {
   tolerances = each(
     controls.defaults,

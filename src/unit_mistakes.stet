@@ -33,6 +33,11 @@ pub fn find(
     }
   }
 
+  // **Likely mistakes.** Only the same water makes one likely, never other samples alone.
+  claim every line, mistake in result {
+    if mistake.is_likely { same_water_bears_out(line, planned, tolerances) }
+  }
+
   by_failure = candidates_by_failure(planned, Yardsticks.of(measurements, planned), tolerances)
   choose(by_failure, find_harmful(proposals(by_failure), planned, tolerances))
 }
@@ -43,6 +48,21 @@ spec fn is_about(rereading: Rereading, line: Int, control: Control) -> Bool {
   is_one_step(rereading) and any each in control.compares() {
     each.line == line and each.reading.is_detected and rereading.covers(each)
   }
+}
+
+// The evidence is the result's own total, or its partner in a control that failed.
+spec fn same_water_bears_out(line: Int, planned: [Control], tolerances: Tolerances) -> Bool {
+  any control in planned {
+    (control is :fractions(dissolved, total) and dissolved.line == line and is_evidence(total))
+      or (control is :fractions(first, second) | :pair(first, second)
+        and control.has_failed(tolerances)
+        and ((first.line == line and is_evidence(second))
+          or (second.line == line and is_evidence(first))))
+  }
+}
+
+spec fn is_evidence(other: Measurement) -> Bool {
+  other.reading.is_detected and other.reading.number > 0
 }
 
 fn candidates_by_failure(
