@@ -8,7 +8,6 @@
 - **Does a weak blank vouch for its batch?** Here any blank does, even one of `<500` beside results of 2, or one that was analyzed late. Such a batch could go under "Not checked" instead.
 - **Should pairs near the detection limit get more room?** Here they don't, so 0.10 and 0.13 disagree at a limit of 0.1. Nor are a pair's pH and sampling times compared, so a duplicate that names the wrong original may pass.
 - **Is a negative value below the detection limit?** Some laboratories print `-0.002` for a clean sample. Here that refuses the month. It could be read as `ND` where the row has a limit.
-- **May other streams bear out a unit mistake?** Here they do. So if an adit's balance fails and would pass without its iron, a true 30 mg/L is called a likely mistake when the clean streams have 0.05. Such advice could be only "possible".
 - **Should times have to carry a UTC offset?** Here they needn't, and then a change of the clocks isn't seen: a result that's up to an hour late can pass in autumn.
 - **Should checks that couldn't be made change the exit code?** Here they don't, so a month with no blanks and no balances can exit with 0.
 
@@ -19,6 +18,7 @@
 4. Every result that a failed control weakens is listed with that cause, and no other result is listed.
 5. A unit mistake is suggested only if the other unit would mend a failed control and break none. It never changes a verdict.
 6. A table that can't be understood is refused, with its line. No row is skipped or guessed at.
+7. Results from other samples alone never make a unit mistake "likely".
 
 ## Other rules
 - A number from zero up to its row's detection limit, but not reaching it, counts as below the limit. If a value such as `<0.05` and that column differ, the larger is the limit.
@@ -31,6 +31,6 @@
 - Two columns with the same heading are refused, even if neither is used.
 - Either all times have a UTC offset, or none do. A date with no time is refused.
 - A suggested unit is 1,000 times larger or smaller, for a detected result, and may extend to that substance in the whole sample or batch. It has to bring the result nearer to a related one, if there is any: its partner in the control, its total, or a middling result for that substance.
-- A suggestion is "likely" if a detected result above zero bears it out, and blaming another result would neither take as few wrong labels nor explain more failures. Otherwise it's "possible". Each is judged alone, so two of them may be alternatives.
+- A suggestion is borne out if that related result was detected above zero, and then it displaces those that aren't. It's "likely" if that result is its own total or its partner in the failed control, and blaming another result would neither take as few wrong labels nor explain more failures. Otherwise it's "possible". Each is judged alone, so two of them may be alternatives.
 - "Not checked" doesn't list a dissolved result that has no total, or the holding time of a blank that has no sampling time.
 - A table in the month's folder can't be a link that leads out of it.

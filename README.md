@@ -26,6 +26,8 @@ It exits with 0 if no control failed, 1 if any did, 2 for input that it can't un
 
 A result below the detection limit is a range from zero to that limit. A control fails only if no value in the range would pass.
 
+A unit mistake is "likely" only if the same water bears it out: the result's own total, or its partner in the failed control. One that rests on other samples alone is "possible", since an adit may really carry 1,000 times as much as a clean stream. Where most results share one wrong unit, the right one may be blamed, so ask the laboratory before you change a result.
+
 ## The tables
 
 All four are comma-separated UTF-8, and the last three go in the month's folder. Each column below has to be there, and others are ignored. Cells in the columns marked * may be empty.
@@ -55,14 +57,14 @@ All four are comma-separated UTF-8, and the last three go in the month's folder.
 - **Holding times.** A result fails exactly when it was analyzed a whole minute or more over its limit, or a whole minute or more before its sampling.
 - **Blanks.** A contaminated blank weakens exactly the stream and duplicate results for its substance in its batch that were detected, above zero and up to the factor times its amount. No review blames it for another substance or batch.
 - **Tracing.** A review's failures are exactly the controls that failed. Each names the lines of just the results that it weakens. Each of those is a doubt with that cause, and no other result is.
-- **Advice on units.** Each suggestion is 1,000 times larger or smaller, and is for a detected result in a failed control. Taken alone, it mends that control and breaks none that passed. Verdicts and doubts don't depend on it.
+- **Advice on units.** Each suggestion is 1,000 times larger or smaller, and is for a detected result in a failed control. Taken alone, it mends that control and breaks none that passed. Verdicts and doubts don't depend on it. It's "likely" only if the result has its own total, or a partner in a failed control, that was detected above zero.
 - **The command.** Each option sets its own tolerance. Once its command line is accepted, it exits with 0 only after a review in which no control failed, and with 1 only after one in which a control did.
 
 **Where the proofs stop.** They begin at the cells that were read, end before the report is worded, and cover only runs that don't panic. So these are only tested:
 - Reading the tables: which cell goes where, the digits of a number, units' names, times, a duplicate's pH, and that good tables are accepted and bad ones refused with their line.
 - The charge that a pH stands for. The proofs of a balance take it as given.
 - The "Not checked" list, that no control is counted twice, and the report's text.
-- That advice is given when it should be, whether it's "likely", and the relabeling by which a suggestion is tried, which its proof takes as given.
+- That advice is given when it should be, the other conditions for "likely" (that the two sizes point to that unit, and that there's no rival), and the relabeling by which a suggestion is tried, which its proof takes as given.
 - The default tolerances, and that a wrong command line exits with 2.
 
 Besides examples, the tests compare the report's failures, doubts, "Not checked" list and counts with a plain model, on generated months with varied tolerances, times, duplicates, blanks and ways to write a limit. They also plant a wrong unit on a row, a sample or a batch of a clean month. It has to be named, and no right result may be called a likely mistake.

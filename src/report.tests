@@ -74,11 +74,15 @@ test "advice says how sure it is, and how far it extends" {
     ),
     (
       "A,Ca,dissolved,40,ug/L,,B1\nA,Ca,total,41,ug/L,,B1\n{balanced}",
-      "Likely unit mistake: read it as 40 mg/L, and likewise the other Ca in A",
+      "Possible unit mistake: read it as 40 mg/L, and likewise the other Ca in A",
     ),
     (
       "A,Ca,,40,ug/L,,B1\nA2,Ca,,41,ug/L,,B1\n{balanced}",
-      "Likely unit mistake: read it as 40 mg/L, and likewise all Ca given in ug/L in batch B1",
+      "Possible unit mistake: read it as 40 mg/L, and likewise all Ca given in ug/L in batch B1",
+    ),
+    (
+      "A,Ca,dissolved,40,ug/L,,B1\nA,Ca,total,41,mg/L,,B1\n{balanced}",
+      "Likely unit mistake: read it as 40 mg/L",
     ),
   )
   expect lines_under("Doubtful results", report_on(sample_tables(rows)))[2] == expected

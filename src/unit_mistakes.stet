@@ -3,11 +3,17 @@ import ./controls { Control, Tolerances }
 import ./month { Measurement }
 import ./rereadings { Rereading }
 
-// It's likely if nothing else explains a failure, and another result's size bears it out.
+// It's likely if nothing else explains a failure, and a result from the same water bears it out.
 pub data Mistake { rereading: Rereading, is_likely: Bool }
 
 // A rereading of the result on `line` that would mend a failed control.
-data Candidate { line: Int, rereading: Rereading, is_borne_out: Bool }
+data Candidate { line: Int, rereading: Rereading, support: Support }
+
+// What bears a rereading out. Other samples are weak evidence, since an adit may really carry 1,000
+// times as much as a clean stream.
+type Support = nothing | other_samples | same_water
+
+fn Candidate.is_borne_out(self) -> Bool { @support is not :nothing }
 
 // Two amounts that differ by this factor are nearer to being 1,000 times apart than to being equal.
 const telling_factor = 32
@@ -54,10 +60,20 @@ spec fn is_about(rereading: Rereading, line: Int, control: Control) -> Bool {
 spec fn same_water_bears_out(line: Int, planned: [Control], tolerances: Tolerances) -> Bool {
   any control in planned {
     (control is :fractions(dissolved, total) and dissolved.line == line and is_evidence(total))
-      or (control is :fractions(first, second) | :pair(first, second)
-        and control.has_failed(tolerances)
-        and ((first.line == line and is_evidence(second))
-          or (second.line == line and is_evidence(first))))
+      or (control.has_failed(tolerances) and partner_bears_out(line, control))
+  }
+}
+
+spec fn partner_bears_out(line: Int, control: Control) -> Bool {
+  control is :fractions(first, second) | :pair(first, second)
+    and ((first.line == line and is_evidence(second))
+      or (second.line == line and is_evidence(first)))
+}
+
+spec fn Candidate.has_its_support(self, failed: Control, yardsticks: Yardsticks) -> Bool {
+  if @support is :same_water {
+    partner_bears_out(@line, failed)
+      or (yardsticks.total_by_dissolved_line.get(@line) is some(total) and is_evidence(total))
   }
 }
 
@@ -76,6 +92,7 @@ fn candidates_by_failure(
         control.has_failed(tolerances)
           and each.rereading.passes(control, tolerances)
           and is_about(each.rereading, each.line, control)
+          and each.has_its_support(control, yardsticks)
       }
     }
   }
@@ -103,7 +120,7 @@ fn choose(by_failure: [List<Candidate>], harmful: Set<Rereading>) -> Map<Int, Mi
   for candidates in by_failure {
     best = best_of(candidates.filter(each => not harmful.has(each.rereading)), mended)
     for candidate in best {
-      is_likely = best.size == 1 and candidate.is_borne_out
+      is_likely = best.size == 1 and candidate.support is :same_water
       if is_likely or not mistakes.has(candidate.line) {
         mistakes[candidate.line] = Mistake { rereading: candidate.rereading, is_likely }
       }
@@ -120,7 +137,11 @@ spec fn are_harmless_candidates(
 ) -> Bool {
   every line, mistake in mistakes {
     not harmful.has(mistake.rereading) and any candidates in by_failure {
-      any each in candidates { each.line == line and each.rereading == mistake.rereading }
+      any each in candidates {
+        each.line == line
+          and each.rereading == mistake.rereading
+          and if mistake.is_likely { each.support is :same_water }
+      }
     }
   }
 }
@@ -141,9 +162,9 @@ fn count_mended(by_failure: [List<Candidate>]) -> Map<Rereading, Int> {
 fn best_of(candidates: [Candidate], mended: Map<Rereading, Int>) -> List<Candidate> {
   claim every candidate in result { candidates.has(candidate) }
 
-  narrowest = least_by(candidates, each => (not each.is_borne_out, breadth(each)))
+  narrowest = least_by(candidates, each => (not each.is_borne_out(), breadth(each)))
   fullest =
-    least_by(candidates, each => (not each.is_borne_out, -mended[each.rereading], breadth(each)))
+    least_by(candidates, each => (not each.is_borne_out(), -mended[each.rereading], breadth(each)))
   narrowest + fullest.filter(rival => narrowest.all(each => each.line != rival.line))
 }
 
@@ -189,23 +210,33 @@ fn find_candidates(
     is_about(each.rereading, each.line, failed) and each.rereading.passes(failed, tolerances)
   }
 
+  claim every each in result { each.has_its_support(failed, yardsticks) }
+
   var candidates = List<Candidate>()
   for measurement in failed.compares() {
     invariant every each in candidates {
       is_about(each.rereading, each.line, failed) and each.rereading.passes(failed, tolerances)
     }
 
+    invariant every each in candidates { each.has_its_support(failed, yardsticks) }
+
     // A large enough detection limit would excuse anything, so that it does is no evidence.
     if not measurement.reading.is_detected { continue }
     for rereading in rereadings_of(measurement) {
       if not rereading.passes(failed, tolerances) { continue }
-      yardstick = yardsticks.find(measurement, rereading, failed)
+      in_same_water = yardsticks.in_same_water(measurement, rereading, failed)
+      yardstick = in_same_water else yardsticks.middling(measurement, rereading)
       if yardstick is some(other) and not moves_toward(rereading, measurement, other) { continue }
-      candidates.push(Candidate {
-        line: measurement.line,
-        rereading,
-        is_borne_out: yardstick is some(other) and other.reading.span().low > 0,
-      })
+      support: Support = match yardstick {
+        some(other) if other.reading.span().low > 0 => if in_same_water is none {
+          :other_samples
+        } else {
+          :same_water
+        }
+        else => :nothing
+      }
+
+      candidates.push(Candidate { line: measurement.line, rereading, support })
     }
   }
 
@@ -296,6 +327,12 @@ fn Middling.of(results: [Measurement]) -> Middling {
 }
 
 fn Yardsticks.of(measurements: [Measurement], planned: [Control]) -> Yardsticks {
+  claim every line, total in result.total_by_dissolved_line {
+    any control in planned {
+      control is :fractions(dissolved, whole) and dissolved.line == line and whole == total
+    }
+  }
+
   var totals = Map<Int, Measurement>()
   for control in planned {
     if control is :fractions(dissolved, total) { totals[dissolved.line] = total }
@@ -310,8 +347,9 @@ fn Yardsticks.of(measurements: [Measurement], planned: [Control]) -> Yardsticks 
   Yardsticks { total_by_dissolved_line: totals, middling_by_substance: middling }
 }
 
-// Returns the most closely related result that the rereading leaves alone.
-fn Yardsticks.find(
+// Returns the result's partner in the control, or else its total if the rereading leaves that
+// alone.
+fn Yardsticks.in_same_water(
   self,
   measurement: Measurement,
   rereading: Rereading,
@@ -321,10 +359,12 @@ fn Yardsticks.find(
     return if first.line == measurement.line { second } else { first }
   }
 
-  if @total_by_dissolved_line.get(measurement.line) is some(total) and not rereading.covers(total) {
-    return total
-  }
+  total = try @total_by_dissolved_line.get(measurement.line)
+  if rereading.covers(total) { none } else { total }
+}
 
+// Returns a middling result for the substance, of those that the rereading leaves alone.
+fn Yardsticks.middling(self, measurement: Measurement, rereading: Rereading) -> Measurement? {
   middling = @middling_by_substance[measurement.substance.name]
   if rereading.covers(middling.median) {
     middling.stand_ins.get(rereading)

@@ -57,8 +57,14 @@ const balanced: List<Str> = ["W,Ca,,44,mg/L,,B2", "W,SO4,,100,mg/L,,B2"]
 
 test "a balance points to the ion whose unit would restore it" {
   rows: List<Str> = ["A,Ca,,40,ug/L,,B1", "A,SO4,,96,mg/L,,B1"]
-  expect advice(rows + balanced) == "2 is mg/L"
+  expect advice(rows + balanced) == "2 may be mg/L"
   expect advice(rows) == "2 may be mg/L; 3 may be ug/L"
+}
+
+test "a mistake that its total bears out isn't likely if other samples point to another result" {
+  rows: List<Str> = ["A,Ca,dissolved,40,ug/L,,B1", "A,Ca,total,41,mg/L,,B1", "A,SO4,,96,mg/L,,B1"]
+  expect advice(rows + balanced) == "2 is mg/L"
+  expect advice(rows + ["W,SO4,,100,ug/L,,B2"]) == "2 may be mg/L; 4 may be ug/L"
 }
 
 test "an ion of ordinary size isn't blamed because dropping it would restore the balance" {
@@ -75,14 +81,14 @@ test "a zero elsewhere doesn't make an ordinary amount a likely mistake" {
 
 test "both fractions of a sample may be mislabeled" {
   rows: List<Str> = ["A,Ca,dissolved,40,ug/L,,B1", "A,Ca,total,41,ug/L,,B1", "A,SO4,,96,mg/L,,B1"]
-  expect advice(rows + balanced) == "2 is mg/L in its sample"
+  expect advice(rows + balanced) == "2 may be mg/L in its sample"
 }
 
 test "a whole batch may be mislabeled" {
   rows: List<Str> = [
     "A,Ca,,40,ug/L,,B1", "A2,Ca,,41,ug/L,,B1", "A,SO4,,96,mg/L,,B2", "A2,SO4,,96,mg/L,,B2",
   ]
-  expect advice(rows + balanced) == "2 is mg/L in its batch; 3 is mg/L in its batch"
+  expect advice(rows + balanced) == "2 may be mg/L in its batch; 3 may be mg/L in its batch"
 }
 
 test "a detection limit isn't stretched to cover a gap in the balance" {

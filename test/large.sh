@@ -28,7 +28,7 @@ expect_failed_controls() {
 }
 
 expect_failed_controls
-test "$(grep -c 'Likely unit mistake: read it as 500 mg/L$' out)" = $((samples / 10))
+test "$(grep -c 'Possible unit mistake: read it as 500 mg/L$' out)" = $((samples / 10))
 test "$(grep -c '^  Line ' out)" = $((samples * 2))
 
 most=9223372036.854775807
