@@ -174,6 +174,58 @@ test "a result's own total makes a unit mistake likely" with scenarios {
   })
 }
 
+fn zinc_and_its_blank(rows: [Str]) -> Tables {
+  one_batch_tables(
+    ["Zn,,,,180d", "Cd,,,,180d", "Pb,,,,180d", "Cu,,,,180d"],
+    ["A,stream,2027-01-04 09:00,,", "FB,blank,2027-01-04 09:00,,"],
+    rows,
+  )
+}
+
+test "a slightly negative value is below the detection limit" with scenarios {
+  rows = [
+    "A,Zn,dissolved,2,ug/L,0.5,B1", "A,Zn,total,-0.5,ug/L,0.5,B1", "FB,Zn,total,-0.002,ug/L,0.5,B1",
+  ]
+  expected = """
+    Failed controls
+      F1 dissolved above total
+          Zn in A is 2 ug/L dissolved, but <0.5 ug/L in total.
+          Weakens lines 2, 3.
+
+    Doubtful results
+      Line 2: Zn (dissolved) in A, 2 ug/L, batch B1
+          Cause: dissolved above total (F1)
+      Line 3: Zn (total) in A, <0.5 ug/L, batch B1
+          Cause: dissolved above total (F1)
+
+    Not checked
+      A has no ion balance, which needs ions of both signs.
+
+    1 of 5 controls failed, leaving 2 of 3 results in doubt.
+
+    """
+  with_tables(zinc_and_its_blank(rows), () => {
+    expect run_command(check) == CommandResult { exit_code: 1, stdout: expected }
+  })
+}
+
+test "any other negative value is refused with its line, and the reason" with scenarios {
+  (rows, message) = each(
+    (
+      ["A,Zn,total,2,ug/L,0.5,B1", "FB,Zn,total,-0.51,ug/L,0.5,B1"],
+      `line 3: value "-0.51" must be no further below zero than its detection limit`,
+    ),
+    (
+      ["A,Zn,total,-0.002,ug/L,,B1", "FB,Zn,total,ND,ug/L,0.5,B1"],
+      `line 2: value "-0.002" must be given with a detection limit above zero`,
+    ),
+  )
+  with_tables(zinc_and_its_blank(rows), () => {
+    expect run_command(check)
+      == CommandResult { exit_code: 2, stderr: "waterqc: results.csv, {message}\n" }
+  })
+}
+
 test "bad input exits with 2 and prints no report" with scenarios {
   with_results(["A,Pb,,1,mg/L,,B1"], () => {
     expect run_command(check) == CommandResult {
