@@ -70,17 +70,16 @@ pub table BadValue | expected: Str {
 }
 
 // The number in a value that doesn't say that it's below a limit.
-spec fn bare_number(value: Str) -> Number? {
-  if value.equals_no_case_ascii("ND") or value.starts_with("<") {
-    none
-  } else {
-    parse_number(value)
-  }
+spec fn bare_figure(value: Str) -> Figure? {
+  if value.equals_no_case_ascii("ND") or value.starts_with("<") { none } else { Figure.read(value) }
 }
 
-// The number in a value of any form, which is zero for "ND".
-spec fn written_number(value: Str) -> Number? {
+spec fn bare_number(value: Str) -> Number? { Number.of(try bare_figure(value)) }
+
+// The number in a value of any form, which is zero for "ND" and for a slightly negative one.
+spec fn written_number(value: Str, limit: Number) -> Number? {
   if value.equals_no_case_ascii("ND") { return 0 }
+  if bare_figure(value) is some(figure) and -limit.units <= figure.units < 0 { return 0 }
   if value.strip_prefix("<") is some(rest) {
     parse_number(unicode.trim(rest))
   } else {
@@ -101,7 +100,7 @@ pub fn Reading.parse(value: Str, unit: Unit, detection_limit: Number?) -> Readin
   }
 
   // It's read as the largest amount that its row allows, in the unit that its row gives.
-  spec written = written_number(value)
+  spec written = written_number(value, stated_limit)
   claim if succeeds {
     written is some(number) and result.number == max(number, stated_limit) and result.unit == unit
   }
@@ -109,6 +108,15 @@ pub fn Reading.parse(value: Str, unit: Unit, detection_limit: Number?) -> Readin
   // It's refused only if it has no number, or is said to be below a limit of zero.
   claim succeeds
     == (written is some(number) and (bare is not none or max(number, stated_limit) > 0))
+
+  // **Negative values.** One within its limit of zero is read as "ND" is. Any other is refused.
+  claim if bare_figure(value) is some(figure) and figure < 0 {
+    if figure.units + stated_limit.units >= 0 {
+      succeeds and result == Reading { number: stated_limit, unit, is_detected: false }
+    } else {
+      fails
+    }
+  }
 
   limit = detection_limit else 0
   if value.equals_no_case_ascii("ND") { return below(limit, unit) }

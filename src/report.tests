@@ -65,6 +65,33 @@ test "tables in capitals give the same report" (draw: Draw) {
   expect report_on(capitals).upper_ascii() == report_on(given).upper_ascii()
 }
 
+type Thousandths = Int where 0 <= it <= 999
+
+test "a negative value gives the report that ND would, or is refused with its line" (
+  draw: Draw,
+  row: u8,
+  depth: Thousandths,
+  limit: Thousandths?,
+) {
+  given = tables_of(World.of(draw))
+  at = 1 + row % (given.results.text.lines().size - 1)
+  limit_cell: Text = if limit is some(stated) { "{stated}e-3" } else { "" }
+  negative = with_value(given, at, "-{depth + 1}e-3", limit_cell)
+  if limit is some(stated) and depth + 1 <= stated {
+    expect report_on(negative) == report_on(with_value(given, at, "ND", limit_cell))
+  } else {
+    expect (report_on(negative) catch e { "{e}" }).starts_with("results.csv, line {at + 1}: value")
+  }
+}
+
+fn with_value(take given: Tables, row_at: Int, value: Str, limit: Str) -> Tables {
+  var rows = given.results.text.lines().map(row => row.split(',').map(cell => "{cell}"))
+  rows[row_at][3] = value
+  rows[row_at][5] = limit
+  given.results.text = rows.map(cells => cells.join(",")).join("\n")
+  given
+}
+
 test "advice says how sure it is, and how far it extends" {
   balanced = "W,Ca,,44,mg/L,,B2\nW,SO4,,100,mg/L,,B2\nA,SO4,,96,mg/L,,B2"
   (rows, expected) = each(
