@@ -7,7 +7,6 @@
 - **Should a balance be run without a pH?** Here it is, with no hydrogen ions and no warning, so good results from acid water fail. It could go under "Not checked" instead. Hydroxide isn't counted either, so limed water near pH 12 fails unless its alkalinity is given.
 - **Does a weak blank vouch for its batch?** Here any blank does, even one of `<500` beside results of 2, or one that was analyzed late. Such a batch could go under "Not checked" instead.
 - **Should pairs near the detection limit get more room?** Here they don't, so 0.10 and 0.13 disagree at a limit of 0.1. Nor are a pair's pH and sampling times compared, so a duplicate that names the wrong original may pass.
-- **Is a negative value below the detection limit?** Some laboratories print `-0.002` for a clean sample. Here that refuses the month. It could be read as `ND` where the row has a limit.
 - **Should times have to carry a UTC offset?** Here they needn't, and then a change of the clocks isn't seen: a result that's up to an hour late can pass in autumn.
 - **Should checks that couldn't be made change the exit code?** Here they don't, so a month with no blanks and no balances can exit with 0.
 
@@ -19,9 +18,11 @@
 5. A unit mistake is suggested only if the other unit would mend a failed control and break none. It never changes a verdict.
 6. A table that can't be understood is refused, with its line. No row is skipped or guessed at.
 7. Results from other samples alone never make a unit mistake "likely".
+8. A negative value either gives the very report that `ND` would, or is refused with its line.
 
 ## Other rules
 - A number from zero up to its row's detection limit, but not reaching it, counts as below the limit. If a value such as `<0.05` and that column differ, the larger is the limit.
+- `-0.000` is zero and not negative, so it needs no detection limit.
 - The balance uses an ion's dissolved result, or else its total. It needs measured ions of both signs, and blanks aren't balanced.
 - A duplicate with no pH has its original's.
 - Each of a duplicate's results is paired with the same substance and fraction in its original. It needn't repeat them all.

@@ -46,12 +46,14 @@ All four are comma-separated UTF-8, and the last three go in the month's folder.
 | results.csv | `sample`, `substance`, `batch` | names from the other tables |
 | | `fraction`* | `dissolved` or `total`. Empty means total. |
 | | `value`, `unit` | such as `1.5`, `<0.01` or `ND`, in `ng/L`, `ug/L` (or `µg/L`), `mg/L` or `g/L` |
-| | `detection_limit`* | in the same unit. `ND` needs one. |
+| | `detection_limit`* | in the same unit. `ND` and a negative value need one. |
+
+A negative value such as `-0.002` is read as `ND` if it's no further below zero than its row's detection limit. One that's further below is refused, since it may be a code such as `-9999`.
 
 ## What's proved, and what's tested
 
 **Proved,** for every month that's accepted and all tolerances:
-- **Values.** A result counts as detected exactly when it's a bare number that reaches its row's detection limit. `ND`, `<0.05` and a number under the limit span zero to the limit, or to the larger of two limits. Units convert exactly.
+- **Values.** A result counts as detected exactly when it's a bare number that reaches its row's detection limit. `ND`, `<0.05` and a number under the limit span zero to the limit, or to the larger of two limits. A negative value is read just as `ND` is if it's within its limit of zero, and is refused otherwise. Units convert exactly.
 - **Which controls run.** Every control that the month allows is run, and no other. No stream sample has two results for one substance and fraction, so neither can hide the other.
 - **Verdicts.** Each control is judged by its own tolerance, and fails exactly when no values in its results' ranges would pass. For a balance, that's proved from the sample's results, through both sums, to the verdict. Each ion's charge is rounded outward, by less than a picoequivalent per liter, so rounding never fails water that's in balance.
 - **Holding times.** A result fails exactly when it was analyzed a whole minute or more over its limit, or a whole minute or more before its sampling.

@@ -67,6 +67,7 @@ pub fn parse_number(text: Str) -> Number? { Number.of(try Figure.read(text)) }
 pub table BadValue | expected: Str {
   not_a_number     | "a number such as 1.5 or <0.01, from 0 to 9 billion with up to 9 decimal places"
   no_limit         | "given with a detection limit above zero"
+  too_negative     | "no further below zero than its detection limit"
 }
 
 // The number in a value that doesn't say that it's below a limit.
@@ -87,7 +88,7 @@ spec fn written_number(value: Str, limit: Number) -> Number? {
   }
 }
 
-// Reads a value such as "1.5", "<0.01" or "ND". The detection limit is in the same unit.
+// Reads a value such as "1.5", "<0.01", "-0.002" or "ND". The detection limit is in the same unit.
 pub fn Reading.parse(value: Str, unit: Unit, detection_limit: Number?) -> Reading {
   // **Under the limit.** No number below the stated detection limit counts as detected.
   claim if succeeds and detection_limit is some(stated) { result.number >= stated }
@@ -105,7 +106,7 @@ pub fn Reading.parse(value: Str, unit: Unit, detection_limit: Number?) -> Readin
     written is some(number) and result.number == max(number, stated_limit) and result.unit == unit
   }
 
-  // It's refused only if it has no number, or is said to be below a limit of zero.
+  // It's refused only if it has no number, is too negative, or is said to be below a limit of zero.
   claim succeeds
     == (written is some(number) and (bare is not none or max(number, stated_limit) > 0))
 
@@ -126,7 +127,11 @@ pub fn Reading.parse(value: Str, unit: Unit, detection_limit: Number?) -> Readin
     return below(max(written_limit, limit), unit)
   }
 
-  number = parse_number(value) else fail BadValue.not_a_number
+  figure = Figure.read(value) else fail BadValue.not_a_number
+
+  // Clean water can measure a little below zero, but a value such as -9999 may be a code.
+  if limit > 0 and figure < -limit { fail BadValue.too_negative }
+  number = Number.of(figure) else return below(limit, unit)
   if number < limit { below(limit, unit) } else { Reading { number, unit, is_detected: true } }
 }
 

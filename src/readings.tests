@@ -29,6 +29,17 @@ test "of two limits, the larger counts" {
 }
 
 test "a value that isn't an amount is refused" {
-  expect parsed(each("", "-1", "<", "<-1", ">5", "1,5", "1e30", "1e-10")) fails :not_a_number
-  expect parsed(each("ND", "<0")) fails :no_limit
+  expect parsed(each("", "-", "<", "<-1", ">5", "1,5", "1e30", "1e-10")) fails :not_a_number
+  expect parsed(each("ND", "<0", "-1")) fails :no_limit
+}
+
+test "a negative value may be as far below zero as its limit is above" {
+  expect parsed(each("-0.000000001", "-0.5", "-5e-1"), 0.5) == "<0.5 mg/L"
+  expect parsed(each("-0.500000001", "-9999", "-9223372036.854775808"), 0.5) fails :too_negative
+  expect parsed("-0.002", 0) fails :no_limit
+  expect parsed("<-0.5", 0.5) fails :not_a_number
+}
+
+test "zero with a minus sign is zero, and needs no limit" {
+  expect parsed(each("-0", "-0.000")) == "0 mg/L"
 }

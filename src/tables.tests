@@ -65,6 +65,10 @@ test "bad results are refused" {
       "A,Cu,total,1,mg/L,<5,B1",
       "detection_limit \"<5\" must be a number from 0 to 9 billion with up to 9 decimal places",
     ),
+    (
+      "A,Cu,total,-0.1,mg/L,-5,B1",
+      "detection_limit \"-5\" must be a number from 0 to 9 billion with up to 9 decimal places",
+    ),
     ("A,Zn,,2,mg/L,,B2", "line 2 already has this sample, substance and fraction"),
   )
   expect refusal(() => { _ = sample_tables("A,Zn,total,1,mg/L,,B1\n{row}").read() })
