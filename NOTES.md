@@ -1,14 +1,7 @@
 # Notes
 
 ## Open questions
-- **How far does a contaminated blank reach inside its batch?** SPEC.md says only what it can't touch. Here it weakens detected results of either fraction up to 10 times the blank's amount, as is usual in data review. Larger results, and those below the detection limit, stand.
-- **What are the tolerances?** SPEC.md gives none. The defaults are 10% for the ion balance, 20% for paired samples, and no margin for a dissolved amount over its total. Each is an option.
-- **Where are seconds dropped?** Here, from the time that passed and not from each clock time. So 48 hours and 59 seconds meets a limit of 48 hours.
-- **Should a balance be run without a pH?** Here it is, with no hydrogen ions and no warning, so good results from acid water fail. It could go under "Not checked" instead. Hydroxide isn't counted either, so limed water near pH 12 fails unless its alkalinity is given.
-- **Does a weak blank vouch for its batch?** Here any blank does, even one of `<500` beside results of 2, or one that was analyzed late. Such a batch could go under "Not checked" instead.
-- **Should pairs near the detection limit get more room?** Here they don't, so 0.10 and 0.13 disagree at a limit of 0.1. Nor are a pair's pH and sampling times compared, so a duplicate that names the wrong original may pass.
-- **Should times have to carry a UTC offset?** Here they needn't, and then a change of the clocks isn't seen: a result that's up to an hour late can pass in autumn.
-- **Should checks that couldn't be made change the exit code?** Here they don't, so a month with no blanks and no balances can exit with 0.
+None.
 
 ## Rules that must always hold
 1. A result below the detection limit may be anything from zero to that limit. A control fails only if it would fail for every such value.
@@ -19,18 +12,27 @@
 6. A table that can't be understood is refused, with its line. No row is skipped or guessed at.
 7. Results from other samples alone never make a unit mistake "likely".
 8. A negative value either gives the very report that `ND` would, or is refused with its line.
+9. A note on a missing pH or on a coarse blank changes no failed control, doubtful result, count or exit code.
 
 ## Other rules
+- The default tolerances are 10% for the ion balance, 20% for paired samples, and no margin for a dissolved amount over its total.
+- Seconds are dropped from the time that passed, and not from each clock time. So 48 hours and 59 seconds meets a limit of 48 hours.
+- Checks that couldn't be made don't change the exit code, so a month with no blanks and no balances can exit with 0.
 - A number from zero up to its row's detection limit, but not reaching it, counts as below the limit. If a value such as `<0.05` and that column differ, the larger is the limit.
 - `-0.000` is zero and not negative, so it needs no detection limit.
 - The balance uses an ion's dissolved result, or else its total. It needs measured ions of both signs, and blanks aren't balanced.
 - A duplicate with no pH has its original's.
+- A sample with no pH is balanced without hydrogen ions. If it then fails with more negative charge than positive, the failure says that no pH was given.
+- Hydroxide isn't counted, so limed water near pH 12 fails its balance unless its alkalinity is given.
 - Each of a duplicate's results is paired with the same substance and fraction in its original. It needn't repeat them all.
-- A contaminated blank is a failed control even if it weakens nothing.
+- Pairs get no more room near the detection limit, so 0.10 and 0.13 disagree at a limit of 0.1. Their pH and sampling times aren't compared.
+- A contaminated blank weakens detected results of either fraction, up to 10 times the blank's amount by default. Larger results, and those below the detection limit, stand. It's a failed control even if it weakens nothing.
+- A blank that was analyzed late still vouches for its batch.
+- A batch has "no blank sensitive enough" for a substance if its blanks for it, of either fraction, are all below their detection limits, and a stream or duplicate result there was detected, above zero, at less than the lowest of those limits. A blank of `0` with no limit isn't below one. These lines follow the "has no blank for" lines, and both go by the order of each substance's first stream or duplicate result in the batch.
 - A second result for one sample, substance and fraction is refused, except that a blank may be run in several batches. So is a month with no results, and a row that isn't a concentration, such as conductivity.
 - Names are matched exactly, apart from spaces around them, since Co isn't CO. Headings, units and keywords may be in any case, except that a capital Greek mu is refused, since `ΜG/L` looks like `MG/L`.
 - Two columns with the same heading are refused, even if neither is used.
-- Either all times have a UTC offset, or none do. A date with no time is refused.
+- Either all times have a UTC offset, or none do. Without one, a change of the clocks isn't seen. A date with no time is refused.
 - A suggested unit is 1,000 times larger or smaller, for a detected result, and may extend to that substance in the whole sample or batch. It has to bring the result nearer to a related one, if there is any: its partner in the control, its total, or a middling result for that substance.
 - A suggestion is borne out if that related result was detected above zero, and then it displaces those that aren't. It's "likely" if that result is its own total or its partner in the failed control, and blaming another result would neither take as few wrong labels nor explain more failures. Otherwise it's "possible". Each is judged alone, so two of them may be alternatives.
 - "Not checked" doesn't list a dissolved result that has no total, or the holding time of a blank that has no sampling time.
