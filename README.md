@@ -26,6 +26,8 @@ It exits with 0 if no control failed, 1 if any did, 2 for input that it can't un
 
 A result below the detection limit is a range from zero to that limit. A control fails only if no value in the range would pass.
 
+Acid water won't balance without its pH. So if a sample with no pH fails with too little positive charge, the report says that hydrogen ions weren't counted.
+
 A unit mistake is "likely" only if the same water bears it out: the result's own total, or its partner in the failed control. One that rests on other samples alone is "possible", since an adit may really carry 1,000 times as much as a clean stream. Where most results share one wrong unit, the right one may be blamed, so ask the laboratory before you change a result.
 
 ## The tables
@@ -65,10 +67,10 @@ A negative value such as `-0.002` is read as `ND` if it's no further below zero 
 **Where the proofs stop.** They begin at the cells that were read, end before the report is worded, and cover only runs that don't panic. So these are only tested:
 - Reading the tables: which cell goes where, the digits of a number, units' names, times, a duplicate's pH, and that good tables are accepted and bad ones refused with their line.
 - The charge that a pH stands for. The proofs of a balance take it as given.
-- The "Not checked" list, that no control is counted twice, and the report's text.
+- The "Not checked" list, that no control is counted twice, the note on a missing pH, and the report's text.
 - That advice is given when it should be, the other conditions for "likely" (that the two sizes point to that unit, and that there's no rival), and the relabeling by which a suggestion is tried, which its proof takes as given.
 - The default tolerances, and that a wrong command line exits with 2.
 
-Besides examples, the tests compare the report's failures, doubts, "Not checked" list and counts with a plain model, on generated months with varied tolerances, times, duplicates, blanks and ways to write a limit. They also plant a wrong unit on a row, a sample or a batch of a clean month. It has to be named, and no right result may be called a likely mistake.
+Besides examples, the tests compare the report's failures, notes, doubts, "Not checked" list and counts with a plain model, on generated months with varied tolerances, times, duplicates, blanks and ways to write a limit. They also plant a wrong unit on a row, a sample or a batch of a clean month. It has to be named, and no right result may be called a likely mistake.
 
 **Checked at run time:** that each result starts on a later line than the one before it, which tracing relies on, and arithmetic that isn't proved to fit. A script tries the largest numbers. A million results take about 2 seconds and 400 MB.

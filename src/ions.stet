@@ -92,6 +92,11 @@ pub fn Balance.hydrogen(self) -> Span {
   if @sample.ph is some(ph) { hydrogen_charge(ph) } else { Span { low: 0, high: 0 } }
 }
 
+// Hydrogen ions are positive, so leaving them out can only explain too little positive charge.
+pub fn Balance.may_lack_hydrogen(self) -> Bool {
+  @sample.ph is none and @negative().low > @positive().high
+}
+
 fn total_charge(terms: [Term]) -> Span {
   claim result.low == terms.sum(term => term.least())
   claim result.high == terms.sum(term => term.most())

@@ -226,6 +226,89 @@ test "any other negative value is refused with its line, and the reason" with sc
   })
 }
 
+test "a balance that's short of positive charge says if it had no pH" with scenarios {
+  given = one_batch_tables(
+    major_ions,
+    [
+      "Adit,stream,2027-01-04 09:00,,",
+      "Weir,stream,2027-01-04 09:00,,",
+      "Up,stream,2027-01-04 09:00,,",
+    ],
+    [
+      "Adit,Ca,,40,mg/L,,B1", "Adit,SO4,,144,mg/L,,B1", "Weir,Ca,,60,mg/L,,B1",
+      "Weir,SO4,,96,mg/L,,B1", "Up,Ca,,40,mg/L,,B1", "Up,SO4,,100,mg/L,,B1",
+    ],
+  )
+  expected = """
+    Failed controls
+      F1 ions out of balance
+          Adit has 2.000 meq/L positive and 3.000 negative: 20.0% apart (limit 10%).
+          No pH was given, so hydrogen ions weren't counted.
+          Weakens lines 2, 3.
+      F2 ions out of balance
+          Weir has 3.000 meq/L positive and 2.000 negative: 20.0% apart (limit 10%).
+          Weakens lines 4, 5.
+
+    Doubtful results
+      Line 2: Ca (total) in Adit, 40 mg/L, batch B1
+          Cause: ions out of balance (F1)
+      Line 3: SO4 (total) in Adit, 144 mg/L, batch B1
+          Cause: ions out of balance (F1)
+      Line 4: Ca (total) in Weir, 60 mg/L, batch B1
+          Cause: ions out of balance (F2)
+      Line 5: SO4 (total) in Weir, 96 mg/L, batch B1
+          Cause: ions out of balance (F2)
+
+    Not checked
+      Batch B1 has no blank for Ca, SO4.
+
+    2 of 9 controls failed, leaving 4 of 6 results in doubt.
+
+    """
+  with_tables(given, () => {
+    expect run_command(check) == CommandResult { exit_code: 1, stdout: expected }
+  })
+}
+
+test "a duplicate that has its original's pH isn't said to lack one" with scenarios {
+  given = one_batch_tables(
+    major_ions,
+    ["Weir,stream,2027-01-04 09:00,,7", "Weir-2,duplicate,2027-01-04 09:00,Weir,"],
+    [
+      "Weir,Ca,,40,mg/L,,B1", "Weir,SO4,,144,mg/L,,B1", "Weir-2,Ca,,40,mg/L,,B1",
+      "Weir-2,SO4,,144,mg/L,,B1",
+    ],
+  )
+  expected = """
+    Failed controls
+      F1 ions out of balance
+          Weir has 2.000 meq/L positive and 3.000 negative: 20.0% apart (limit 10%).
+          Weakens lines 2, 3.
+      F2 ions out of balance
+          Weir-2 has 2.000 meq/L positive and 3.000 negative: 20.0% apart (limit 10%).
+          Weakens lines 4, 5.
+
+    Doubtful results
+      Line 2: Ca (total) in Weir, 40 mg/L, batch B1
+          Cause: ions out of balance (F1)
+      Line 3: SO4 (total) in Weir, 144 mg/L, batch B1
+          Cause: ions out of balance (F1)
+      Line 4: Ca (total) in Weir-2, 40 mg/L, batch B1
+          Cause: ions out of balance (F2)
+      Line 5: SO4 (total) in Weir-2, 144 mg/L, batch B1
+          Cause: ions out of balance (F2)
+
+    Not checked
+      Batch B1 has no blank for Ca, SO4.
+
+    2 of 8 controls failed, leaving 4 of 4 results in doubt.
+
+    """
+  with_tables(given, () => {
+    expect run_command(check) == CommandResult { exit_code: 1, stdout: expected }
+  })
+}
+
 test "bad input exits with 2 and prints no report" with scenarios {
   with_results(["A,Pb,,1,mg/L,,B1"], () => {
     expect run_command(check) == CommandResult {

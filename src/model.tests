@@ -1,7 +1,7 @@
 // A slow, plain version of the rules, and the small months that it's tried on. It calls nothing of
 // the program's.
 
-// `hydrogen` is in microequivalents. Acid2 has its original's pH, and A3 has its own.
+// `hydrogen` is in microequivalents. Acid2 has its original's pH, A3 has its own, and A2 has none.
 pub table Bottle | label: Str | kind: Str   | original: Str | ph: Str | hydrogen: Int {
   a              | "A"        | "stream"    | ""            | ""      | 0
   a2             | "A2"       | "duplicate" | "A"           | ""      | 0
@@ -169,8 +169,9 @@ fn World.is_major(self, chemical: Chemical) -> Bool {
   @has_major_ions and chemical is :calcium | :sulfate
 }
 
-// One control, with the title that it has if it fails and the lines that it then weakens.
-pub data Check { title: Text, has_failed: Bool, lines: List<Int> }
+// One control, with the title and notes that it has if it fails, and the lines that it then
+// weakens.
+pub data Check { title: Text, has_failed: Bool, lines: List<Int>, notes: List<Text> = [] }
 
 pub fn World.checks(self) -> List<Check> {
   var checks = Bottle.all.filter_map(bottle => @balance(bottle))
@@ -262,9 +263,14 @@ fn World.balance(self, bottle: Bottle) -> Check? {
 
   least_plus = bottle.hydrogen + plus.sum(entry => entry.least())
   most_plus = bottle.hydrogen + plus.sum(entry => entry.most())
-  is_far = is_far_above(least_plus, minus.sum(entry => entry.most()), @limits.balance, 1)
-    or is_far_above(minus.sum(entry => entry.least()), most_plus, @limits.balance, 1)
-  @check("ions out of balance", is_far, summed)
+  is_too_positive = is_far_above(least_plus, minus.sum(entry => entry.most()), @limits.balance, 1)
+  is_too_negative = is_far_above(minus.sum(entry => entry.least()), most_plus, @limits.balance, 1)
+  var check = @check("ions out of balance", is_too_positive or is_too_negative, summed)
+  if is_too_negative and bottle is :a | :a2 {
+    check.notes.push("No pH was given, so hydrogen ions weren't counted.")
+  }
+
+  check
 }
 
 // Returns the lines of the report's "Not checked", in alphabetical order.

@@ -54,11 +54,15 @@ fn failure_lines(at: Int, failure: Failure, tolerances: Tolerances) -> List<Text
     else => "lines {failure.lines.map(line => "{line}").join(", ")}"
   }
 
-  [
+  var lines: List<Text> = [
     "{label(at)} {title(failure.control)}",
     "    {evidence(failure.control, tolerances)}.",
-    "    Weakens {weakened}.",
   ]
+  if failure.control is :balance(balance) and balance.may_lack_hydrogen() {
+    lines.push("    No pH was given, so hydrogen ions weren't counted.")
+  }
+
+  lines + ["    Weakens {weakened}."]
 }
 
 fn evidence(control: Control, tolerances: Tolerances) -> Text {

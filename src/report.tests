@@ -8,6 +8,18 @@ fn lines_under(heading: Str, report: Str) -> List<Text> {
   rest.cut_text("\n\n").0.lines().map(line => "{line.trim()}")
 }
 
+// Returns each failure's lines.
+fn failures_in(report: Str) -> List<List<Text>> {
+  var failures = List<List<Text>>(), unfinished = List<Text>()
+  for line in lines_under("Failed controls", report) {
+    unfinished.push(line)
+    if line.starts_with("Weakens ") { failures.push(replace(edit unfinished, [])) }
+  }
+
+  expect unfinished.is_empty()
+  failures
+}
+
 fn words_for(lines: [Int]) -> Text {
   if lines.is_empty() { return "Weakens no result." }
   "Weakens line{if lines.size > 1 { "s" } else { "" }} {lines.map(line => "{line}").join(", ")}."
@@ -20,13 +32,13 @@ test "the report has just the failures, doubts and omissions of a plain model" (
   checks = world.checks()
   failed = checks.filter(check => check.has_failed)
 
-  // A failure takes three lines: its label and title, its evidence, and what it weakens.
+  // A failure has its label and title, its evidence, any notes, and what it weakens.
   var unmatched = copy failed, causes = List<(Int, Text)>()
-  for entry in lines_under("Failed controls", report).chunks(3) {
+  for entry in failures_in(report) {
     (name, some(heading)) = entry[0].cut(' ') else panic("a failure has a label and a title")
     expect name == "F{failed.size - unmatched.size + 1}"
     at = unmatched.find_where(
-      check => check.title == heading and words_for(check.lines) == entry[2]
+      check => check.title == heading and check.notes + [words_for(check.lines)] == entry[2..]
     ) else panic("the model has no such failure as {entry}")
     causes += unmatched.remove(at).lines.map(line => (line, "Cause: {heading} ({name})"))
   }
