@@ -28,6 +28,8 @@ A result below the detection limit is a range from zero to that limit. A control
 
 Acid water won't balance without its pH. So if a sample with no pH fails with too little positive charge, the report says that hydrogen ions weren't counted.
 
+A blank of `<0.5 mg/L` says nothing about a result of 2 ug/L. So if every blank for a substance in a batch is below a limit that's higher than some amount that was found there, "Not checked" says that the batch has no blank sensitive enough.
+
 A unit mistake is "likely" only if the same water bears it out: the result's own total, or its partner in the failed control. One that rests on other samples alone is "possible", since an adit may really carry 1,000 times as much as a clean stream. Where most results share one wrong unit, the right one may be blamed, so ask the laboratory before you change a result.
 
 ## The tables
@@ -59,7 +61,7 @@ A negative value such as `-0.002` is read as `ND` if it's no further below zero 
 - **Which controls run.** Every control that the month allows is run, and no other. No stream sample has two results for one substance and fraction, so neither can hide the other.
 - **Verdicts.** Each control is judged by its own tolerance, and fails exactly when no values in its results' ranges would pass. For a balance, that's proved from the sample's results, through both sums, to the verdict. Each ion's charge is rounded outward, by less than a picoequivalent per liter, so rounding never fails water that's in balance.
 - **Holding times.** A result fails exactly when it was analyzed a whole minute or more over its limit, or a whole minute or more before its sampling.
-- **Blanks.** A contaminated blank weakens exactly the stream and duplicate results for its substance in its batch that were detected, above zero and up to the factor times its amount. No review blames it for another substance or batch.
+- **Blanks.** A contaminated blank weakens exactly the stream and duplicate results for its substance in its batch that were detected, above zero and up to the factor times its amount. No review blames it for another substance or batch. Blanks count as too coarse exactly when there are some, all are below their limits, and a result was detected, above zero, at less than each limit. Gathering a batch's blanks for that, and listing it, are only tested.
 - **Tracing.** A review's failures are exactly the controls that failed. Each names the lines of just the results that it weakens. Each of those is a doubt with that cause, and no other result is.
 - **Advice on units.** Each suggestion is 1,000 times larger or smaller, and is for a detected result in a failed control. Taken alone, it mends that control and breaks none that passed. Verdicts and doubts don't depend on it. It's "likely" only if the result has its own total, or a partner in a failed control, that was detected above zero.
 - **The command.** Each option sets its own tolerance. Once its command line is accepted, it exits with 0 only after a review in which no control failed, and with 1 only after one in which a control did.

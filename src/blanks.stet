@@ -53,3 +53,18 @@ pub fn weakened_by(blank: Measurement, others: [Measurement], factor: Factor) ->
       and 0 < other.reading.span().low <= ceiling
   )
 }
+
+// Takes the blanks and the other results for one substance in one batch.
+pub fn are_too_coarse(blanks: [Measurement], others: [Measurement]) -> Bool {
+  // **Coarse blanks.** Some result is so small that every blank could have missed as much.
+  claim result
+    == (not blanks.is_empty() and any other in others {
+      other.reading.is_detected and other.reading.amount() > 0 and every blank in blanks {
+        not blank.reading.is_detected and other.reading.amount() < blank.reading.amount()
+      }
+    })
+
+  if blanks.any(blank => blank.reading.is_detected) { return false }
+  finest = blanks.min_by(blank => blank.reading.amount()) else return false
+  others.any(other => 0 < other.reading.span().low < finest.reading.amount())
+}

@@ -309,6 +309,30 @@ test "a duplicate that has its original's pH isn't said to lack one" with scenar
   })
 }
 
+test "blanks that are too coarse for their batch are listed as not checked" with scenarios {
+  given = one_batch_tables(
+    ["Zn,,,,180d", "Cd,,,,180d", "Pb,,,,180d", "Cu,,,,180d", "Ni,,,,180d", "As,,,,180d"],
+    ["A,stream,2027-01-04 09:00,,", "FB,blank,2027-01-04 09:00,,", "LB,blank,,,"],
+    [
+      "A,Zn,,2,ug/L,,B1", "A,Cd,,0.1,ug/L,,B1", "A,Pb,,<0.2,ug/L,,B1", "A,Cu,,3,ug/L,,B1",
+      "A,Ni,,4,ug/L,,B1", "A,As,,0.9,ug/L,,B1", "FB,Zn,,<0.5,mg/L,,B1", "FB,Cd,,<0.1,ug/L,,B1",
+      "FB,Pb,,<5,ug/L,,B1", "FB,Cu,,<10,ug/L,,B1", "LB,Cu,,<1,ug/L,,B1", "FB,As,,ND,ug/L,1,B1",
+    ],
+  )
+  expected = """
+    Not checked
+      A has no ion balance, which needs ions of both signs.
+      Batch B1 has no blank for Ni.
+      Batch B1 has no blank sensitive enough for Zn, As.
+
+    0 of 17 controls failed, leaving 0 of 12 results in doubt.
+
+    """
+  with_tables(given, () => {
+    expect run_command(check) == CommandResult { exit_code: 0, stdout: expected }
+  })
+}
+
 test "bad input exits with 2 and prints no report" with scenarios {
   with_results(["A,Pb,,1,mg/L,,B1"], () => {
     expect run_command(check) == CommandResult {

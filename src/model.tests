@@ -277,6 +277,7 @@ fn World.balance(self, bottle: Bottle) -> Check? {
 pub fn World.not_checked(self) -> List<Text> {
   var notes = Bottle.all.filter_map(bottle => @sample_note(bottle))
   notes += ["B1", "B2"].filter_map(batch => @batch_note(batch))
+  notes += ["B1", "B2"].filter_map(batch => @sensitivity_note(batch))
   for entry in @entries {
     original = entry.bottle.original
     if original != "" and not @entries.any(other => is_original_of(other, entry)) {
@@ -314,4 +315,23 @@ fn World.batch_note(self, batch: Str) -> Text? {
   }
 
   if uncovered.is_empty() { none } else { "Batch {batch} has no blank for {uncovered.join(", ")}." }
+}
+
+fn World.sensitivity_note(self, batch: Str) -> Text? {
+  results = @entries.filter(entry => entry.batch() == batch and not entry.is_blank())
+  var unseen = List<Text>()
+  for entry in results {
+    if results.any(other => other.chemical == entry.chemical and @escapes_blanks(other)) {
+      unseen.push_unique(entry.chemical.label)
+    }
+  }
+
+  if unseen.is_empty() { return none }
+  "Batch {batch} has no blank sensitive enough for {unseen.join(", ")}."
+}
+
+fn World.escapes_blanks(self, entry: Entry) -> Bool {
+  blanks = @entries.filter(other => other.is_blank() and are_run_together(entry, other))
+  not blanks.is_empty()
+    and blanks.all(blank => blank.is_below_limit and 0 < entry.least() < blank.most())
 }

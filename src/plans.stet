@@ -1,4 +1,5 @@
 // Finds the controls that a month's results allow, and those that can't be run.
+import ./blanks
 import ./controls { Control, Tolerances }
 import ./ions { Balance, Term }
 import ./month { Fraction, Measurement, Month, Sample, Substance, are_unambiguous }
@@ -9,6 +10,7 @@ pub type Omission =
   | one_sided(sample: Text)
   | no_original(duplicate: Measurement, original: Text)
   | no_blank(batch: Text, substances: List<Text>)
+  | no_sensitive_blank(batch: Text, substances: List<Text>)
   | no_holding_time(substance: Text)
   | no_results(sample: Text)
 
@@ -253,10 +255,17 @@ fn Plan.add_blanks(edit self, month: Month, from_streams: [Measurement]) {
     @controls.push(:blank(blank, run_with))
   }
 
-  covered = Set.of(from_blanks.map(run_of))
-  uncovered = runs.keys().filter(run => not covered.has(run))
+  blanks_by_run = from_blanks.group_by(run_of)
+  uncovered = runs.keys().filter(run => not blanks_by_run.has(run))
   for batch, missing in uncovered.group_by(run => run.batch) {
     @omissions.push(:no_blank(batch, missing.map(run => run.substance)))
+  }
+
+  coarse = runs.keys().filter(
+    run => blanks_by_run.get(run) is some(found) and blanks.are_too_coarse(found, runs[run])
+  )
+  for batch, missing in coarse.group_by(run => run.batch) {
+    @omissions.push(:no_sensitive_blank(batch, missing.map(run => run.substance)))
   }
 }
 

@@ -162,6 +162,8 @@ fn omission_line(omission: Omission) -> Text {
     :no_original(duplicate, original) =>
       "{subject(duplicate)} has no result in {original} to pair with."
     :no_blank(batch, substances) => "Batch {batch} has no blank for {substances.join(", ")}."
+    :no_sensitive_blank(batch, substances) =>
+      "Batch {batch} has no blank sensitive enough for {substances.join(", ")}."
     :no_holding_time(substance) => "{substance} has no holding time."
     :no_results(sample) => "{sample} has no results."
   }

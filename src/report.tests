@@ -127,6 +127,21 @@ test "advice says how sure it is, and how far it extends" {
   expect lines_under("Doubtful results", report_on(sample_tables(rows)))[2] == expected
 }
 
+test "coarse blanks follow missing ones, in the order of their batches' results" {
+  rows: List<Str> = [
+    "FB,Zn,,<9,ug/L,,B1", "FB,Cu,,<9,ug/L,,B1", "FB,Zn,dissolved,<9,ug/L,,B2",
+    "A,Zn,,1,ug/L,,B2", "A,Cu,,50,ug/L,,B1", "W,Zn,,1,ug/L,,B1", "W,Cu,,1,ug/L,,B1",
+    "W,Si,,1,ug/L,,B1", "W,Na,,1,ug/L,,B2",
+  ]
+  expect lines_under("Not checked", report_on(sample_tables(rows.join("\n")))).last_items(5) == [
+    "Batch B1 has no blank for Si.",
+    "Batch B2 has no blank for Na.",
+    "Batch B2 has no blank sensitive enough for Zn.",
+    "Batch B1 has no blank sensitive enough for Cu, Zn.",
+    "Si has no holding time.",
+  ]
+}
+
 test "an analysis that's dated before its sampling says so" {
   var given = sample_tables("A,Si,,1,mg/L,,B3")
   given.batches.text += "\nB3,2027-01-04 08:59"

@@ -80,6 +80,16 @@ test "a blank vouches for no other substance or batch" {
     == [:no_blank("B1", ["Cu"]), :no_blank("B2", ["Zn"])]
 }
 
+test "a coarse blank isn't noted beside one that gave an amount, or for a result of zero" {
+  rows: List<Str> = each(
+    ["FB,Zn,dissolved,0,ug/L,,B1", "A,Zn,,3,ug/L,,B1"],
+    ["FB,Zn,dissolved,7,ug/L,,B1", "A,Zn,,3,ug/L,,B1"],
+    ["A,Zn,,0,ug/L,,B1"],
+  )
+  found = review(rows + ["FB,Zn,total,<5,ug/L,,B1"])
+  expect not found.plan.omissions.any(each => each is :no_sensitive_blank(_, _))
+}
+
 test "a failed balance weakens the results that were added up" {
   expect doubted([
     "A,Ca,dissolved,20,mg/L,,B1",

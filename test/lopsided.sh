@@ -63,3 +63,9 @@ expect_prompt 'one contaminated blank' 'Cause: contaminated blank'
   | write_samples
 { echo 'A,Ca,,40,ug/L,,B'; for_each_sample 'S#,Ca,,40,mg/L,,B'; } | write_results
 expect_prompt 'one original of every sample' '199.7% apart'
+
+for_each_sample 'S#,stream,2027-01-04 09:00,,\nF#,blank,,,' | write_samples
+{ for_each_sample 'S#,Ca,,40,mg/L,,B\nS#,SO4,,144,mg/L,,B\nF#,Ca,,<1,mg/L,,B'; echo 'F1,SO4,,<1,g/L,,B'; } \
+  | write_results
+expect_prompt 'a blank for each sample, and no pH' 'No pH was given'
+grep -qF 'Batch B has no blank sensitive enough for SO4.' out
