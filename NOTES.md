@@ -8,11 +8,14 @@ None.
 2. A contaminated blank never casts doubt on another substance, or on another batch.
 3. A result is late only when it's at least a whole minute over its holding time.
 4. Every result that a failed control weakens is listed with that cause, and no other result is listed.
-5. A unit mistake is suggested only if the other unit would mend a failed control and break none. It never changes a verdict.
+5. A unit mistake is suggested only if the other unit would mend a failed control and break none, under the same tolerances and allowances as the verdicts. It never changes a verdict.
 6. A table that can't be understood is refused, with its line. No row is skipped or guessed at.
 7. Results from other samples alone never make a unit mistake "likely".
 8. A negative value either gives the very report that `ND` would, or is refused with its line.
 9. A note on a missing pH or on a coarse blank changes no failed control, doubtful result, count or exit code.
+10. An allowance only excuses, and never silently. The controls that would fail with every allowance at 0 are exactly those that still fail, together with those listed as passed near the detection limit.
+11. One substance's tolerances never change a balance's verdict, or what another substance's controls find or weaken.
+12. With no `--allowance` and no `--tolerances`, nothing is excused, and every substance has the same tolerances.
 
 ## Other rules
 - The default tolerances are 10% for the ion balance, 20% for paired samples, and no margin for a dissolved amount over its total.
@@ -25,7 +28,9 @@ None.
 - A sample with no pH is balanced without hydrogen ions. If it then fails with more negative charge than positive, the failure says that no pH was given.
 - Hydroxide isn't counted, so limed water near pH 12 fails its balance unless its alkalinity is given.
 - Each of a duplicate's results is paired with the same substance and fraction in its original. It needn't repeat them all.
-- Pairs get no more room near the detection limit, so 0.10 and 0.13 disagree at a limit of 0.1. Their pH and sampling times aren't compared.
+- A pair's pH and sampling times aren't compared.
+- An allowance is counted in the lower of two results' detection limits. `<0.5` has a limit of 0.5 even if its row's `detection_limit` is empty, and a limit of 0 gives no allowance.
+- A substance's own tolerance replaces the option, whether it's stricter or looser. It applies to both fractions.
 - A contaminated blank weakens detected results of either fraction, up to 10 times the blank's amount by default. Larger results, and those below the detection limit, stand. It's a failed control even if it weakens nothing.
 - A blank that was analyzed late still vouches for its batch.
 - A batch has "no blank sensitive enough" for a substance if its blanks for it, of either fraction, are all below their detection limits, and a stream or duplicate result there was detected, above zero, at less than the lowest of those limits. A blank of `0` with no limit isn't below one. These lines follow the "has no blank for" lines, and both go by the order of each substance's first stream or duplicate result in the batch.
@@ -35,5 +40,7 @@ None.
 - Either all times have a UTC offset, or none do. Without one, a change of the clocks isn't seen. A date with no time is refused.
 - A suggested unit is 1,000 times larger or smaller, for a detected result, and may extend to that substance in the whole sample or batch. It has to bring the result nearer to a related one, if there is any: its partner in the control, its total, or a middling result for that substance.
 - A suggestion is borne out if that related result was detected above zero, and then it displaces those that aren't. It's "likely" if that result is its own total or its partner in the failed control, and blaming another result would neither take as few wrong labels nor explain more failures. Otherwise it's "possible". Each is judged alone, so two of them may be alternatives.
+- A suggestion gives a row's detection limit the new unit too. A control that passes by its allowance counts as passed, both before the suggestion and after it.
+- The suggestions for a failed balance are rivals. So one ion's tolerances, by ruling its own suggestion in or out, can change the advice on another ion.
 - "Not checked" doesn't list a dissolved result that has no total, or the holding time of a blank that has no sampling time.
 - A table in the month's folder can't be a link that leads out of it.
