@@ -31,8 +31,10 @@ pub data Span { low: i128, high: i128 } where 0 <= low <= high
 
 pub spec fn Span.holds(self, value: i128) -> Bool { @low <= value <= @high }
 
-// If the substance wasn't detected, `number` is the detection limit.
-pub data Reading { number: Number, unit: Unit, is_detected: Bool }
+// `limit` is the detection limit, or zero if there's none. It's in the same unit as `number`, and
+// equals it if the substance wasn't detected.
+pub data Reading { number: Number, limit: Number, unit: Unit, is_detected: Bool }
+  where limit <= number
 
 pub Reading is Shown {
   fn text(self) -> Text {
@@ -43,15 +45,24 @@ pub Reading is Shown {
 // Returns the amount that was detected, or else the detection limit.
 pub fn Reading.amount(self) -> Amount {
   // **Units.** Each is 1,000 times the one before it.
-  claim result
-    == @number.units * match @unit {
-      :nanograms_per_liter => 1
-      :micrograms_per_liter => 1000
-      :milligrams_per_liter => 1000 * 1000
-      :grams_per_liter => 1000 * 1000 * 1000
-    }
+  claim result == @number.units * scale(@unit)
 
   i128(@number.units) * @unit.nanograms
+}
+
+pub fn Reading.limit_amount(self) -> Amount {
+  claim result == @limit.units * scale(@unit)
+
+  i128(@limit.units) * @unit.nanograms
+}
+
+spec fn scale(unit: Unit) -> Int {
+  match unit {
+    :nanograms_per_liter => 1
+    :micrograms_per_liter => 1000
+    :milligrams_per_liter => 1000 * 1000
+    :grams_per_liter => 1000 * 1000 * 1000
+  }
 }
 
 pub fn Reading.span(self) -> Span {
@@ -106,6 +117,11 @@ pub fn Reading.parse(value: Str, unit: Unit, detection_limit: Number?) -> Readin
     written is some(number) and result.number == max(number, stated_limit) and result.unit == unit
   }
 
+  // **Its limit.** That's its row's, or the number after "<" if that's larger.
+  claim if succeeds and written is some(number) {
+    result.limit == if value.starts_with("<") { max(number, stated_limit) } else { stated_limit }
+  }
+
   // It's refused only if it has no number, is too negative, or is said to be below a limit of zero.
   claim succeeds
     == (written is some(number) and (bare is not none or max(number, stated_limit) > 0))
@@ -113,7 +129,9 @@ pub fn Reading.parse(value: Str, unit: Unit, detection_limit: Number?) -> Readin
   // **Negative values.** One within its limit of zero is read as "ND" is. Any other is refused.
   claim if bare_figure(value) is some(figure) and figure < 0 {
     if figure.units + stated_limit.units >= 0 {
-      succeeds and result == Reading { number: stated_limit, unit, is_detected: false }
+      succeeds
+        and result
+          == Reading { number: stated_limit, limit: stated_limit, unit, is_detected: false }
     } else {
       fails
     }
@@ -132,10 +150,11 @@ pub fn Reading.parse(value: Str, unit: Unit, detection_limit: Number?) -> Readin
   // Clean water can measure a little below zero, but a value such as -9999 may be a code.
   if limit > 0 and figure < -limit { fail BadValue.too_negative }
   number = Number.of(figure) else return below(limit, unit)
-  if number < limit { below(limit, unit) } else { Reading { number, unit, is_detected: true } }
+  if number < limit { return below(limit, unit) }
+  Reading { number, limit, unit, is_detected: true }
 }
 
 fn below(limit: Number, unit: Unit) -> Reading {
   if limit == 0 { fail BadValue.no_limit }
-  Reading { number: limit, unit, is_detected: false }
+  Reading { number: limit, limit, unit, is_detected: false }
 }

@@ -28,6 +28,21 @@ test "of two limits, the larger counts" {
   expect parsed("<0.01", 0.05) == "<0.05 mg/L"
 }
 
+test "a result keeps its row's limit, or the number after < if that's larger" {
+  expect limit_of(each("3", "0.5", "0.2", "-0.2", "ND", "<0.2"), 0.5) == 0.5
+  expect limit_of("<0.7", each(0.5, none)) == 0.7
+  expect limit_of("3", each(0, none)) == 0
+}
+
+fn limit_of(value: Str, limit: Number?) -> Number {
+  Reading.parse(value, :milligrams_per_liter, limit).limit
+}
+
+test "a limit is in its value's unit" {
+  expect Reading.parse("250", :nanograms_per_liter, 100).limit_amount()
+    == Reading.parse("0.1", :micrograms_per_liter, none).amount()
+}
+
 test "a value that isn't an amount is refused" {
   expect parsed(each("", "-", "<", "<-1", ">5", "1,5", "1e30", "1e-10")) fails :not_a_number
   expect parsed(each("ND", "<0", "-1")) fails :no_limit

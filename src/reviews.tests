@@ -1,6 +1,6 @@
 import ./fixtures { sample_tables, tables_of, tolerances_of }
 import ./model { Draw, World }
-import ./readings { Unit }
+import ./readings { Reading, Unit }
 import ./rereadings { Rereading }
 
 fn review(rows: [Str]) -> Review {
@@ -176,7 +176,9 @@ test "results that may be zero never bear out a unit mistake" (draw: Draw, is_de
     for edit other in bare.measurements {
       if other.substance.name == mistake.rereading.substance and other.line != line {
         other.reading.is_detected = is_detected
-        if is_detected { other.reading.number = 0 }
+        if is_detected {
+          other.reading = Reading { ..other.reading, number: 0, limit: 0 }
+        }
       }
     }
 
