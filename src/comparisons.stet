@@ -1,9 +1,12 @@
-// The three ways to compare amounts. Each rule is first stated for exact values, and the code is
+// The ways to compare amounts. Each rule is first stated for exact values, and the code is
 // claimed to object only when that rule is broken by every value that the spans allow.
 import ./readings { Reading, Span }
 
 pub type Hundredths = Decimal(2)
 pub type Percent = Hundredths where 0 <= it <= 200, "must be a percentage from 0 to 200"
+
+// A number of detection limits.
+pub type Allowance = Hundredths where 0 <= it <= 10, "must be from 0 to 10"
 
 // 100%, in the units of a Percent.
 const whole = 10_000
@@ -67,6 +70,35 @@ pub fn is_unbalanced(positive: Span, negative: Span, tolerance: Percent) -> Bool
     and gap.width() * whole > gap.sum() * tolerance.units
   prove is_far == not are_balanced(near_positive, near_negative, tolerance)
   is_far
+}
+
+// `a` and `b` are amounts that the two results may stand for.
+pub spec fn differ_by_noise(a: i128, b: i128, limits: (i128, i128), allowance: Allowance) -> Bool {
+  (max(a, b) - min(a, b)) * 100 <= min(limits.0, limits.1) * allowance.units
+}
+
+pub fn are_within_allowance(first: Reading, second: Reading, allowance: Allowance) -> Bool {
+  // **The allowance.** It's counted in the lower limit, and the smallest difference counts.
+  spec limits = (first.limit_amount(), second.limit_amount())
+  claim result == any a: i128, b: i128 {
+    first.span().holds(a) and second.span().holds(b) and differ_by_noise(a, b, limits, allowance)
+  }
+
+  // With no limit or no allowance, it's no help to results that can't be equal.
+  claim if result and (first.limit == 0 or second.limit == 0 or allowance == 0) {
+    first.span().low <= second.span().high and second.span().low <= first.span().high
+  }
+
+  // It never hides a large error, such as a wrong unit, however high the limits are.
+  claim if result {
+    first.span().low <= 11 * second.span().high and second.span().low <= 11 * first.span().high
+  }
+
+  spec near_first = nearest(first.span(), second.span().low)
+  spec near_second = nearest(second.span(), near_first)
+  prove first.span().holds(near_first) and second.span().holds(near_second)
+  gap = Gap.between(first.span(), second.span()) else return true
+  gap.width() * 100 <= min(first.limit_amount(), second.limit_amount()) * allowance.units
 }
 
 spec fn nearest(span: Span, target: i128) -> i128 { min(max(target, span.low), span.high) }

@@ -1,3 +1,5 @@
+import ./readings { Number }
+
 fn mg(value: Str) -> Reading { Reading.parse(value, :milligrams_per_liter, none) }
 fn ug(value: Str) -> Reading { Reading.parse(value, :micrograms_per_liter, none) }
 fn exactly(value: Int) -> Span { Span { low: value, high: value } }
@@ -25,6 +27,24 @@ test "a pair is measured against its mean, in either order" {
 test "a pair with one result below the limit is measured from the nearest value" {
   expect not disagree(mg("<9"), mg(each("0.001", "9", "11")), 20)
   expect disagree(mg("<9"), mg("11.001"), 20)
+}
+
+fn near(value: Str, limit: Number) -> Reading { Reading.parse(value, :micrograms_per_liter, limit) }
+
+test "an allowance is counted in the lower limit, and may be reached" {
+  expect are_within_allowance(near("6", 5), near("9", 2), 1.5)
+  expect are_within_allowance(near("9", 2), near("6", 5), 1.5)
+  expect not are_within_allowance(near("6", 5), near("9.000000001", 2), 1.5)
+  expect not are_within_allowance(near("9.000000001", 2), near("6", 5), 1.5)
+}
+
+test "an allowance is measured from the nearest value below a limit" {
+  expect are_within_allowance(mg("<0.001"), near("3", 2), 2)
+  expect not are_within_allowance(mg("<0.001"), near("3.001", 2), 2)
+}
+
+test "there's no allowance unless both results have a limit" {
+  expect not are_within_allowance(near("1", 1), each(ug("1.001"), near("1.001", 0)), 10)
 }
 
 test "a balance is measured against the sum of both sides" {

@@ -1,6 +1,6 @@
 // A control is one test of the results. It holds all that's needed to judge it.
 import ./blanks
-import ./comparisons { Percent }
+import ./comparisons { Allowance, Percent }
 import ./holding
 import ./ions { Balance }
 import ./month { Measurement }
@@ -10,6 +10,7 @@ pub data Tolerances {
   dissolved: Percent,
   duplicate: Percent,
   blank_factor: blanks.Factor,
+  allowance: Allowance = 0,
 }
 
 pub const defaults = Tolerances { balance: 10, dissolved: 0, duplicate: 20, blank_factor: 10 }
@@ -30,16 +31,27 @@ pub spec fn Control.can_be_met(self, tolerances: Tolerances) -> Bool {
     :fractions(dissolved, total) => any d: i128, t: i128 {
       dissolved.reading.span().holds(d)
         and total.reading.span().holds(t)
-        and comparisons.is_within_total(d, t, tolerances.dissolved)
+        and (comparisons.is_within_total(d, t, tolerances.dissolved)
+          or comparisons.differ_by_noise(d, t, limits_of(dissolved, total), tolerances.allowance))
     }
     :pair(original, duplicate) => any a: i128, b: i128 {
       original.reading.span().holds(a)
         and duplicate.reading.span().holds(b)
-        and comparisons.are_close(a, b, tolerances.duplicate)
+        and (comparisons.are_close(a, b, tolerances.duplicate)
+          or comparisons.differ_by_noise(
+            a,
+            b,
+            limits_of(original, duplicate),
+            tolerances.allowance,
+          ))
     }
     :blank(blank, _) => blank.reading.span().holds(0)
     :holding_time(measurement) => is_on_time(measurement)
   }
+}
+
+spec fn limits_of(first: Measurement, second: Measurement) -> (i128, i128) {
+  (first.reading.limit_amount(), second.reading.limit_amount())
 }
 
 spec fn is_on_time(measurement: Measurement) -> Bool {
@@ -53,6 +65,21 @@ pub fn Control.has_failed(self, tolerances: Tolerances) -> Bool {
   // **Each control has its own rule and its own tolerance.**
   claim result == not @can_be_met(tolerances)
 
+  @would_fail(tolerances) and not @is_within_allowance(tolerances)
+}
+
+// Returns true if the control passes, but only by its allowance.
+pub fn Control.is_excused(self, tolerances: Tolerances) -> Bool {
+  @is_within_allowance(tolerances) and @would_fail(tolerances)
+}
+
+fn Control.is_within_allowance(self, tolerances: Tolerances) -> Bool {
+  self is :fractions(first, second) | :pair(first, second)
+    and comparisons.are_within_allowance(first.reading, second.reading, tolerances.allowance)
+}
+
+// Returns true if the control would fail with no allowance.
+fn Control.would_fail(self, tolerances: Tolerances) -> Bool {
   match self {
     :balance(balance) => balance.has_failed(tolerances.balance)
     :fractions(dissolved, total) =>

@@ -2,7 +2,7 @@ import cli
 import io
 import system
 import ./blanks
-import ./comparisons { Percent }
+import ./comparisons { Allowance, Percent }
 import ./controls { Tolerances }
 import ./report
 import ./reviews { Review }
@@ -18,6 +18,8 @@ data Options {
   duplicate: Percent = controls.defaults.duplicate,  // how far paired samples may differ
   dissolved: Percent = controls.defaults.dissolved,  // how far dissolved may exceed total
   blank_factor: blanks.Factor = controls.defaults.blank_factor,  // doubt up to N times a blank
+  // pass results up to N detection limits apart
+  allowance: Allowance = controls.defaults.allowance,
 }
 
 Options is cli.Cli {
@@ -26,7 +28,8 @@ Options is cli.Cli {
   balance as "--balance PERCENT",
   duplicate as "--duplicate PERCENT",
   dissolved as "--dissolved PERCENT",
-  blank_factor as "--blank-factor N"
+  blank_factor as "--blank-factor N",
+  allowance as "--allowance N"
 }
 
 table Exit       | code: u8 {
@@ -61,6 +64,7 @@ fn main() -> u8 {
         and used.dissolved == given.dissolved
         and used.duplicate == given.duplicate
         and used.blank_factor == given.blank_factor
+        and used.allowance == given.allowance
     }
   }
 
@@ -79,6 +83,7 @@ fn main() -> u8 {
     dissolved: options.dissolved,
     duplicate: options.duplicate,
     blank_factor: options.blank_factor,
+    allowance: options.allowance,
   }
 
   review = Review.of(month, tolerances)

@@ -333,6 +333,136 @@ test "blanks that are too coarse for their batch are listed as not checked" with
   })
 }
 
+const duplicate = "Up-2,duplicate,2027-01-04 09:00,Up,"
+
+fn trace_metals(other_sample: Str, rows: [Str]) -> Tables {
+  one_batch_tables(
+    ["Cd,,,,180d", "Zn,,,,180d", "Cu,,,,180d", "Pb,,,,180d", "As,,,,180d"],
+    ["Up,stream,2027-01-04 09:00,,", other_sample],
+    rows,
+  )
+}
+
+test "controls that pass by their allowance are listed, and fail nothing" with scenarios {
+  rows = [
+    "Up,Cd,,0.10,ug/L,0.1,B1", "Up-2,Cd,,0.13,ug/L,0.1,B1", "Up,Zn,total,5,ug/L,2,B1",
+    "Up,Zn,dissolved,7,ug/L,2,B1", "Up,Cu,,1.0,ug/L,0.5,B1", "Up-2,Cu,,1.1,ug/L,0.5,B1",
+  ]
+  expected = """
+    Passed near the detection limit
+      Lines 4, 5: Zn in Up is 7 ug/L dissolved, but 5 ug/L in total.
+      Lines 2, 3: Cd (total) in Up is 0.1 ug/L, but 0.13 ug/L in Up-2: 26.1% apart (limit 20%).
+
+    Not checked
+      Up has no ion balance, which needs ions of both signs.
+      Up-2 has no ion balance, which needs ions of both signs.
+      Batch B1 has no blank for Cd, Zn, Cu.
+
+    0 of 9 controls failed, leaving 0 of 6 results in doubt.
+
+    """
+  with_tables(trace_metals(duplicate, rows), () => {
+    expect run_command("{check} --allowance 2") == CommandResult { exit_code: 0, stdout: expected }
+  })
+}
+
+test "an allowance needs both limits, and is counted in the lower one, in any unit" with scenarios {
+  rows = [
+    "Up,Cd,,0.1,ug/L,0.1,B1", "Up-2,Cd,,250,ng/L,100,B1", "Up,Pb,,0.1,ug/L,0.1,B1",
+    "Up-2,Pb,,0.251,ug/L,0.1,B1", "Up,Zn,,6,ug/L,5,B1", "Up-2,Zn,,10,ug/L,2,B1",
+    "Up,Cu,,1,ug/L,1,B1", "Up-2,Cu,,1.5,ug/L,,B1",
+  ]
+  expected = """
+    Failed controls
+      F1 paired samples disagree
+          Pb (total) in Up is 0.1 ug/L, but 0.251 ug/L in Up-2: 86.1% apart (limit 20%).
+          Weakens lines 4, 5.
+      F2 paired samples disagree
+          Zn (total) in Up is 6 ug/L, but 10 ug/L in Up-2: 50.0% apart (limit 20%).
+          Weakens lines 6, 7.
+      F3 paired samples disagree
+          Cu (total) in Up is 1 ug/L, but 1.5 ug/L in Up-2: 40.0% apart (limit 20%).
+          Weakens lines 8, 9.
+
+    Doubtful results
+      Line 4: Pb (total) in Up, 0.1 ug/L, batch B1
+          Cause: paired samples disagree (F1)
+      Line 5: Pb (total) in Up-2, 0.251 ug/L, batch B1
+          Cause: paired samples disagree (F1)
+      Line 6: Zn (total) in Up, 6 ug/L, batch B1
+          Cause: paired samples disagree (F2)
+      Line 7: Zn (total) in Up-2, 10 ug/L, batch B1
+          Cause: paired samples disagree (F2)
+      Line 8: Cu (total) in Up, 1 ug/L, batch B1
+          Cause: paired samples disagree (F3)
+      Line 9: Cu (total) in Up-2, 1.5 ug/L, batch B1
+          Cause: paired samples disagree (F3)
+
+    Passed near the detection limit
+      Lines 2, 3: Cd (total) in Up is 0.1 ug/L, but 250 ng/L in Up-2: 85.8% apart (limit 20%).
+
+    Not checked
+      Up has no ion balance, which needs ions of both signs.
+      Up-2 has no ion balance, which needs ions of both signs.
+      Batch B1 has no blank for Cd, Pb, Zn, Cu.
+
+    3 of 12 controls failed, leaving 6 of 8 results in doubt.
+
+    """
+  with_tables(trace_metals(duplicate, rows), () => {
+    expect run_command("{check} --allowance 1.5")
+      == CommandResult { exit_code: 1, stdout: expected }
+  })
+}
+
+test "an allowance is measured from a range's end, and isn't added to the percentage"
+    with scenarios {
+  rows = [
+    "Up,Cd,,ND,ug/L,0.1,B1", "Up-2,Cd,,0.3,ug/L,0.1,B1", "Up,Cu,total,<0.5,ug/L,0.1,B1",
+    "Up,Cu,dissolved,1.4,ug/L,0.5,B1", "Up,Zn,total,20,ug/L,1,B1", "Up,Zn,dissolved,23,ug/L,1,B1",
+  ]
+  expected = """
+    Failed controls
+      F1 dissolved above total
+          Zn in Up is 23 ug/L dissolved, but 20 ug/L in total.
+          Weakens lines 6, 7.
+
+    Doubtful results
+      Line 6: Zn (total) in Up, 20 ug/L, batch B1
+          Cause: dissolved above total (F1)
+      Line 7: Zn (dissolved) in Up, 23 ug/L, batch B1
+          Cause: dissolved above total (F1)
+
+    Passed near the detection limit
+      Lines 4, 5: Cu in Up is 1.4 ug/L dissolved, but <0.5 ug/L in total.
+      Lines 2, 3: Cd (total) in Up is <0.1 ug/L, but 0.3 ug/L in Up-2: 100.0% apart at best (limit 20%).
+
+    Not checked
+      Up has no ion balance, which needs ions of both signs.
+      Up-2 has no ion balance, which needs ions of both signs.
+      Batch B1 has no blank for Cd, Cu, Zn.
+
+    1 of 9 controls failed, leaving 2 of 6 results in doubt.
+
+    """
+  with_tables(trace_metals(duplicate, rows), () => {
+    expect run_command("{check} --allowance 2 --dissolved 10")
+      == CommandResult { exit_code: 1, stdout: expected }
+  })
+}
+
+test "an allowance is from 0 to 10, with up to two decimal places" with scenarios {
+  with_results(["A,Zn,,1,mg/L,,B1"], () => {
+    for good in ["0", "0.01", "10"] {
+      expect run_command("{check} --allowance {good}").exit_code == 0
+    }
+
+    for bad in ["-0.01", "10.01", "0.001", "two"] {
+      expect run_command("{check} --allowance {bad}").exit_code == 2
+    }
+  })
+}
+
 test "bad input exits with 2 and prints no report" with scenarios {
   with_results(["A,Pb,,1,mg/L,,B1"], () => {
     expect run_command(check) == CommandResult {

@@ -13,8 +13,10 @@ pub fn write(review: Review, tolerances: Tolerances) -> Text {
   var failures = List<Text>()
   for at, failure in review.failures { failures += failure_lines(at, failure, tolerances) }
 
+  excused = review.excused.map(each => excused_line(each, tolerances))
   lines = section("Failed controls", failures)
     + section("Doubtful results", review.doubts.flat_map(doubt => doubt_lines(doubt, review)))
+    + section("Passed near the detection limit", excused)
     + section("Not checked", review.plan.omissions.map(omission => omission_line(omission)))
     + [summary(review)]
 
@@ -51,7 +53,7 @@ fn failure_lines(at: Int, failure: Failure, tolerances: Tolerances) -> List<Text
   weakened: Text = match failure.lines {
     [] => "no result"
     [line] => "line {line}"
-    else => "lines {failure.lines.map(line => "{line}").join(", ")}"
+    else => "lines {numbers(failure.lines)}"
   }
 
   var lines: List<Text> = [
@@ -64,6 +66,12 @@ fn failure_lines(at: Int, failure: Failure, tolerances: Tolerances) -> List<Text
 
   lines + ["    Weakens {weakened}."]
 }
+
+fn excused_line(excused: Failure, tolerances: Tolerances) -> Text {
+  "Lines {numbers(excused.lines)}: {evidence(excused.control, tolerances)}."
+}
+
+fn numbers(lines: [Int]) -> Text { lines.map(line => "{line}").join(", ") }
 
 fn evidence(control: Control, tolerances: Tolerances) -> Text {
   match control {

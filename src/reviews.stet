@@ -10,10 +10,12 @@ pub data Failure { control: Control, lines: List<Int> }
 // Each cause is a position in the review's failures.
 pub data Doubt { measurement: Measurement, causes: List<Int> }
 
+// `excused` has the failures that would have been, but for an allowance.
 pub data Review {
   result_count: Int,
   plan: Plan,
   failures: List<Failure>,
+  excused: List<Failure>,
   doubts: List<Doubt>,
   mistakes_by_line: Map<Int, Mistake>,
 }
@@ -25,6 +27,12 @@ pub fn Review.of(month: Month, tolerances: Tolerances) -> Review {
   claim every control: Control {
     result.failures.any(failure => failure.control == control)
       == (plans.is_due(control, month) and control.has_failed(tolerances))
+  }
+
+  // **Excused controls.** Every one that passed only by its allowance is listed, and no other.
+  claim every control: Control {
+    result.excused.any(each => each.control == control)
+      == (plans.is_due(control, month) and control.is_excused(tolerances))
   }
 
   // **Lines.** Each failure names the results that it weakens, and no other line.
@@ -69,9 +77,17 @@ pub fn Review.of(month: Month, tolerances: Tolerances) -> Review {
     plans.reaches_only_the_month(failure.control, month, tolerances)
   }
 
+  excused = find_excused(plan.controls, tolerances)
   doubts = find_doubts(month.measurements, failures)
   mistakes_by_line = unit_mistakes.find(month.measurements, plan.controls, tolerances)
-  Review { result_count: month.measurements.size, plan, failures, doubts, mistakes_by_line }
+  Review {
+    result_count: month.measurements.size,
+    plan,
+    failures,
+    excused,
+    doubts,
+    mistakes_by_line,
+  }
 }
 
 spec fn Review.blames(self, measurement: Measurement, failure_at: Int) -> Bool {
@@ -97,6 +113,18 @@ fn find_failures(planned: [Control], tolerances: Tolerances) -> List<Failure> {
 
   planned
     .filter(control => control.has_failed(tolerances))
+    .map(control => Failure { control, lines: weakened_lines(control, tolerances) })
+}
+
+fn find_excused(planned: [Control], tolerances: Tolerances) -> List<Failure> {
+  claim every control in planned {
+    control.is_excused(tolerances) == result.any(each => each.control == control)
+  }
+
+  claim every each in result { planned.has(each.control) }
+
+  planned
+    .filter(control => control.is_excused(tolerances))
     .map(control => Failure { control, lines: weakened_lines(control, tolerances) })
 }
 
