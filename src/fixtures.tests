@@ -69,6 +69,7 @@ pub fn tolerances_of(limits: Limits) -> Tolerances {
     dissolved: percent(limits.dissolved),
     duplicate: percent(limits.duplicate),
     blank_factor: limits.blank.times,
+    allowance: Hundredths.units(limits.slack.hundredths),
   }
 }
 

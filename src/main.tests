@@ -451,6 +451,40 @@ test "an allowance is measured from a range's end, and isn't added to the percen
   })
 }
 
+test "advice on units doesn't break a control that passed by its allowance" with scenarios {
+  rows = [
+    "Up,Cd,dissolved,0.13,ug/L,0.1,B1", "Up,Cd,total,0.1,ug/L,0.1,B1",
+    "Up-2,Cd,dissolved,130,ug/L,100,B1",
+  ]
+  expected = """
+    Failed controls
+      F1 paired samples disagree
+          Cd (dissolved) in Up is 0.13 ug/L, but 130 ug/L in Up-2: 199.7% apart (limit 20%).
+          Weakens lines 2, 4.
+
+    Doubtful results
+      Line 2: Cd (dissolved) in Up, 0.13 ug/L, batch B1
+          Cause: paired samples disagree (F1)
+      Line 4: Cd (dissolved) in Up-2, 130 ug/L, batch B1
+          Cause: paired samples disagree (F1)
+          Likely unit mistake: read it as 130 ng/L
+
+    Passed near the detection limit
+      Lines 2, 3: Cd in Up is 0.13 ug/L dissolved, but 0.1 ug/L in total.
+
+    Not checked
+      Up has no ion balance, which needs ions of both signs.
+      Up-2 has no ion balance, which needs ions of both signs.
+      Batch B1 has no blank for Cd.
+
+    1 of 5 controls failed, leaving 2 of 3 results in doubt.
+
+    """
+  with_tables(trace_metals(duplicate, rows), () => {
+    expect run_command("{check} --allowance 2") == CommandResult { exit_code: 1, stdout: expected }
+  })
+}
+
 test "an allowance is from 0 to 10, with up to two decimal places" with scenarios {
   with_results(["A,Zn,,1,mg/L,,B1"], () => {
     for good in ["0", "0.01", "10"] {

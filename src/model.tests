@@ -53,7 +53,16 @@ pub table Factor | times: u32 {
   thousand       | 1000
 }
 
-pub data Limits { balance: Share, dissolved: Share, duplicate: Share, blank: Factor }
+// In detection limits. Each is a tie for some two levels, or just short of one.
+pub table Slack | hundredths: Int {
+  zero          | 0
+  a_fifth       | 20
+  under_two     | 199
+  two           | 200
+  eight         | 800
+}
+
+pub data Limits { balance: Share, dissolved: Share, duplicate: Share, blank: Factor, slack: Slack }
 
 // The ways to write a result. `Entry.cells` has each, above and below the detection limit.
 pub type Style = plain | own_limit | low_limit | other
@@ -165,13 +174,26 @@ fn Entry.least(self) -> Int {
   if @is_below_limit { 0 } else { @most() }
 }
 
+// Returns the detection limit in tenths of a microgram per liter.
+fn Entry.limit(self) -> Int? {
+  scale = if @is_milligrams { 1000 } else { 1 }
+  if @is_below_limit or @style is :own_limit { return 10 * @level.count * @chemical.weight * scale }
+  if @style is :low_limit { 5 * scale } else { none }
+}
+
 fn World.is_major(self, chemical: Chemical) -> Bool {
   @has_major_ions and chemical is :calcium | :sulfate
 }
 
 // One control, with the title and notes that it has if it fails, and the lines that it then
 // weakens.
-pub data Check { title: Text, has_failed: Bool, lines: List<Int>, notes: List<Text> = [] }
+pub data Check {
+  title: Text,
+  has_failed: Bool,
+  lines: List<Int>,
+  notes: List<Text> = [],
+  is_excused: Bool = false,
+}
 
 pub fn World.checks(self) -> List<Check> {
   var checks = Bottle.all.filter_map(bottle => @balance(bottle))
@@ -190,6 +212,15 @@ pub fn World.checks(self) -> List<Check> {
 fn World.check(self, title: Str, has_failed: Bool, weakened: [Entry]) -> Check {
   lines = weakened.map(entry => 2 + (@entries.find(entry) else panic("it's one of the entries")))
   Check { title, has_failed, lines: lines.sorted() }
+}
+
+fn World.comparison(self, title: Str, is_far: Bool, a: Entry, b: Entry) -> Check {
+  tenths_apart = 10 * a.chemical.weight * max(a.least() - b.most(), b.least() - a.most())
+  is_excused = is_far
+    and a.limit() is some(a_limit)
+    and b.limit() is some(b_limit)
+    and tenths_apart * 100 <= min(a_limit, b_limit) * @limits.slack.hundredths
+  Check { ..@check(title, is_far and not is_excused, [a, b]), is_excused }
 }
 
 fn World.holding_time(self, entry: Entry) -> Check {
@@ -221,7 +252,7 @@ fn is_total_of(total: Entry, part: Entry) -> Bool {
 
 fn World.fractions(self, part: Entry, total: Entry) -> Check {
   is_over = (part.least() - total.most()) * 10_000 > total.most() * @limits.dissolved.hundredths
-  @check("dissolved above total", is_over, [part, total])
+  @comparison("dissolved above total", is_over, part, total)
 }
 
 fn is_original_of(original: Entry, duplicate: Entry) -> Bool {
@@ -234,7 +265,7 @@ fn World.pair(self, a: Entry, b: Entry) -> Check {
   // A pair is measured against its mean, which is half of its sum.
   is_far = is_far_above(a.least(), b.most(), @limits.duplicate, 2)
     or is_far_above(b.least(), a.most(), @limits.duplicate, 2)
-  @check("paired samples disagree", is_far, [a, b])
+  @comparison("paired samples disagree", is_far, a, b)
 }
 
 fn is_far_above(a: Int, b: Int, share: Share, parts: Int) -> Bool {

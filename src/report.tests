@@ -2,6 +2,8 @@ import ./fixtures { sample_tables, tables_of, tolerances_of }
 import ./model { Draw, World }
 import ./tables { Tables }
 
+const excused_heading = "Passed near the detection limit"
+
 // Returns the lines under a heading, without their indentation.
 fn lines_under(heading: Str, report: Str) -> List<Text> {
   (_, some(rest)) = report.cut_text("{heading}\n") else return []
@@ -25,10 +27,14 @@ fn words_for(lines: [Int]) -> Text {
   "Weakens line{if lines.size > 1 { "s" } else { "" }} {lines.map(line => "{line}").join(", ")}."
 }
 
+fn report_for(world: World) -> Text {
+  tolerances = tolerances_of(world.limits)
+  write(Review.of(tables_of(world).read(), tolerances), tolerances)
+}
+
 test "the report has just the failures, doubts and omissions of a plain model" (draw: Draw) {
   world = World.of(draw)
-  tolerances = tolerances_of(world.limits)
-  report = write(Review.of(tables_of(world).read(), tolerances), tolerances)
+  report = report_for(world)
   checks = world.checks()
   failed = checks.filter(check => check.has_failed)
 
@@ -56,11 +62,36 @@ test "the report has just the failures, doubts and omissions of a plain model" (
 
   expect listed.sorted() == causes.sorted()
   expect doubted == Set.of(failed.flat_map(check => check.lines)).keys().sorted()
+  expect lines_under(excused_heading, report).map(line => "{line.cut(':').0}").sorted()
+    == checks
+      .filter(check => check.is_excused)
+      .map(check => "Lines {check.lines[0]}, {check.lines[1]}")
+      .sorted()
   expect lines_under("Not checked", report).sorted() == world.not_checked()
   expect report.ends_with(
     "\n{failed.size} of {checks.size.with_noun("control", "controls")} failed, "
       + "leaving {doubted.size} of {world.entries.size.with_noun("result", "results")} in doubt.\n"
   )
+}
+
+test "an allowance only moves failures to its own section, in their words and order" (draw: Draw) {
+  var world = World.of(draw)
+  report = report_for(world)
+  world.limits.slack = :zero
+  strict = report_for(world)
+  expect not strict.contains(excused_heading)
+
+  // Each is written as an excused control would be.
+  would_fail = failures_in(strict).map(entry => as_one_line(entry))
+  still_failing = failures_in(report).map(entry => as_one_line(entry))
+  expect still_failing == would_fail.filter(line => still_failing.has(line))
+  expect lines_under(excused_heading, report)
+    == would_fail.filter(line => not still_failing.has(line))
+}
+
+fn as_one_line(failure: [Text]) -> Text {
+  weakened = failure[failure.size - 1].trim_suffix(".").replace("Weakens lines", "Lines")
+  "{weakened}: {failure[1]}"
 }
 
 fn report_on(given: Tables) -> Text {

@@ -2,9 +2,9 @@ import ./fixtures { sample_tables }
 import ./plans { Plan }
 
 // The first row is line 2.
-fn advice(rows: [Str]) -> Text {
+fn advice(rows: [Str], tolerances: Tolerances = controls.defaults) -> Text {
   given = sample_tables(rows.join("\n")).read()
-  find(given.measurements, Plan.of(given).controls, controls.defaults)
+  find(given.measurements, Plan.of(given).controls, tolerances)
     .map((line, mistake) => describe(line, mistake))
     .sorted()
     .join("; ")
@@ -51,6 +51,16 @@ test "a unit is blamed only if the other one brings the two results nearer" {
 
 test "a pair that's 100 times apart isn't blamed on a unit" {
   expect advice(["A,Zn,,1,ug/L,,B1", "A2,Zn,,100,ug/L,,B1"]) == ""
+}
+
+test "a unit may mend a pair by its allowance, with the limit in the new unit too" {
+  allowing = Tolerances { ..controls.defaults, allowance: 2 }
+  rows: List<Str> = ["A,Zn,,0.3,mg/L,0.1,B1", "A2,Zn,,0.1,ug/L,0.1,B1"]
+  expect advice(rows) == ""
+  expect advice(rows, allowing) == "2 may be ug/L; 3 may be mg/L"
+
+  // As 0.05 ug/L, the first limit is the lower one, and allows too little.
+  expect advice(["A,Zn,,0.3,mg/L,0.05,B1", "A2,Zn,,0.1,ug/L,0.1,B1"], allowing) == ""
 }
 
 const balanced: List<Str> = ["W,Ca,,44,mg/L,,B2", "W,SO4,,100,mg/L,,B2"]
