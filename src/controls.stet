@@ -3,14 +3,41 @@ import ./blanks
 import ./comparisons { Allowance, Percent }
 import ./holding
 import ./ions { Balance }
-import ./month { Measurement }
+import ./month { Measurement, Substance }
 
+// These apply to every substance, apart from what `by_substance` replaces.
 pub data Tolerances {
   balance: Percent,
   dissolved: Percent,
   duplicate: Percent,
   blank_factor: blanks.Factor,
   allowance: Allowance = 0,
+  by_substance: Map<Text, Overrides> = Map(),
+}
+
+pub data Overrides {
+  dissolved: Percent? = none,
+  duplicate: Percent? = none,
+  blank_factor: blanks.Factor? = none,
+  allowance: Allowance? = none,
+}
+
+// What one substance's controls are judged by.
+pub data Applied {
+  dissolved: Percent,
+  duplicate: Percent,
+  blank_factor: blanks.Factor,
+  allowance: Allowance,
+}
+
+pub fn Tolerances.applied_to(self, substance: Substance) -> Applied {
+  own = @by_substance.get(substance.name) else Overrides {}
+  Applied {
+    dissolved: own.dissolved else @dissolved,
+    duplicate: own.duplicate else @duplicate,
+    blank_factor: own.blank_factor else @blank_factor,
+    allowance: own.allowance else @allowance,
+  }
 }
 
 pub const defaults = Tolerances { balance: 10, dissolved: 0, duplicate: 20, blank_factor: 10 }
@@ -28,22 +55,23 @@ pub spec fn Control.can_be_met(self, tolerances: Tolerances) -> Bool {
     :balance(balance) => any p: i128, n: i128 {
       balance.allows_sums(p, n) and comparisons.are_balanced(p, n, tolerances.balance)
     }
-    :fractions(dissolved, total) => any d: i128, t: i128 {
-      dissolved.reading.span().holds(d)
-        and total.reading.span().holds(t)
-        and (comparisons.is_within_total(d, t, tolerances.dissolved)
-          or comparisons.differ_by_noise(d, t, limits_of(dissolved, total), tolerances.allowance))
+    :fractions(dissolved, total) => {
+      own = tolerances.applied_to(dissolved.substance)
+      any d: i128, t: i128 {
+        dissolved.reading.span().holds(d)
+          and total.reading.span().holds(t)
+          and (comparisons.is_within_total(d, t, own.dissolved)
+            or comparisons.differ_by_noise(d, t, limits_of(dissolved, total), own.allowance))
+      }
     }
-    :pair(original, duplicate) => any a: i128, b: i128 {
-      original.reading.span().holds(a)
-        and duplicate.reading.span().holds(b)
-        and (comparisons.are_close(a, b, tolerances.duplicate)
-          or comparisons.differ_by_noise(
-            a,
-            b,
-            limits_of(original, duplicate),
-            tolerances.allowance,
-          ))
+    :pair(original, duplicate) => {
+      own = tolerances.applied_to(original.substance)
+      any a: i128, b: i128 {
+        original.reading.span().holds(a)
+          and duplicate.reading.span().holds(b)
+          and (comparisons.are_close(a, b, own.duplicate)
+            or comparisons.differ_by_noise(a, b, limits_of(original, duplicate), own.allowance))
+      }
     }
     :blank(blank, _) => blank.reading.span().holds(0)
     :holding_time(measurement) => is_on_time(measurement)
@@ -74,18 +102,23 @@ pub fn Control.is_excused(self, tolerances: Tolerances) -> Bool {
 }
 
 fn Control.is_within_allowance(self, tolerances: Tolerances) -> Bool {
-  self is :fractions(first, second) | :pair(first, second)
-    and comparisons.are_within_allowance(first.reading, second.reading, tolerances.allowance)
+  :fractions(first, second) | :pair(first, second) = self else return false
+  allowance = tolerances.applied_to(first.substance).allowance
+  comparisons.are_within_allowance(first.reading, second.reading, allowance)
 }
 
 // Returns true if the control would fail with no allowance.
 fn Control.would_fail(self, tolerances: Tolerances) -> Bool {
   match self {
     :balance(balance) => balance.has_failed(tolerances.balance)
-    :fractions(dissolved, total) =>
-      comparisons.exceeds_total(dissolved.reading, total.reading, tolerances.dissolved)
-    :pair(original, duplicate) =>
-      comparisons.disagree(original.reading, duplicate.reading, tolerances.duplicate)
+    :fractions(dissolved, total) => {
+      margin = tolerances.applied_to(dissolved.substance).dissolved
+      comparisons.exceeds_total(dissolved.reading, total.reading, margin)
+    }
+    :pair(original, duplicate) => {
+      tolerance = tolerances.applied_to(original.substance).duplicate
+      comparisons.disagree(original.reading, duplicate.reading, tolerance)
+    }
     :blank(blank, _) => blanks.is_contaminated(blank.reading)
     :holding_time(measurement) => holding_fault(measurement) is not none
   }
@@ -106,8 +139,8 @@ pub spec fn Control.reaches(self, measurement: Measurement, tolerances: Toleranc
     :balance(balance) => any term in balance.terms { term.measurement == measurement }
     :fractions(first, second) | :pair(first, second) =>
       measurement == first or measurement == second
-    :blank(blank, run_with) =>
-      run_with.has(measurement) and blanks.weakens(blank, measurement, tolerances.blank_factor)
+    :blank(blank, run_with) => run_with.has(measurement)
+      and blanks.weakens(blank, measurement, tolerances.applied_to(blank.substance).blank_factor)
     :holding_time(held) => measurement == held
   }
 }
@@ -121,7 +154,8 @@ pub fn Control.weakens(self, tolerances: Tolerances) -> List<Measurement> {
 
   match self {
     :balance(_) | :fractions(_, _) | :pair(_, _) => @compares()
-    :blank(blank, run_with) => blanks.weakened_by(blank, run_with, tolerances.blank_factor)
+    :blank(blank, run_with) =>
+      blanks.weakened_by(blank, run_with, tolerances.applied_to(blank.substance).blank_factor)
     :holding_time(measurement) => [measurement]
   }
 }

@@ -3,7 +3,8 @@ import io
 import system
 import ./blanks
 import ./comparisons { Allowance, Percent }
-import ./controls { Tolerances }
+import ./controls { Overrides, Tolerances }
+import ./month { Month }
 import ./report
 import ./reviews { Review }
 import ./sheets { Sheet }
@@ -20,6 +21,7 @@ data Options {
   blank_factor: blanks.Factor = controls.defaults.blank_factor,  // doubt up to N times a blank
   // pass results up to N detection limits apart
   allowance: Allowance = controls.defaults.allowance,
+  tolerances: cli.File?,  // a table of tolerances for each substance
 }
 
 Options is cli.Cli {
@@ -29,7 +31,8 @@ Options is cli.Cli {
   duplicate as "--duplicate PERCENT",
   dissolved as "--dissolved PERCENT",
   blank_factor as "--blank-factor N",
-  allowance as "--allowance N"
+  allowance as "--allowance N",
+  tolerances as "--tolerances FILE"
 }
 
 table Exit       | code: u8 {
@@ -50,6 +53,13 @@ fn read_tables(options: Options) -> Tables {
     batches: read_sheet(options.month, "batches.csv"),
     results: read_sheet(options.month, "results.csv"),
   }
+}
+
+fn read_overrides(options: Options, month: Month) -> Map<Text, Overrides> {
+  file = options.tolerances else return Map()
+  known = Set.of(month.substances.map(each => each.name))
+  sheet = Sheet.decode(file.text(), io.read(file.path()))
+  tables.read_overrides(sheet, known, options.constants.text())
 }
 
 fn stop(exit: Exit, message: Str) -> u8 {
@@ -78,12 +88,14 @@ fn main() -> u8 {
 
   options = cli.read<Options>("waterqc") catch e { return cli.report(e) }
   month = read_tables(options).read() catch e { return stop(:bad_input, "{e}") }
+  by_substance = read_overrides(options, month) catch e { return stop(:bad_input, "{e}") }
   tolerances = Tolerances {
     balance: options.balance,
     dissolved: options.dissolved,
     duplicate: options.duplicate,
     blank_factor: options.blank_factor,
     allowance: options.allowance,
+    by_substance,
   }
 
   review = Review.of(month, tolerances)

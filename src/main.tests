@@ -334,6 +334,7 @@ test "blanks that are too coarse for their batch are listed as not checked" with
 }
 
 const duplicate = "Up-2,duplicate,2027-01-04 09:00,Up,"
+const field_blank = "FB,blank,,,"
 
 fn trace_metals(other_sample: Str, rows: [Str]) -> Tables {
   one_batch_tables(
@@ -493,6 +494,180 @@ test "an allowance is from 0 to 10, with up to two decimal places" with scenario
 
     for bad in ["-0.01", "10.01", "0.001", "two"] {
       expect run_command("{check} --allowance {bad}").exit_code == 2
+    }
+  })
+}
+
+fn write_tolerances(rows: [Str]) {
+  headings = "substance,duplicate,dissolved,blank_factor,allowance"
+  write_file("tolerances.csv", "{headings}\n{rows.join("\n")}")
+}
+
+test "a substance's own tolerances replace the options, whether stricter or looser" with scenarios {
+  rows = [
+    "Up,Cd,,0.1,ug/L,0.1,B1", "Up-2,Cd,,0.15,ug/L,0.1,B1", "Up,Zn,,90,ug/L,2,B1",
+    "Up-2,Zn,,110,ug/L,2,B1", "Up,Pb,,0.2,ug/L,0.2,B1", "Up-2,Pb,,0.3,ug/L,0.2,B1",
+    "Up,Cu,,44,ug/L,0.5,B1", "Up-2,Cu,,56,ug/L,0.5,B1", "Up,Zn,dissolved,99,ug/L,2,B1",
+  ]
+  expected = """
+    Failed controls
+      F1 paired samples disagree
+          Zn (total) in Up is 90 ug/L, but 110 ug/L in Up-2: 20.0% apart (limit 12.5%).
+          Weakens lines 4, 5.
+      F2 paired samples disagree
+          Pb (total) in Up is 0.2 ug/L, but 0.3 ug/L in Up-2: 40.0% apart (limit 25%).
+          Weakens lines 6, 7.
+
+    Doubtful results
+      Line 4: Zn (total) in Up, 90 ug/L, batch B1
+          Cause: paired samples disagree (F1)
+      Line 5: Zn (total) in Up-2, 110 ug/L, batch B1
+          Cause: paired samples disagree (F1)
+      Line 6: Pb (total) in Up, 0.2 ug/L, batch B1
+          Cause: paired samples disagree (F2)
+      Line 7: Pb (total) in Up-2, 0.3 ug/L, batch B1
+          Cause: paired samples disagree (F2)
+
+    Passed near the detection limit
+      Lines 2, 3: Cd (total) in Up is 0.1 ug/L, but 0.15 ug/L in Up-2: 40.0% apart (limit 35%).
+
+    Not checked
+      Up has no ion balance, which needs ions of both signs.
+      Up-2 has no ion balance, which needs ions of both signs.
+      Batch B1 has no blank for Cd, Zn, Pb, Cu.
+
+    2 of 14 controls failed, leaving 4 of 9 results in doubt.
+
+    """
+  with_tables(trace_metals(duplicate, rows), () => {
+    write_tolerances(["Cd,35,,,", "Zn,12.5,10,,", "Pb,,,,0", "As,50,50,5,3"])
+    expect run_command("{check} --duplicate 25 --allowance 1 --tolerances tolerances.csv")
+      == CommandResult { exit_code: 1, stdout: expected }
+  })
+}
+
+test "a substance may have its own blank factor, and blanks get no allowance" with scenarios {
+  rows = [
+    "FB,Zn,,3,ug/L,2,B1", "FB,Cu,,0.6,ug/L,0.5,B1", "Up,Zn,total,18,ug/L,2,B1",
+    "Up,Zn,dissolved,15,ug/L,2,B1", "Up,Cu,,6,ug/L,0.5,B1",
+  ]
+  expected = """
+    Failed controls
+      F1 contaminated blank
+          Zn (total) in FB is 3 ug/L, in batch B1.
+          Weakens line 5.
+      F2 contaminated blank
+          Cu (total) in FB is 0.6 ug/L, in batch B1.
+          Weakens line 6.
+
+    Doubtful results
+      Line 5: Zn (dissolved) in Up, 15 ug/L, batch B1
+          Cause: contaminated blank (F1)
+      Line 6: Cu (total) in Up, 6 ug/L, batch B1
+          Cause: contaminated blank (F2)
+
+    Not checked
+      Up has no ion balance, which needs ions of both signs.
+
+    2 of 6 controls failed, leaving 2 of 5 results in doubt.
+
+    """
+  with_tables(trace_metals(field_blank, rows), () => {
+    write_tolerances(["Zn,,,5,"])
+    expect run_command("{check} --allowance 2 --tolerances tolerances.csv")
+      == CommandResult { exit_code: 1, stdout: expected }
+  })
+}
+
+test "advice on units may mend a control by its substance's allowance" with scenarios {
+  rows = [
+    "Up,Cd,dissolved,0.13,mg/L,0.1,B1", "Up,Cd,total,0.1,ug/L,0.1,B1",
+    "Up-2,Cd,dissolved,0.1,ug/L,0.1,B1", "Up-2,Cd,total,0.1,ug/L,0.1,B1",
+  ]
+  expected = """
+    Failed controls
+      F1 dissolved above total
+          Cd in Up is 0.13 mg/L dissolved, but 0.1 ug/L in total.
+          Weakens lines 2, 3.
+      F2 paired samples disagree
+          Cd (dissolved) in Up is 0.13 mg/L, but 0.1 ug/L in Up-2: 199.7% apart (limit 20%).
+          Weakens lines 2, 4.
+
+    Doubtful results
+      Line 2: Cd (dissolved) in Up, 0.13 mg/L, batch B1
+          Cause: dissolved above total (F1)
+          Cause: paired samples disagree (F2)
+          Likely unit mistake: read it as 0.13 ug/L
+      Line 3: Cd (total) in Up, 0.1 ug/L, batch B1
+          Cause: dissolved above total (F1)
+      Line 4: Cd (dissolved) in Up-2, 0.1 ug/L, batch B1
+          Cause: paired samples disagree (F2)
+
+    Not checked
+      Up has no ion balance, which needs ions of both signs.
+      Up-2 has no ion balance, which needs ions of both signs.
+      Batch B1 has no blank for Cd.
+
+    2 of 8 controls failed, leaving 3 of 4 results in doubt.
+
+    """
+  with_tables(trace_metals(duplicate, rows), () => {
+    write_tolerances(["Cd,,,,2"])
+    expect run_command("{check} --tolerances tolerances.csv")
+      == CommandResult { exit_code: 1, stdout: expected }
+  })
+}
+
+test "a table of tolerances with only its headings changes nothing" with scenarios {
+  with_tables(
+    trace_metals(duplicate, ["Up,Cd,,0.1,ug/L,0.1,B1", "Up-2,Cd,,0.2,ug/L,0.1,B1"]),
+    () => {
+      write_tolerances([])
+      for options in ["", " --allowance 1", " --duplicate 70"] {
+        expect run_command("{check}{options} --tolerances tolerances.csv")
+          == run_command("{check}{options}")
+      }
+    },
+  )
+}
+
+test "a table of tolerances that's wrong or can't be read exits with 2" with scenarios {
+  with_tables(trace_metals(duplicate, ["Up,Cd,,0.1,ug/L,0.1,B1"]), () => {
+    command = "{check} --tolerances tolerances.csv"
+    expect run_command(command) == CommandResult {
+      exit_code: 2,
+      stderr: "waterqc: \"tolerances.csv\": no such file or folder\n",
+    }
+
+    write_tolerances(["Cd,35,,,2", "ZN,30,,,"])
+    expect run_command(command) == CommandResult {
+      exit_code: 2,
+      stderr: "waterqc: tolerances.csv, line 3: substance \"ZN\" must be listed in constants.csv\n",
+    }
+  })
+}
+
+test "a cell of the tolerances takes just the values that its option does" with scenarios {
+  (option, row) = each(
+    ("duplicate", "Zn,#,,,"),
+    ("dissolved", "Zn,,#,,"),
+    ("blank-factor", "Zn,,,#,"),
+    ("allowance", "Zn,,,,#"),
+  )
+  values = [
+    "0", "-0", "-1", "1", "+5", "05", "5.", ".5", "5.000", "5.001", "1e1", "10", "10.01", "200",
+    "200.01", "4294967295", "4294967296", "5%", "ND",
+  ]
+  rows = [
+    "A,Zn,total,5,ug/L,1,B1", "A,Zn,dissolved,6,ug/L,1,B1", "A2,Zn,total,9,ug/L,1,B1",
+    "FB,Zn,,1,ug/L,1,B1",
+  ]
+  with_results(rows, () => {
+    for value in values {
+      write_tolerances([row.replace("#", value)])
+      by_table = run_command("{check} --tolerances tolerances.csv")
+      by_option = run_command("{check} --{option}={value}")
+      expect by_table.exit_code == by_option.exit_code and by_table.stdout == by_option.stdout
     }
   })
 }

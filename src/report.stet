@@ -79,7 +79,8 @@ fn evidence(control: Control, tolerances: Tolerances) -> Text {
     :fractions(dissolved, total) =>
       "{total.substance.name} in {total.sample.name} is {dissolved.reading} dissolved, "
         + "but {total.reading} in total"
-    :pair(original, duplicate) => pair_evidence(original, duplicate, tolerances.duplicate)
+    :pair(original, duplicate) =>
+      pair_evidence(original, duplicate, tolerances.applied_to(original.substance).duplicate)
     :blank(blank, _) => "{subject(blank)} is {blank.reading}, in batch {blank.batch.name}"
     :holding_time(measurement) => holding_evidence(measurement)
   }

@@ -1,5 +1,8 @@
-// Reads the four tables, and refuses whatever can't be understood.
+// Reads the tables, and refuses whatever can't be understood.
 import zone
+import ./blanks { Factor }
+import ./comparisons { Allowance, Hundredths, Percent }
+import ./controls { Overrides }
 import ./month {
   Batch, Fraction, Ion, Kind, Measurement, Month, Sample, Substance, Charge, Grams, Minutes,
   MolarMass, Ph, PhScale,
@@ -86,9 +89,9 @@ fn look_up<T: Owned>(
   known.get(row.filled(column)) else fail row.misfit(column, "listed in {source.name}")
 }
 
-fn add_new<T: Owned>(edit known: Map<Text, Frozen<T>>, name: Str, take item: T) {
+fn add_new<T: Owned>(edit known: Map<Text, T>, name: Str, take item: T) {
   if known.has(name) { fail BadRow { message: "\"{name}\" is listed twice" } }
-  known[name] = Frozen.of(item)
+  known[name] = item
 }
 
 fn read_substances(sheet: Sheet) -> Map<Text, Frozen<Substance>> {
@@ -96,7 +99,7 @@ fn read_substances(sheet: Sheet) -> Map<Text, Frozen<Substance>> {
   sheet.each_row(["substance", "molar_mass", "charge", "major", "holding_time"], row => {
     name = row.filled("substance")
     substance = Substance { name, ion: read_ion(row), holding_time: read_holding_time(row) }
-    add_new(edit substances, name, substance)
+    add_new(edit substances, name, Frozen.of(substance))
   })
 
   substances
@@ -151,7 +154,7 @@ fn read_samples(sheet: Sheet, edit times: TimeReader) -> Map<Text, Frozen<Sample
     kind = read_kind(row)
     is_untimed = kind is :blank and row.cell("sampled_at").is_empty()
     sampled_at: Moment? = if is_untimed { none } else { times.read(row, "sampled_at") }
-    add_new(edit samples, name, Sample { name, kind, sampled_at, ph: read_ph(row) })
+    add_new(edit samples, name, Frozen.of(Sample { name, kind, sampled_at, ph: read_ph(row) }))
     if kind is :duplicate(original) { duplicates.push((row.line, name, original)) }
   })
 
@@ -201,7 +204,8 @@ fn read_batches(sheet: Sheet, edit times: TimeReader) -> Map<Text, Frozen<Batch>
   var batches = Map<Text, Frozen<Batch>>()
   sheet.each_row(["batch", "analyzed_at"], row => {
     name = row.filled("batch")
-    add_new(edit batches, name, Batch { name, analyzed_at: times.read(row, "analyzed_at") })
+    batch = Batch { name, analyzed_at: times.read(row, "analyzed_at") }
+    add_new(edit batches, name, Frozen.of(batch))
   })
 
   batches
@@ -251,3 +255,35 @@ fn read_detection_limit(row: Row) -> Number? {
   )
   limit
 }
+
+// Reads the table of tolerances. `known` has the substances of the table named `constants_name`.
+pub fn read_overrides(sheet: Sheet, known: Set<Text>, constants_name: Str) -> Map<Text, Overrides> {
+  var by_substance = Map<Text, Overrides>()
+  sheet.each_row(["substance", "duplicate", "dissolved", "blank_factor", "allowance"], row => {
+    name = row.filled("substance")
+    if not known.has(name) { fail row.misfit("substance", "listed in {constants_name}") }
+    percent = "a percentage from 0 to 200, with up to 2 decimal places"
+    factor = "a whole number from 1 to 4294967295"
+    allowance = "a number from 0 to 10, with up to 2 decimal places"
+    overrides = Overrides {
+      duplicate: read_optional(row, "duplicate", parse_percent, percent),
+      dissolved: read_optional(row, "dissolved", parse_percent, percent),
+      blank_factor: read_optional(row, "blank_factor", parse_factor, factor),
+      allowance: read_optional(row, "allowance", parse_allowance, allowance),
+    }
+
+    add_new(edit by_substance, name, overrides)
+  })
+
+  by_substance
+}
+
+fn read_optional<T: Plain>(row: Row, column: Str, parse: fn(Str) -> T?, expected: Str) -> T? {
+  if row.cell(column).is_empty() { return none }
+  value = parse(row.cell(column)) else fail row.misfit(column, expected)
+  value
+}
+
+fn parse_percent(text: Str) -> Percent? { Percent.of(try Hundredths.read(text)) }
+fn parse_factor(text: Str) -> Factor? { Factor.of(try text.to_int()) }
+fn parse_allowance(text: Str) -> Allowance? { Allowance.of(try Hundredths.read(text)) }

@@ -128,3 +128,40 @@ test "a duplicate with no pH of its own has its original's" {
   given.samples.text += "\nX,duplicate,2027-01-04 09:00,Acid,\nY,duplicate,2027-01-04 09:00,Acid,4"
   expect given.read().measurements.map(each => each.sample.ph) == [3, 4]
 }
+
+fn overrides_in(text: Str) -> Map<Text, Overrides> {
+  known: List<Text> = ["Cd", "Zn"]
+  read_overrides(Sheet { name: "t.csv", text }, Set.of(known), "constants.csv")
+}
+
+const tolerance_headings = "substance,duplicate,dissolved,blank_factor,allowance"
+
+test "tolerances are found by their headings, and a 0 isn't empty" {
+  found = overrides_in(
+    "Allowance,Blank factor,note,dissolved,duplicate,substance\n1.5,4,x,3,2, Cd \n0, ,,,0,Zn"
+  )
+  expect found["Cd"] == Overrides { duplicate: 2, dissolved: 3, blank_factor: 4, allowance: 1.5 }
+  expect found["Zn"] == Overrides { duplicate: 0, allowance: 0 }
+}
+
+test "bad tolerances are refused" {
+  percent = "must be a percentage from 0 to 200, with up to 2 decimal places"
+  (row, message) = each(
+    ("Cd,,,,", "\"Cd\" is listed twice"),
+    (",20,,,", "substance is empty"),
+    ("Pb,,,,", "substance \"Pb\" must be listed in constants.csv"),
+    ("Zn,20%,,,", "duplicate \"20%\" {percent}"),
+    ("Zn,,201,,", "dissolved \"201\" {percent}"),
+    ("Zn,,,0,", "blank_factor \"0\" must be a whole number from 1 to 4294967295"),
+    ("Zn,,,,11", "allowance \"11\" must be a number from 0 to 10, with up to 2 decimal places"),
+  )
+  expect refusal(() => { _ = overrides_in("{tolerance_headings}\nCd,,,,\n{row}") })
+    == "t.csv, line 3: {message}"
+}
+
+test "tolerances need every column, even with no rows" {
+  column = each("substance", "duplicate", "dissolved", "blank_factor", "allowance")
+  expect refusal(() => {
+    _ = overrides_in(tolerance_headings.replace(column, "other"))
+  }) == "t.csv, line 1: there's no column named {column}"
+}
