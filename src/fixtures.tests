@@ -1,7 +1,7 @@
 // Small tables that the tests share. The molar masses are rounded, to keep the sums easy to follow.
 import ./comparisons { Hundredths, Percent }
 import ./controls { Tolerances }
-import ./model { Limits, Share, World }
+import ./model { Chemical, Limits, Share, World }
 import ./sheets { Sheet }
 import ./tables { Tables }
 
@@ -64,12 +64,15 @@ pub fn tables_of(world: World) -> Tables {
 }
 
 pub fn tolerances_of(limits: Limits) -> Tolerances {
+  known: List<Text> = Chemical.all.map(chemical => "{chemical.label}")
+  sheet = Sheet { name: "tolerances.csv", text: limits.tolerances() }
   Tolerances {
     balance: percent(limits.balance),
     dissolved: percent(limits.dissolved),
     duplicate: percent(limits.duplicate),
     blank_factor: limits.blank.times,
     allowance: Hundredths.units(limits.slack.hundredths),
+    by_substance: tables.read_overrides(sheet, Set.of(known), "constants.csv"),
   }
 }
 

@@ -62,7 +62,34 @@ pub table Slack | hundredths: Int {
   eight         | 800
 }
 
-pub data Limits { balance: Share, dissolved: Share, duplicate: Share, blank: Factor, slack: Slack }
+// A row of the table of tolerances.
+pub data Own { dissolved: Share?, duplicate: Share?, blank: Factor?, slack: Slack? }
+
+// `rows` has a place for each Chemical.
+pub data Limits {
+  balance: Share,
+  dissolved: Share,
+  duplicate: Share,
+  blank: Factor,
+  slack: Slack,
+  rows: [Own?; 4],
+}
+
+pub fn Limits.tolerances(self) -> Text {
+  var text = "substance,duplicate,dissolved,blank_factor,allowance\n"
+  for chemical in Chemical.all {
+    own = @rows[Int(chemical)] else continue
+    factor: Text = if own.blank is some(blank) { "{blank.times}" } else { "" }
+    text += "{chemical.label},{cell(own.duplicate?.hundredths)},{cell(own.dissolved?.hundredths)},"
+    text += "{factor},{cell(own.slack?.hundredths)}\n"
+  }
+
+  text
+}
+
+fn cell(hundredths: Int?) -> Text {
+  if hundredths is some(count) { "{count / 100}.{(count % 100).zero_pad(2)}" } else { "" }
+}
 
 // The ways to write a result. `Entry.cells` has each, above and below the detection limit.
 pub type Style = plain | own_limit | low_limit | other
@@ -185,6 +212,8 @@ fn World.is_major(self, chemical: Chemical) -> Bool {
   @has_major_ions and chemical is :calcium | :sulfate
 }
 
+fn World.row(self, entry: Entry) -> Own? { @limits.rows[Int(entry.chemical)] }
+
 // One control, with the title and notes that it has if it fails, and the lines that it then
 // weakens.
 pub data Check {
@@ -216,10 +245,11 @@ fn World.check(self, title: Str, has_failed: Bool, weakened: [Entry]) -> Check {
 
 fn World.comparison(self, title: Str, is_far: Bool, a: Entry, b: Entry) -> Check {
   tenths_apart = 10 * a.chemical.weight * max(a.least() - b.most(), b.least() - a.most())
+  slack = @row(a)?.slack else @limits.slack
   is_excused = is_far
     and a.limit() is some(a_limit)
     and b.limit() is some(b_limit)
-    and tenths_apart * 100 <= min(a_limit, b_limit) * @limits.slack.hundredths
+    and tenths_apart * 100 <= min(a_limit, b_limit) * slack.hundredths
   Check { ..@check(title, is_far and not is_excused, [a, b]), is_excused }
 }
 
@@ -230,10 +260,11 @@ fn World.holding_time(self, entry: Entry) -> Check {
 }
 
 fn World.blank(self, blank: Entry) -> Check {
+  factor = @row(blank)?.blank else @limits.blank
   weakened = @entries.filter(
     entry => not entry.is_blank()
       and are_run_together(entry, blank)
-      and 0 < entry.least() <= @limits.blank.times * blank.least()
+      and 0 < entry.least() <= factor.times * blank.least()
   )
   @check("contaminated blank", blank.least() > 0, weakened)
 }
@@ -251,7 +282,8 @@ fn is_total_of(total: Entry, part: Entry) -> Bool {
 }
 
 fn World.fractions(self, part: Entry, total: Entry) -> Check {
-  is_over = (part.least() - total.most()) * 10_000 > total.most() * @limits.dissolved.hundredths
+  margin = @row(part)?.dissolved else @limits.dissolved
+  is_over = (part.least() - total.most()) * 10_000 > total.most() * margin.hundredths
   @comparison("dissolved above total", is_over, part, total)
 }
 
@@ -262,9 +294,11 @@ fn is_original_of(original: Entry, duplicate: Entry) -> Bool {
 }
 
 fn World.pair(self, a: Entry, b: Entry) -> Check {
+  share = @row(a)?.duplicate else @limits.duplicate
+
   // A pair is measured against its mean, which is half of its sum.
-  is_far = is_far_above(a.least(), b.most(), @limits.duplicate, 2)
-    or is_far_above(b.least(), a.most(), @limits.duplicate, 2)
+  is_far =
+    is_far_above(a.least(), b.most(), share, 2) or is_far_above(b.least(), a.most(), share, 2)
   @comparison("paired samples disagree", is_far, a, b)
 }
 

@@ -1,5 +1,5 @@
 import ./fixtures { sample_tables, tables_of, tolerances_of }
-import ./model { Draw, World }
+import ./model { Chemical, Draw, Own, World }
 import ./tables { Tables }
 
 const excused_heading = "Passed near the detection limit"
@@ -78,6 +78,10 @@ test "an allowance only moves failures to its own section, in their words and or
   var world = World.of(draw)
   report = report_for(world)
   world.limits.slack = :zero
+  for edit row in world.limits.rows {
+    if edit row is some(own) { own.slack = none }
+  }
+
   strict = report_for(world)
   expect not strict.contains(excused_heading)
 
@@ -92,6 +96,27 @@ test "an allowance only moves failures to its own section, in their words and or
 fn as_one_line(failure: [Text]) -> Text {
   weakened = failure[failure.size - 1].trim_suffix(".").replace("Weakens lines", "Lines")
   "{weakened}: {failure[1]}"
+}
+
+test "one substance's tolerances change nothing that's found for a balance or another substance" (
+  draw: Draw,
+  chemical: Chemical,
+  own: Own?,
+) {
+  var world = World.of(draw)
+  before = findings_apart_from(chemical, report_for(world))
+  world.limits.rows[Int(chemical)] = own
+  expect findings_apart_from(chemical, report_for(world)) == before
+}
+
+// A balance's sentence begins with its sample, and any other with its substance.
+fn findings_apart_from(chemical: Chemical, report: Str) -> (List<Text>, List<Text>) {
+  subject = ": {chemical.label} "
+  failed = failures_in(report).map(entry => as_one_line(entry))
+  (
+    failed.filter(line => not line.contains(subject)),
+    lines_under(excused_heading, report).filter(line => not line.contains(subject)),
+  )
 }
 
 fn report_on(given: Tables) -> Text {
