@@ -57,3 +57,17 @@ expect_failed_controls
 grep -qF '6 of 11 controls failed' out
 expect_failed_controls --balance 200 --duplicate 200 --dissolved 200 --blank-factor 4294967295
 grep -qF '2 of 11 controls failed' out
+
+# The largest limits, with the largest allowance. Only N's pair is too far apart for it.
+cat > month/results.csv <<END
+sample,substance,fraction,value,unit,detection_limit,batch
+A,P,dissolved,$most,g/L,$most,B
+A,P,total,1e9,g/L,1e9,B
+D,P,,$most,g/L,$most,B
+A,N,,1e-9,ng/L,1e-9,B
+D,N,,$most,g/L,$most,B
+END
+printf 'substance,duplicate,dissolved,blank_factor,allowance\nP,0,200,4294967295,10\n' > own.csv
+expect_failed_controls --tolerances own.csv --allowance 10
+test "$(grep -c '^  Lines 2, 3: P \|^  Lines 3, 4: P ' out)" = 2
+test "$(grep -c '^  F.* paired samples disagree' out)" = 1

@@ -1,5 +1,5 @@
 #!/bin/sh
-# Runs months in which very many results share one thing, and every sample has a failed control.
+# Runs months in which very many results share one thing, and every sample has a control to list.
 # Each takes a second or two, and would take minutes if the work grew with the square of the results.
 set -eu
 
@@ -29,13 +29,16 @@ write_results() {
   { echo sample,substance,fraction,value,unit,detection_limit,batch; cat; } > month/results.csv
 }
 
-# Expects the report in good time, with a line like $2 for every sample.
+# Expects the report in good time, with a line like $2 for every sample. Any further arguments
+# are options.
 expect_prompt() {
+  name=$1 line=$2
+  shift 2
   code=0
-  timeout 30 "$PROGRAM" month --constants constants.csv > out || code=$?
-  test "$code" = 1 || { echo "$1: exit code $code (124 is a timeout)"; exit 1; }
-  found=$(grep -cF -- "$2" out || true)
-  test "$found" = "$samples" || { echo "$1: $found lines have '$2'"; exit 1; }
+  timeout 30 "$PROGRAM" month --constants constants.csv "$@" > out || code=$?
+  test "$code" = 1 || { echo "$name: exit code $code (124 is a timeout)"; exit 1; }
+  found=$(grep -cF -- "$line" out || true)
+  test "$found" = "$samples" || { echo "$name: $found lines have '$line'"; exit 1; }
 }
 
 for_each_sample 'S#,stream,2027-01-04 09:00,,' | write_samples
@@ -69,3 +72,12 @@ for_each_sample 'S#,stream,2027-01-04 09:00,,\nF#,blank,,,' | write_samples
   | write_results
 expect_prompt 'a blank for each sample, and no pH' 'No pH was given'
 grep -qF 'Batch B has no blank sensitive enough for SO4.' out
+
+# Each substance's pair passes by its own allowance. Calcium has none, and fails.
+for_each_sample 'M#,,,,48h' >> constants.csv
+{ echo substance,duplicate,dissolved,blank_factor,allowance; for_each_sample 'M#,35,,,2'; } > own.csv
+printf 'A,stream,2027-01-04 09:00,,\nD,duplicate,2027-01-04 09:00,A,\n' | write_samples
+{ printf 'A,Ca,,1,ug/L,1,B\nD,Ca,,3,ug/L,1,B\n'; for_each_sample 'A,M#,,1,ug/L,1,B\nD,M#,,3,ug/L,1,B'; } \
+  | write_results
+expect_prompt 'tolerances for very many substances' 'apart (limit 35%)' --tolerances own.csv
+grep -q '^1 of .* controls failed' out
