@@ -31,6 +31,13 @@ pub data Applied {
 }
 
 pub fn Tolerances.applied_to(self, substance: Substance) -> Applied {
+  // **A substance's own tolerances.** Any that's given counts, even if it's stricter or zero.
+  spec row = @by_substance.get(substance.name)
+  claim result.dissolved == (row?.dissolved else @dissolved)
+    and result.duplicate == (row?.duplicate else @duplicate)
+    and result.blank_factor == (row?.blank_factor else @blank_factor)
+    and result.allowance == (row?.allowance else @allowance)
+
   own = @by_substance.get(substance.name) else Overrides {}
   Applied {
     dissolved: own.dissolved else @dissolved,
@@ -98,6 +105,9 @@ pub fn Control.has_failed(self, tolerances: Tolerances) -> Bool {
 
 // Returns true if the control passes, but only by its allowance.
 pub fn Control.is_excused(self, tolerances: Tolerances) -> Bool {
+  // Balances, blanks and holding times get no allowance.
+  claim if result { self is :fractions(_, _) | :pair(_, _) }
+
   @is_within_allowance(tolerances) and @would_fail(tolerances)
 }
 
@@ -122,6 +132,21 @@ fn Control.would_fail(self, tolerances: Tolerances) -> Bool {
     :blank(blank, _) => blanks.is_contaminated(blank.reading)
     :holding_time(measurement) => holding_fault(measurement) is not none
   }
+}
+
+// `strict` is `given` with every allowance at 0.
+pub spec fn is_without_allowances(strict: Tolerances, given: Tolerances) -> Bool {
+  strict.balance == given.balance and every substance: Substance {
+    strict.applied_to(substance) == Applied { ..given.applied_to(substance), allowance: 0 }
+  }
+}
+
+pub proof fn allowances_only_excuse(control: Control, given: Tolerances, strict: Tolerances) {
+  require is_without_allowances(strict, given)
+
+  // **An allowance only excuses.** What would fail without one either still fails or is excused.
+  claim control.has_failed(strict) == (control.has_failed(given) or control.is_excused(given))
+  claim not (control.has_failed(given) and control.is_excused(given))
 }
 
 // Returns the results whose amounts are set against each other.
@@ -163,4 +188,33 @@ pub fn Control.weakens(self, tolerances: Tolerances) -> List<Measurement> {
 pub fn holding_fault(measurement: Measurement) -> holding.Fault? {
   sampled_at = try measurement.sample.sampled_at
   holding.fault(sampled_at, measurement.batch.analyzed_at, measurement.substance.holding_time)
+}
+
+// `after` is `before` with the row for the substance `name` added, changed or removed.
+spec fn differ_only_for(name: Text, before: Tolerances, after: Tolerances) -> Bool {
+  Tolerances { ..before, by_substance: after.by_substance } == after and every other: Text {
+    if other != name {
+      before.by_substance.get(other) == after.by_substance.get(other)
+    }
+  }
+}
+
+pub proof fn substances_are_independent(
+  control: Control,
+  name: Text,
+  before: Tolerances,
+  after: Tolerances,
+) {
+  require differ_only_for(name, before, after)
+  require match control {
+    :fractions(first, _) | :pair(first, _) | :blank(first, _) => first.substance.name != name
+    :balance(_) | :holding_time(_) => true
+  }
+
+  // **One substance's tolerances** change no balance, and nothing about another's controls.
+  claim control.has_failed(before) == control.has_failed(after)
+  claim control.is_excused(before) == control.is_excused(after)
+  claim every each: Measurement {
+    control.reaches(each, before) == control.reaches(each, after)
+  }
 }

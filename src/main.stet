@@ -56,6 +56,8 @@ fn read_tables(options: Options) -> Tables {
 }
 
 fn read_overrides(options: Options, month: Month) -> Map<Text, Overrides> {
+  claim if options.tolerances is none { succeeds and result.is_empty() }
+
   file = options.tolerances else return Map()
   known = Set.of(month.substances.map(each => each.name))
   sheet = Sheet.decode(file.text(), io.read(file.path()))
@@ -76,6 +78,11 @@ fn main() -> u8 {
         and used.blank_factor == given.blank_factor
         and used.allowance == given.allowance
     }
+  }
+
+  // Each substance's tolerances are those that were read.
+  claim before Review.of(_, used) {
+    any read_overrides(_, _) returned found { used.by_substance == found }
   }
 
   // **Exit code.** After a review, it's 0 only if no control failed, and 1 only if one did.

@@ -90,6 +90,27 @@ pub fn Review.of(month: Month, tolerances: Tolerances) -> Review {
   }
 }
 
+spec fn has_control(failures: [Failure], control: Control) -> Bool {
+  failures.any(failure => failure.control == control)
+}
+
+pub proof fn nothing_is_excused_silently(
+  month: Month,
+  control: Control,
+  given: Tolerances,
+  strict: Tolerances,
+) {
+  require are_unambiguous(month.measurements), controls.is_without_allowances(strict, given)
+
+  // **Never silently.** What would fail with no allowances is what still fails, and what's listed.
+  claim if Review.of(month, strict) returns without and Review.of(month, given) returns review {
+    has_control(without.failures, control)
+      == (has_control(review.failures, control) or has_control(review.excused, control))
+  }
+
+  controls.allowances_only_excuse(control, given, strict)
+}
+
 spec fn Review.blames(self, measurement: Measurement, failure_at: Int) -> Bool {
   any doubt in @doubts {
     doubt.measurement == measurement and doubt.causes.has(failure_at)

@@ -45,7 +45,14 @@ pub fn find(
   }
 
   by_failure = candidates_by_failure(planned, Yardsticks.of(measurements, planned), tolerances)
-  choose(by_failure, find_harmful(proposals(by_failure), planned, tolerances))
+  proposed = proposals(by_failure)
+  harmful = find_harmful(proposed, planned, tolerances)
+  mistakes = choose(by_failure, harmful)
+  prove every _, mistake in mistakes {
+    proposed.has(mistake.rereading) and not harmful.has(mistake.rereading)
+  }
+
+  mistakes
 }
 
 // It makes the detected result on `line`, which the control compares, 1,000 times larger or
