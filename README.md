@@ -1,6 +1,6 @@
 # waterqc
 
-Tests a month of laboratory results from a closed mine's streams. It lists each failed control, the results that it weakens, any likely unit mistake, and the checks that it couldn't make.
+Tests a month of laboratory results from a closed mine's streams. It lists each failed control, the results that it weakens, any likely unit mistake, the controls that passed only by an allowance, and the checks that it couldn't make.
 
     stet build
     tmp/main example/2027-01 --constants example/constants.csv
@@ -26,6 +26,13 @@ It exits with 0 if no control failed, 1 if any did, 2 for input that it can't un
 
 A result below the detection limit is a range from zero to that limit. A control fails only if no value in the range would pass.
 
+Near the detection limit, noise is a large share of a result. With `--allowance N`, a pair, or a dissolved result and its total, that would fail by its percentage passes if the two differ by no more than N times the lower of their detection limits. N is from 0 to 10, with up to two decimal places, and is 0 by default. Both results need a limit, and the allowance is never added to the percentage. Such a control counts as passed and weakens nothing, but it's listed:
+
+    Passed near the detection limit
+      Lines 2, 3: Cd (total) in Up is 0.1 ug/L, but 0.13 ug/L in Up-2: 26.1% apart (limit 20%).
+
+`--tolerances FILE` gives each substance its own tolerances and allowance, in place of the options. Advice on units is tried under the same ones as the verdicts.
+
 Acid water won't balance without its pH. So if a sample with no pH fails with too little positive charge, the report says that hydrogen ions weren't counted.
 
 A blank of `<0.5 mg/L` says nothing about a result of 2 ug/L. So if every blank for a substance in a batch is below a limit that's higher than some amount that was found there, "Not checked" says that the batch has no blank sensitive enough.
@@ -34,7 +41,7 @@ A unit mistake is "likely" only if the same water bears it out: the result's own
 
 ## The tables
 
-All four are comma-separated UTF-8, and the last three go in the month's folder. Each column below has to be there, and others are ignored. Cells in the columns marked * may be empty.
+All are comma-separated UTF-8. samples.csv, batches.csv and results.csv go in the month's folder, and the tolerances are optional. Each column below has to be there, and others are ignored. Cells in the columns marked * may be empty.
 
 | Table | Column | Holds |
 |-|-|-|
@@ -51,15 +58,19 @@ All four are comma-separated UTF-8, and the last three go in the month's folder.
 | | `fraction`* | `dissolved` or `total`. Empty means total. |
 | | `value`, `unit` | such as `1.5`, `<0.01` or `ND`, in `ng/L`, `ug/L` (or `µg/L`), `mg/L` or `g/L` |
 | | `detection_limit`* | in the same unit. `ND` and a negative value need one. |
+| tolerances | `substance` | a name from the constants, listed once at most |
+| | `duplicate`\*, `dissolved`\*, `blank_factor`\*, `allowance`* | a value for the option of that name, which it replaces for this substance. An empty cell leaves the option in force, but `0` isn't empty. |
 
 A negative value such as `-0.002` is read as `ND` if it's no further below zero than its row's detection limit. One that's further below is refused, since it may be a code such as `-9999`.
 
 ## What's proved, and what's tested
 
 **Proved,** for every month that's accepted and all tolerances:
-- **Values.** A result counts as detected exactly when it's a bare number that reaches its row's detection limit. `ND`, `<0.05` and a number under the limit span zero to the limit, or to the larger of two limits. A negative value is read just as `ND` is if it's within its limit of zero, and is refused otherwise. Units convert exactly.
+- **Values.** A result counts as detected exactly when it's a bare number that reaches its row's detection limit. `ND`, `<0.05` and a number under the limit span zero to the limit, or to the larger of two limits. A negative value is read just as `ND` is if it's within its limit of zero, and is refused otherwise. A result's limit is its row's, or the number after `<` if that's larger. Units convert exactly.
 - **Which controls run.** Every control that the month allows is run, and no other. No stream sample has two results for one substance and fraction, so neither can hide the other.
-- **Verdicts.** Each control is judged by its own tolerance, and fails exactly when no values in its results' ranges would pass. For a balance, that's proved from the sample's results, through both sums, to the verdict. Each ion's charge is rounded outward, by less than a picoequivalent per liter, so rounding never fails water that's in balance.
+- **Verdicts.** Each control is judged by its own tolerance, and fails exactly when no values in its results' ranges would pass, either by that or by its allowance. For a balance, that's proved from the sample's results, through both sums, to the verdict. Each ion's charge is rounded outward, by less than a picoequivalent per liter, so rounding never fails water that's in balance.
+- **Allowances.** Only a pair, or a dissolved result and its total, gets one, and only if both have a limit. The controls that would fail with every allowance at 0 are exactly those that still fail, together with those that the review lists as passed near the detection limit, and none is in both. An allowance never passes a result that has to be over 11 times its partner. The lines, order and words of that section are only tested.
+- **Each substance's tolerances.** One that's given replaces the option, and any other is the option's. Adding, changing or removing a substance's row changes no balance's verdict, and nothing that another substance's controls find or weaken.
 - **Holding times.** A result fails exactly when it was analyzed a whole minute or more over its limit, or a whole minute or more before its sampling.
 - **Blanks.** A contaminated blank weakens exactly the stream and duplicate results for its substance in its batch that were detected, above zero and up to the factor times its amount. No review blames it for another substance or batch. Blanks count as too coarse exactly when there are some, all are below their limits, and a result was detected, above zero, at less than each limit. Gathering a batch's blanks for that, and listing it, are only tested.
 - **Tracing.** A review's failures are exactly the controls that failed. Each names the lines of just the results that it weakens. Each of those is a doubt with that cause, and no other result is.
@@ -67,12 +78,12 @@ A negative value such as `-0.002` is read as `ND` if it's no further below zero 
 - **The command.** Each option sets its own tolerance. Once its command line is accepted, it exits with 0 only after a review in which no control failed, and with 1 only after one in which a control did.
 
 **Where the proofs stop.** They begin at the cells that were read, end before the report is worded, and cover only runs that don't panic. So these are only tested:
-- Reading the tables: which cell goes where, the digits of a number, units' names, times, a duplicate's pH, and that good tables are accepted and bad ones refused with their line.
+- Reading the tables: which cell goes where, the digits of a number, units' names, times, a duplicate's pH, the table of tolerances, and that good tables are accepted and bad ones refused with their line.
 - The charge that a pH stands for. The proofs of a balance take it as given.
 - The "Not checked" list, that no control is counted twice, the note on a missing pH, and the report's text.
 - That advice is given when it should be, the other conditions for "likely" (that the two sizes point to that unit, and that there's no rival), and the relabeling by which a suggestion is tried, which its proof takes as given.
-- The default tolerances, and that a wrong command line exits with 2.
+- The default tolerances and allowance, and that a wrong command line exits with 2.
 
-Besides examples, the tests compare the report's failures, notes, doubts, "Not checked" list and counts with a plain model, on generated months with varied tolerances, times, duplicates, blanks and ways to write a limit. They also plant a wrong unit on a row, a sample or a batch of a clean month. It has to be named, and no right result may be called a likely mistake.
+Besides examples, the tests compare the report's failures, notes, doubts, controls that passed by an allowance, "Not checked" list and counts with a plain model, on generated months with varied tolerances and allowances for each substance, times, duplicates, blanks and ways to write a limit. They also plant a wrong unit on a row, a sample or a batch of a clean month. It has to be named, and no right result may be called a likely mistake.
 
-**Checked at run time:** that each result starts on a later line than the one before it, which tracing relies on, and arithmetic that isn't proved to fit. A script tries the largest numbers. A million results take about 2 seconds and 400 MB.
+**Checked at run time:** that each result starts on a later line than the one before it, which tracing relies on, and arithmetic that isn't proved to fit. A script tries the largest numbers. A million results take about 2 seconds and 500 to 600 MB.
