@@ -1,12 +1,12 @@
 # Notes
 
 ## Open questions
-None.
+1. When a date alone leaves it unknown whether a result was late, should the report say so? Sampled on 2027-01-04 and analyzed on 2027-01-07 may be just over 48 hours or nearly 96. The ticket doesn't say. For now it passes and isn't listed, like any control that some value in its range would pass. So a 15-minute limit is met by an analysis that's dated the next day. A line under "Not checked" could show these.
 
 ## Rules that must always hold
 1. A result below the detection limit may be anything from zero to that limit. A control fails only if it would fail for every such value.
 2. A contaminated blank never casts doubt on another substance, or on another batch.
-3. A result is late only when it's at least a whole minute over its holding time.
+3. A result is late only when it's at least a whole minute over its holding time. A date alone may be any time of that day, so the result has to be late for every such time.
 4. Every result that a failed control weakens is listed with that cause, and no other result is listed.
 5. A unit mistake is suggested only if the other unit would mend a failed control and break none, under the same tolerances and allowances as the verdicts. It never changes a verdict.
 6. A table that can't be understood is refused, with its line. No row is skipped or guessed at.
@@ -16,10 +16,15 @@ None.
 10. An allowance only excuses, and never silently. The controls that would fail with every allowance at 0 are exactly those that still fail, together with those listed as passed near the detection limit.
 11. One substance's tolerances never change a balance's verdict, or what another substance's controls find or weaken.
 12. With no `--allowance` and no `--tolerances`, nothing is excused, and every substance has the same tolerances.
+13. A month in which every time is given in full is judged and worded as if dates alone weren't accepted.
+14. Leaving off a time of day never changes what a balance, a dissolved result and its total, a pair or a blank finds or weakens.
 
 ## Other rules
 - The default tolerances are 10% for the ion balance, 20% for paired samples, and no margin for a dissolved amount over its total.
 - Seconds are dropped from the time that passed, and not from each clock time. So 48 hours and 59 seconds meets a limit of 48 hours.
+- A date alone runs to the last instant of its day. So a sample of 2027-01-04 with a limit of 48 hours is late from 2027-01-07 00:01, or from 2027-01-08 if the analysis has only a date too.
+- If either cell is a date alone, an analysis is before its sampling exactly when it's on an earlier day, even the day before. The minute's grace for unrecorded seconds is only for two full times.
+- If either cell is a date alone, a failed holding time gives the two days in place of the minutes that passed. `24:00` belongs to the next day.
 - Checks that couldn't be made don't change the exit code, so a month with no blanks and no balances can exit with 0.
 - A number from zero up to its row's detection limit, but not reaching it, counts as below the limit. If a value such as `<0.05` and that column differ, the larger is the limit.
 - `-0.000` is zero and not negative, so it needs no detection limit.
@@ -37,7 +42,7 @@ None.
 - A second result for one sample, substance and fraction is refused, except that a blank may be run in several batches. So is a month with no results, and a row that isn't a concentration, such as conductivity.
 - Names are matched exactly, apart from spaces around them, since Co isn't CO. Headings, units and keywords may be in any case, except that a capital Greek mu is refused, since `ΜG/L` looks like `MG/L`.
 - Two columns with the same heading are refused, even if neither is used.
-- Either all times have a UTC offset, or none do. Without one, a change of the clocks isn't seen. A date with no time is refused.
+- Either all times have a UTC offset, or none do. Without one, a change of the clocks isn't seen. A date alone has no offset, and has to be written as `2027-01-06` is.
 - A suggested unit is 1,000 times larger or smaller, for a detected result, and may extend to that substance in the whole sample or batch. It has to bring the result nearer to a related one, if there is any: its partner in the control, its total, or a middling result for that substance.
 - A suggestion is borne out if that related result was detected above zero, and then it displaces those that aren't. It's "likely" if that result is its own total or its partner in the failed control, and blaming another result would neither take as few wrong labels nor explain more failures. Otherwise it's "possible". Each is judged alone, so two of them may be alternatives.
 - A suggestion gives a row's detection limit the new unit too. A control that passes by its allowance counts as passed, both before the suggestion and after it.
