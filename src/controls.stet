@@ -91,9 +91,13 @@ spec fn limits_of(first: Measurement, second: Measurement) -> (i128, i128) {
 
 spec fn is_on_time(measurement: Measurement) -> Bool {
   sampled_at = measurement.sample.sampled_at else return true
-  held = measurement.batch.analyzed_at.micros() - sampled_at.micros()
-  held > -60_000_000
-    and if measurement.substance.holding_time is some(minutes) { held < (minutes + 1) * 60_000_000 }
+  analyzed_at = measurement.batch.analyzed_at
+  any s: Moment, a: Moment {
+    sampled_at.allows(s)
+      and analyzed_at.allows(a)
+      and not holding.is_early(a.micros() - s.micros(), sampled_at, analyzed_at)
+      and not holding.is_late(a.micros() - s.micros(), measurement.substance.holding_time)
+  }
 }
 
 pub fn Control.has_failed(self, tolerances: Tolerances) -> Bool {

@@ -1,20 +1,46 @@
 // How long a sample waited before it was analyzed.
-import ./month { Minutes }
+import ./month { Minutes, Time }
 
+// Each count of minutes is the fewest that the two times allow.
 pub type Fault = late(held: Int, limit: Int) | before_sampling(minutes: Int)
 
-pub fn fault(sampled_at: Moment, analyzed_at: Moment, limit: Minutes?) -> Fault? {
-  // **Whole minutes.** A result is late once it's a whole minute over its limit, and no sooner.
-  claim (result is some(:late(_, _)))
-    == (limit is some(allowed)
-      and analyzed_at.micros() >= sampled_at.micros() + (allowed + 1) * 60_000_000)
+// `held` is in microseconds, here and below.
+pub spec fn is_late(held: Int, limit: Minutes?) -> Bool {
+  limit is some(allowed) and held >= (allowed + 1) * 60_000_000
+}
+
+// Two full times get a minute's grace, since only one of the tables may record seconds.
+pub spec fn is_early(held: Int, sampled_at: Time, analyzed_at: Time) -> Bool {
+  if sampled_at is :full(_) and analyzed_at is :full(_) { held <= -60_000_000 } else { held < 0 }
+}
+
+pub fn fault(sampled_at: Time, analyzed_at: Time, limit: Minutes?) -> Fault? {
+  // **Whole minutes.** A result is late once it has to be a whole minute over its limit, and no
+  // sooner.
+  claim (result is some(:late(_, _))) == every s: Moment, a: Moment {
+    if sampled_at.allows(s) and analyzed_at.allows(a) { is_late(a.micros() - s.micros(), limit) }
+  }
 
   // An analysis that's dated before its sampling never passes for a prompt one.
-  claim (result is some(:before_sampling(_)))
-    == (analyzed_at.micros() + 60_000_000 <= sampled_at.micros())
+  claim (result is some(:before_sampling(_))) == every s: Moment, a: Moment {
+    if sampled_at.allows(s) and analyzed_at.allows(a) {
+      is_early(a.micros() - s.micros(), sampled_at, analyzed_at)
+    }
+  }
 
-  // This rounds toward zero, so seconds that only one of the tables records are never a fault.
-  held = (analyzed_at.micros() - sampled_at.micros()) / 1m.micros()
-  if held < 0 { return :before_sampling(-held) }
+  // These round toward zero, so seconds that only one of the tables records are never a fault.
+  early = (sampled_at.earliest().micros() - analyzed_at.latest().micros()) / 1m.micros()
+  held = (analyzed_at.earliest().micros() - sampled_at.latest().micros()) / 1m.micros()
+  is_before = if are_full(sampled_at, analyzed_at) {
+    early > 0
+  } else {
+    analyzed_at.latest() < sampled_at.earliest()
+  }
+
+  if is_before { return :before_sampling(early) }
   if limit is some(minutes) and held > minutes { :late(held, minutes) } else { none }
+}
+
+pub fn are_full(sampled_at: Time, analyzed_at: Time) -> Bool {
+  sampled_at is :full(_) and analyzed_at is :full(_)
 }

@@ -1,4 +1,5 @@
 // One month's samples and results, with each name in the tables resolved to what it names.
+import time
 import ./readings { Reading }
 
 pub type Grams = Decimal(6)
@@ -14,9 +15,34 @@ pub data Substance { name: Text, ion: Ion?, holding_time: Minutes? }
 
 pub type Kind = stream | blank | duplicate(original: Text)
 
+// When a sample was taken or analyzed. A date is on the same clock as the month's full times.
+pub type Time = full(Moment) | date(time.Date)
+
+// A date alone may be any time of that day.
+pub spec fn Time.allows(self, moment: Moment) -> Bool {
+  match self {
+    :full(given) => moment == given
+    :date(date) => 0 <= moment.micros() - date.start_of_day().micros() < 86_400_000_000
+  }
+}
+
+pub fn Time.earliest(self) -> Moment {
+  match self {
+    :full(moment) => moment
+    :date(date) => date.start_of_day()
+  }
+}
+
+pub fn Time.latest(self) -> Moment {
+  match self {
+    :full(moment) => moment
+    :date(date) => date.start_of_day() + (24h - 1us)
+  }
+}
+
 // Only a blank may lack a sampling time, since it can be made in the laboratory.
-pub data Sample { name: Text, kind: Kind, sampled_at: Moment?, ph: Ph? }
-pub data Batch { name: Text, analyzed_at: Moment }
+pub data Sample { name: Text, kind: Kind, sampled_at: Time?, ph: Ph? }
+pub data Batch { name: Text, analyzed_at: Time }
 pub type Fraction = dissolved | total
 
 // One result. Its line in the table of results identifies it.

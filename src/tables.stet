@@ -4,7 +4,7 @@ import ./blanks { Factor }
 import ./comparisons { Allowance, Hundredths, Percent }
 import ./controls { Overrides }
 import ./month {
-  Batch, Fraction, Ion, Kind, Measurement, Month, Sample, Substance, Charge, Grams, Minutes,
+  Batch, Fraction, Ion, Kind, Measurement, Month, Sample, Substance, Time, Charge, Grams, Minutes,
   MolarMass, Ph, PhScale,
 }
 import ./readings { Number, Reading, Unit }
@@ -153,7 +153,7 @@ fn read_samples(sheet: Sheet, edit times: TimeReader) -> Map<Text, Frozen<Sample
     name = row.filled("sample")
     kind = read_kind(row)
     is_untimed = kind is :blank and row.cell("sampled_at").is_empty()
-    sampled_at: Moment? = if is_untimed { none } else { times.read(row, "sampled_at") }
+    sampled_at: Time? = if is_untimed { none } else { times.read(row, "sampled_at") }
     add_new(edit samples, name, Frozen.of(Sample { name, kind, sampled_at, ph: read_ph(row) }))
     if kind is :duplicate(original) { duplicates.push((row.line, name, original)) }
   })
@@ -215,7 +215,7 @@ fn read_batches(sheet: Sheet, edit times: TimeReader) -> Map<Text, Frozen<Batch>
 // that have one, so the first time that's read decides which sort the rest have to be.
 type TimeReader { has_offsets: Bool? = none }
 
-fn TimeReader.read(edit self, row: Row, column: Str) -> Moment {
+fn TimeReader.read(edit self, row: Row, column: Str) -> Time {
   parsed = parse_time(row.filled(column))
     else fail row.misfit(column, "a date and time, such as 2027-01-04 09:30")
   has_offset = parsed.offset is not none
@@ -226,7 +226,7 @@ fn TimeReader.read(edit self, row: Row, column: Str) -> Moment {
 
   @has_offsets = has_offset
   local = parsed.local_time()
-  parsed.moment() else local.date.at(local.time)
+  :full(parsed.moment() else local.date.at(local.time))
 }
 
 fn parse_time(text: Str) -> zone.ParsedTime? {

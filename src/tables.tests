@@ -1,4 +1,7 @@
+import time
 import ./fixtures { sample_tables }
+
+fn full(text: Str) -> Time { :full(time.parse(text) else panic("it's in RFC 3339")) }
 
 fn constants(rows: Str) -> Sheet {
   Sheet { name: "constants.csv", text: "substance,molar_mass,charge,major,holding_time\n{rows}" }
@@ -49,7 +52,7 @@ test "a result is joined to its sample, substance and batch" {
   expect first.line == 2 and first.sample.kind == :duplicate("A") and first.fraction == :dissolved
   expect "{first.reading}" == "<5 ug/L"
   expect second.substance.name == "Cl" and second.fraction == :total
-  expect "{second.batch.analyzed_at}" == "2027-01-06T09:00:00.000Z"
+  expect second.batch.analyzed_at == full("2027-01-06T09:00:00Z")
 }
 
 test "bad results are refused" {
@@ -116,7 +119,7 @@ test "times have offsets everywhere or nowhere" {
     .ends_with("without a UTC offset, like the times before it")
 
   given.samples.text = "sample,kind,sampled_at,duplicate_of,ph\nA,stream,2027-01-04T09:00Z,,"
-  expect "{given.read().measurements[0].batch.analyzed_at}" == "2027-01-05T08:00:00.000Z"
+  expect given.read().measurements[0].batch.analyzed_at == full("2027-01-05T08:00:00Z")
 
   given.batches.text += "\nB2,2027-01-05 09:00"
   expect refusal(() => { _ = given.read() })
