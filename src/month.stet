@@ -40,6 +40,8 @@ pub fn Time.latest(self) -> Moment {
   }
 }
 
+pub fn Time.day(self) -> time.Date { time.date(@earliest()) }
+
 // Only a blank may lack a sampling time, since it can be made in the laboratory.
 pub data Sample { name: Text, kind: Kind, sampled_at: Time?, ph: Ph? }
 pub data Batch { name: Text, analyzed_at: Time }

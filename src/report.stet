@@ -1,7 +1,9 @@
 // Words a review for the person who reads it.
 import printf
+import time
 import ./comparisons { Gap, Percent }
 import ./controls { Control, Tolerances }
+import ./holding
 import ./ions { Balance }
 import ./month { Measurement }
 import ./plans { Omission }
@@ -119,12 +121,31 @@ fn difference(part: i128, whole: i128, is_exact: Bool, tolerance: Percent) -> Te
 
 fn holding_evidence(measurement: Measurement) -> Text {
   fault = controls.holding_fault(measurement) else panic("this control failed")
-  when = match fault {
-    :late(held, limit) => "{minutes(held)} after sampling (limit {limit.with_commas()})"
-    :before_sampling(early) => "{minutes(early)} before sampling, so one of the times is wrong"
+  sampled_at = measurement.sample.sampled_at else panic("a fault needs a sampling time")
+  analyzed_at = measurement.batch.analyzed_at
+  when = if holding.are_full(sampled_at, analyzed_at) {
+    fault_in_minutes(fault)
+  } else {
+    fault_in_days(fault, sampled_at.day(), analyzed_at.day())
   }
 
-  "{subject(measurement)} was analyzed {when}"
+  "{subject(measurement)} was {when}"
+}
+
+fn fault_in_minutes(fault: holding.Fault) -> Text {
+  match fault {
+    :late(held, limit) => "analyzed {minutes(held)} after sampling (limit {limit.with_commas()})"
+    :before_sampling(early) =>
+      "analyzed {minutes(early)} before sampling, so one of the times is wrong"
+  }
+}
+
+fn fault_in_days(fault: holding.Fault, sampled: time.Date, analyzed: time.Date) -> Text {
+  match fault {
+    :late(_, limit) => "sampled on {sampled} and analyzed on {analyzed} (limit {minutes(limit)})"
+    :before_sampling(_) =>
+      "sampled on {sampled} but analyzed on {analyzed}, so one of the dates is wrong"
+  }
 }
 
 fn minutes(count: Int) -> Text { count.with_noun("minute", "minutes") }

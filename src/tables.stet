@@ -1,4 +1,5 @@
 // Reads the tables, and refuses whatever can't be understood.
+import time
 import zone
 import ./blanks { Factor }
 import ./comparisons { Allowance, Hundredths, Percent }
@@ -212,26 +213,32 @@ fn read_batches(sheet: Sheet, edit times: TimeReader) -> Map<Text, Frozen<Batch>
 }
 
 // Times without a UTC offset are all taken to be on one clock. They can't be compared with times
-// that have one, so the first time that's read decides which sort the rest have to be.
+// that have one, so the first time that's read decides which sort the rest have to be. A date
+// alone has no offset.
 type TimeReader { has_offsets: Bool? = none }
 
 fn TimeReader.read(edit self, row: Row, column: Str) -> Time {
-  parsed = parse_time(row.filled(column))
-    else fail row.misfit(column, "a date and time, such as 2027-01-04 09:30")
-  has_offset = parsed.offset is not none
+  (parsed, has_offset) = parse_time(row.filled(column)) else fail row.misfit(
+    column,
+    "a date, or a date and time, such as 2027-01-04 or 2027-01-04 09:30",
+  )
   if @has_offsets is some(expected) and has_offset != expected {
     preposition = if expected { "with" } else { "without" }
     fail row.misfit(column, "written {preposition} a UTC offset, like the times before it")
   }
 
   @has_offsets = has_offset
-  local = parsed.local_time()
-  :full(parsed.moment() else local.date.at(local.time))
+  parsed
 }
 
-fn parse_time(text: Str) -> zone.ParsedTime? {
-  // A date alone would be read as midnight, which could be most of a day wrong.
-  if text.contains(":") { zone.parse_iso8601(text) } else { none }
+// Returns the time, and whether it has a UTC offset.
+fn parse_time(text: Str) -> (Time, Bool)? {
+  // parse_iso8601 would take other forms of date too, and read them all as midnight.
+  if not text.contains(":") { return (:date(try time.Date.parse(text)), false) }
+
+  parsed = try zone.parse_iso8601(text)
+  local = parsed.local_time()
+  (:full(parsed.moment() else local.date.at(local.time)), parsed.offset is not none)
 }
 
 fn read_fraction(row: Row) -> Fraction {

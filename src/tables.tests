@@ -94,11 +94,11 @@ test "a blank can't be run twice in one batch" {
 }
 
 test "bad samples are refused" {
-  timed = "must be a date and time, such as 2027-01-04 09:30"
+  timed = "must be a date, or a date and time, such as 2027-01-04 or 2027-01-04 09:30"
   (row, message) = each(
     ("X,river,2027-01-04 09:00,,", "kind \"river\" must be stream, blank or duplicate"),
     ("X,stream,,,", "sampled_at is empty"),
-    ("X,stream,2027-01-04,,", "sampled_at \"2027-01-04\" {timed}"),
+    ("X,stream,2027-01,,", "sampled_at \"2027-01\" {timed}"),
     ("X,stream,2027-01-04-09:00,,", "sampled_at \"2027-01-04-09:00\" {timed}"),
     ("X,stream,2027-02-30 09:00,,", "sampled_at \"2027-02-30 09:00\" {timed}"),
     ("X,stream,2027-01-04 09:00,,65", "ph \"65\" must be a number from -4 to 15"),
@@ -124,6 +124,59 @@ test "times have offsets everywhere or nowhere" {
   given.batches.text += "\nB2,2027-01-05 09:00"
   expect refusal(() => { _ = given.read() })
     .ends_with("with a UTC offset, like the times before it")
+}
+
+test "a date alone is read for any kind of sample, and for a batch" {
+  (kind, original) = each(("stream", ""), ("blank", ""), ("duplicate", "A"))
+  var given = sample_tables("X,Zn,,1,mg/L,,B3")
+  given.samples.text += "\nX,{kind}, 2028-02-28 ,{original},"
+  given.batches.text += "\nB3,2028-02-29"
+  measurement = given.read().measurements[0]
+  expect measurement.sample.sampled_at is some(:date(sampled)) and "{sampled}" == "2028-02-28"
+  expect measurement.batch.analyzed_at is :date(analyzed) and "{analyzed}" == "2028-02-29"
+}
+
+test "any other form with no time is refused, and so is a day that doesn't exist" {
+  cell = each(
+    "2027",
+    "2027-01",
+    "06/01/2027",
+    "2027/01/06",
+    "20270106",
+    "2027-1-6",
+    "27-01-06",
+    "2027-006",
+    "2027-W01-3",
+    "+027-01-06",
+    "2027-+1-06",
+    "12027-01-06",
+    "2027-01-06T",
+    "2027-01-06T09",
+    "2027-01-06Z",
+    "2027-01-06+01:00",
+    "2027-01-06[GMT+08:00]",
+    "2027-02-29",
+    "2027-04-31",
+    "2027-13-01",
+    "2027-01-00",
+  )
+  var given = sample_tables("A,Zn,,1,mg/L,,B1")
+  given.batches.text += "\nB3,{cell}"
+  expect refusal(() => { _ = given.read() })
+    .starts_with("batches.csv, line 4: analyzed_at \"{cell}\" must be a date,")
+}
+
+test "a date alone can't be mixed with an offset, whichever comes first" {
+  (sampled, analyzed, preposition) = each(
+    ("2027-01-04", "2027-01-05T09:00Z", "without"),
+    ("2027-01-04T09:00+01:00", "2027-01-05", "with"),
+  )
+  var given = sample_tables("A,Zn,,1,mg/L,,B1")
+  given.samples.text = "sample,kind,sampled_at,duplicate_of,ph\nA,stream,{sampled},,"
+  given.batches.text = "batch,analyzed_at\nB1,{analyzed}"
+  expect refusal(() => { _ = given.read() })
+    == "batches.csv, line 2: analyzed_at \"{analyzed}\" must be written {preposition} a UTC offset, "
+      + "like the times before it"
 }
 
 test "a duplicate with no pH of its own has its original's" {
