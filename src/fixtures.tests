@@ -58,7 +58,7 @@ pub fn tables_of(world: World) -> Tables {
   Tables {
     constants: Sheet { name: "constants.csv", text: world.constants() },
     samples: Sheet { name: "samples.csv", text: world.samples() },
-    batches: Sheet { name: "batches.csv", text: model.batches },
+    batches: Sheet { name: "batches.csv", text: world.batches() },
     results: Sheet { name: "results.csv", text: world.results() },
   }
 }

@@ -36,7 +36,12 @@ pub table Sampling | time: Str             | seconds: Int {
   a_minute_earlier | "2027-01-04 08:59"    | 86_460
   seconds_after    | "2027-01-05 09:00:59" | -59
   a_minute_after   | "2027-01-05 09:01"    | -60
+  before_midnight  | "2027-01-03 23:59"    | 118_860
+  at_midnight      | "2027-01-06 00:00"    | -54_000
 }
+
+// Says which times are written as a date alone, for each Bottle and each batch.
+pub data Dates { bottles: [Bool; 7], batches: [Bool; 2] }
 
 pub table Share | hundredths: Int {
   ten           | 1000
@@ -106,7 +111,13 @@ pub data Entry {
 }
 
 // The first entry is line 2 of the results.
-pub data World { entries: List<Entry>, times: [Sampling; 7], has_major_ions: Bool, limits: Limits }
+pub data World {
+  entries: List<Entry>,
+  times: [Sampling; 7],
+  dates: Dates?,
+  has_major_ions: Bool,
+  limits: Limits,
+}
 
 // A fixed number of rows keeps a month full enough for its results to meet, and a sparse one keeps
 // only a few of them.
@@ -114,6 +125,7 @@ pub data Draw {
   entries: [Entry; 48],
   is_sparse: Bool,
   times: [Sampling; 7],
+  dates: Dates?,
   has_major_ions: Bool,
   limits: Limits,
 }
@@ -127,6 +139,7 @@ pub fn World.of(draw: Draw) -> World {
   World {
     entries: slots.values(),
     times: draw.times,
+    dates: draw.dates,
     has_major_ions: draw.has_major_ions,
     limits: draw.limits,
   }
@@ -144,14 +157,28 @@ pub fn World.constants(self) -> Text {
 
 pub fn World.samples(self) -> Text {
   rows = Bottle.all.map(bottle => {
-    time = if bottle is :lab_blank { "" } else { @times[Int(bottle)].time }
+    time = if bottle is :lab_blank { "" } else { @sampled_at(bottle) }
     "{bottle.label},{bottle.kind},{time},{bottle.original},{bottle.ph}\n"
   })
 
   "sample,kind,sampled_at,duplicate_of,ph\n{rows.join("")}"
 }
 
-pub const batches = "batch,analyzed_at\nB1,2027-01-05 09:00\nB2,2027-01-06 09:00\n"
+pub fn World.batches(self) -> Text {
+  "batch,analyzed_at\nB1,{@analyzed_at(0)}\nB2,{@analyzed_at(1)}\n"
+}
+
+fn World.sampled_at(self, bottle: Bottle) -> Text {
+  time = @times[Int(bottle)].time
+  if @dates is some(dates) and dates.bottles[Int(bottle)] { day_of(time) } else { time }
+}
+
+fn World.analyzed_at(self, batch_at: Int) -> Text {
+  time = "2027-01-0{5 + batch_at} 09:00"
+  if @dates is some(dates) and dates.batches[batch_at] { day_of(time) } else { time }
+}
+
+fn day_of(time: Str) -> Text { time.cut(' ').0 }
 
 pub fn World.results(self) -> Text {
   rows = @entries.map(entry => {
@@ -215,11 +242,12 @@ fn World.is_major(self, chemical: Chemical) -> Bool {
 fn World.row(self, entry: Entry) -> Own? { @limits.rows[Int(entry.chemical)] }
 
 // One control, with the title and notes that it has if it fails, and the lines that it then
-// weakens.
+// weakens. Only a holding time has its `evidence` worded here.
 pub data Check {
   title: Text,
   has_failed: Bool,
   lines: List<Int>,
+  evidence: Text? = none,
   notes: List<Text> = [],
   is_excused: Bool = false,
 }
@@ -254,9 +282,42 @@ fn World.comparison(self, title: Str, is_far: Bool, a: Entry, b: Entry) -> Check
 }
 
 fn World.holding_time(self, entry: Entry) -> Check {
-  seconds = @times[Int(entry.bottle)].seconds + if entry.is_second_batch { 86_400 } else { 0 }
-  is_late = entry.chemical.hours is some(hours) and seconds >= hours * 3600 + 60
-  @check("holding time not met", is_late or seconds <= -60, [entry])
+  fault = @holding_fault(entry)
+  subject = "{entry.chemical.label} ({entry.fraction()}) in {entry.bottle.label}"
+  evidence = fault.map(words => "{subject} was {words}.")
+  Check { ..@check("holding time not met", fault is not none, [entry]), evidence }
+}
+
+fn World.holding_fault(self, entry: Entry) -> Text? {
+  batch_at = if entry.is_second_batch { 1 } else { 0 }
+  sampled = @sampled_at(entry.bottle)
+  analyzed = @analyzed_at(batch_at)
+  seconds = @times[Int(entry.bottle)].seconds + batch_at * 86_400
+  if sampled.has(':') and analyzed.has(':') {
+    minutes = (seconds.abs() / 60).with_noun("minute", "minutes")
+    if seconds <= -60 {
+      return "analyzed {minutes} before sampling, so one of the times is wrong"
+    }
+
+    hours = try entry.chemical.hours
+    if seconds < hours * 3600 + 60 { return none }
+    return "analyzed {minutes} after sampling (limit {(hours * 60).with_commas()})"
+  }
+
+  if day_of(analyzed) < day_of(sampled) {
+    return "sampled on {day_of(sampled)} but analyzed on {day_of(analyzed)}, "
+      + "so one of the dates is wrong"
+  }
+
+  // The wait is shortest if the sampling ended its day, and the analysis began its own.
+  into_day = (9 * 3600 - seconds).floor_mod(86_400)
+  var shortest = seconds
+  if not sampled.has(':') { shortest -= 86_399 - into_day }
+  if not analyzed.has(':') { shortest -= 9 * 3600 }
+  hours = try entry.chemical.hours
+  if shortest < hours * 3600 + 60 { return none }
+  "sampled on {day_of(sampled)} and analyzed on {day_of(analyzed)} "
+    + "(limit {(hours * 60).with_commas()} minutes)"
 }
 
 fn World.blank(self, blank: Entry) -> Check {

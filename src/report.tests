@@ -1,5 +1,5 @@
 import ./fixtures { sample_tables, tables_of, tolerances_of }
-import ./model { Chemical, Draw, Own, World }
+import ./model { Chemical, Dates, Draw, Own, World }
 import ./tables { Tables }
 
 const excused_heading = "Passed near the detection limit"
@@ -44,7 +44,9 @@ test "the report has just the failures, doubts and omissions of a plain model" (
     (name, some(heading)) = entry[0].cut(' ') else panic("a failure has a label and a title")
     expect name == "F{failed.size - unmatched.size + 1}"
     at = unmatched.find_where(
-      check => check.title == heading and check.notes + [words_for(check.lines)] == entry[2..]
+      check => check.title == heading
+        and (check.evidence is none or check.evidence == entry[1])
+        and check.notes + [words_for(check.lines)] == entry[2..]
     ) else panic("the model has no such failure as {entry}")
     causes += unmatched.remove(at).lines.map(line => (line, "Cause: {heading} ({name})"))
   }
@@ -117,6 +119,31 @@ fn findings_apart_from(chemical: Chemical, report: Str) -> (List<Text>, List<Tex
     failed.filter(line => not line.contains(subject)),
     lines_under(excused_heading, report).filter(line => not line.contains(subject)),
   )
+}
+
+test "leaving off times of day changes nothing that's found, apart from holding times" (
+  draw: Draw,
+  dates: Dates,
+) {
+  world = World.of(draw)
+  expect findings_apart_from_holding(report_for(World { ..world, dates }))
+    == findings_apart_from_holding(report_for(World { ..world, dates: none }))
+}
+
+// Holding times are listed last, so the other failures keep their labels.
+fn findings_apart_from_holding(report: Str) -> List<Text> {
+  title = "holding time not met"
+  var findings = failures_in(report).filter(entry => not entry[0].ends_with(title)).join([])
+  var doubted = ""
+  for line in lines_under("Doubtful results", report) {
+    if line.starts_with("Line ") {
+      doubted = line
+    } else if not line.contains(title) {
+      findings.push("{doubted}: {line}")
+    }
+  }
+
+  findings + lines_under(excused_heading, report) + lines_under("Not checked", report)
 }
 
 fn report_on(given: Tables) -> Text {
