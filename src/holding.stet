@@ -44,3 +44,29 @@ pub fn fault(sampled_at: Time, analyzed_at: Time, limit: Minutes?) -> Fault? {
 pub fn are_full(sampled_at: Time, analyzed_at: Time) -> Bool {
   sampled_at is :full(_) and analyzed_at is :full(_)
 }
+
+pub proof fn dates_neither_accuse_nor_hide(
+  sampled: Moment,
+  analyzed: Moment,
+  sampled_at: Time,
+  analyzed_at: Time,
+  limit: Minutes?,
+) {
+  require sampled_at.allows(sampled), analyzed_at.allows(analyzed)
+
+  spec held = analyzed.micros() - sampled.micros()
+
+  // **Leaving off a time of day** never fails a result that was analyzed in order and in time.
+  claim if held >= 0 and fault(:full(sampled), :full(analyzed), limit) is none {
+    fault(sampled_at, analyzed_at, limit) is none
+  }
+
+  // Nor does it hide one that's two days over its limit, or a day before its sampling.
+  claim if limit is some(allowed) and held >= (allowed + 1) * 60_000_000 + 48h.micros() {
+    fault(sampled_at, analyzed_at, limit) is some(:late(_, _))
+  }
+
+  claim if held + 24h.micros() <= 0 {
+    fault(sampled_at, analyzed_at, limit) is some(:before_sampling(_))
+  }
+}
