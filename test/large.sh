@@ -58,6 +58,14 @@ grep -qF '6 of 11 controls failed' out
 expect_failed_controls --balance 200 --duplicate 200 --dissolved 200 --blank-factor 4294967295
 grep -qF '2 of 11 controls failed' out
 
+# The first and last dates, with no times of day. D's day is that of its batch, so it passes.
+cp month/samples.csv timed.csv
+sed 's/ ..:..,/,/' timed.csv > month/samples.csv
+expect_failed_controls
+grep -qF '6 of 11 controls failed' out
+grep -qF 'N (total) in A was sampled on 0000-01-01 and analyzed on 9999-12-31 (limit 0 minutes).' out
+mv timed.csv month/samples.csv
+
 # The largest limits, with the largest allowance. Only N's pair is too far apart for it.
 cat > month/results.csv <<END
 sample,substance,fraction,value,unit,detection_limit,batch

@@ -57,6 +57,9 @@ echo 'B,2027-01-07 09:00' | write_batches
 for_each_sample 'S#,Ca,,40,mg/L,,B' | write_results
 expect_prompt 'one late batch' 'Cause: holding time not met'
 
+echo 'B,2027-01-07' | write_batches
+expect_prompt 'one late batch, with a date alone' 'sampled on 2027-01-04 and analyzed on 2027-01-07'
+
 echo 'B,2027-01-05 09:00' | write_batches
 echo 'F,blank,,,' >> month/samples.csv
 echo 'F,Ca,,5,mg/L,,B' >> month/results.csv
