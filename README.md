@@ -26,6 +26,10 @@ It exits with 0 if no control failed, 1 if any did, 2 for input that it can't un
 
 A result below the detection limit is a range from zero to that limit. A control fails only if no value in the range would pass.
 
+A date with no time of day is a range too, over that whole day. A result is late only if it would be at every such time, so one that's up to two days over its limit may pass, and isn't listed. It's before its sampling if it's dated on an earlier day. Either failure gives the two days in place of the minutes:
+
+    NO3 (total) in Up was sampled on 2027-01-04 and analyzed on 2027-01-11 (limit 2,880 minutes).
+
 Near the detection limit, noise is a large share of a result. With `--allowance N`, a pair, or a dissolved result and its total, that would fail by its percentage passes if the two differ by no more than N times the lower of their detection limits. N is from 0 to 10, with up to two decimal places, and is 0 by default. Both results need a limit, and the allowance is never added to the percentage. Such a control counts as passed and weakens nothing, but it's listed:
 
     Passed near the detection limit
@@ -50,16 +54,18 @@ All are comma-separated UTF-8. samples.csv, batches.csv and results.csv go in th
 | | `major`* | `yes` if a sample can't be balanced without it |
 | | `holding_time`* | such as `15min`, `48h` or `28d` |
 | samples.csv | `sample`, `kind` | its name, and `stream`, `blank` or `duplicate` |
-| | `sampled_at` | such as `2027-01-04 09:30` or `2027-01-04T09:30+01:00`. A blank needn't have one. |
+| | `sampled_at` | such as `2027-01-04 09:30`, `2027-01-04T09:30+01:00` or the date alone, `2027-01-04`. A blank needn't have one. |
 | | `duplicate_of`* | the stream sample that a duplicate repeats |
 | | `ph`* | the pH, whose hydrogen ions count in the balance |
-| batches.csv | `batch`, `analyzed_at` | its name, and when it was analyzed |
+| batches.csv | `batch`, `analyzed_at` | its name, and when it was analyzed, in the same forms |
 | results.csv | `sample`, `substance`, `batch` | names from the other tables |
 | | `fraction`* | `dissolved` or `total`. Empty means total. |
 | | `value`, `unit` | such as `1.5`, `<0.01` or `ND`, in `ng/L`, `ug/L` (or `µg/L`), `mg/L` or `g/L` |
 | | `detection_limit`* | in the same unit. `ND` and a negative value need one. |
 | tolerances | `substance` | a name from the constants, listed once at most |
 | | `duplicate`\*, `dissolved`\*, `blank_factor`\*, `allowance`* | a value for the option of that name, which it replaces for this substance. An empty cell leaves the option in force, but `0` isn't empty. |
+
+Dates and full times may be mixed. But if any time has a UTC offset then all need one, and a date alone has none.
 
 A negative value such as `-0.002` is read as `ND` if it's no further below zero than its row's detection limit. One that's further below is refused, since it may be a code such as `-9999`.
 
@@ -71,19 +77,20 @@ A negative value such as `-0.002` is read as `ND` if it's no further below zero 
 - **Verdicts.** Each control is judged by its own tolerance, and fails exactly when no values in its results' ranges would pass, either by that or by its allowance. For a balance, that's proved from the sample's results, through both sums, to the verdict. Each ion's charge is rounded outward, by less than a picoequivalent per liter, so rounding never fails water that's in balance.
 - **Allowances.** Only a pair, or a dissolved result and its total, gets one, and only if both have a limit. The controls that would fail with every allowance at 0 are exactly those that still fail, together with those that the review lists as passed near the detection limit, and none is in both. An allowance never passes a result that has to be over 11 times its partner. The lines, order and words of that section are only tested.
 - **Each substance's tolerances.** One that's given replaces the option, and any other is the option's. Adding, changing or removing a substance's row changes no balance's verdict, and nothing that another substance's controls find or weaken.
-- **Holding times.** A result fails exactly when it was analyzed a whole minute or more over its limit, or a whole minute or more before its sampling.
+- **Holding times.** With two full times, a result fails exactly when it was analyzed a whole minute or more over its limit, or a whole minute or more before its sampling. With a date alone, it fails exactly when it's a whole minute or more over its limit at every time that its cells allow, or before its sampling at every such time. Leaving off a time of day never fails a result that was analyzed in time and no earlier than its sampling. Nor does it hide one that's two days and a minute over its limit, or a day before its sampling.
 - **Blanks.** A contaminated blank weakens exactly the stream and duplicate results for its substance in its batch that were detected, above zero and up to the factor times its amount. No review blames it for another substance or batch. Blanks count as too coarse exactly when there are some, all are below their limits, and a result was detected, above zero, at less than each limit. Gathering a batch's blanks for that, and listing it, are only tested.
 - **Tracing.** A review's failures are exactly the controls that failed. Each names the lines of just the results that it weakens. Each of those is a doubt with that cause, and no other result is.
 - **Advice on units.** Each suggestion is 1,000 times larger or smaller, and is for a detected result in a failed control. Taken alone, it mends that control and breaks none that passed. Verdicts and doubts don't depend on it. It's "likely" only if the result has its own total, or a partner in a failed control, that was detected above zero.
 - **The command.** Each option sets its own tolerance. Once its command line is accepted, it exits with 0 only after a review in which no control failed, and with 1 only after one in which a control did.
 
 **Where the proofs stop.** They begin at the cells that were read, end before the report is worded, and cover only runs that don't panic. So these are only tested:
-- Reading the tables: which cell goes where, the digits of a number, units' names, times, a duplicate's pH, the table of tolerances, and that good tables are accepted and bad ones refused with their line.
+- Reading the tables: which cell goes where, the digits of a number, units' names, dates and times, a duplicate's pH, the table of tolerances, and that good tables are accepted and bad ones refused with their line.
+- That leaving off a time of day changes nothing that the other controls find or weaken.
 - The charge that a pH stands for. The proofs of a balance take it as given.
 - The "Not checked" list, that no control is counted twice, the note on a missing pH, and the report's text.
 - That advice is given when it should be, the other conditions for "likely" (that the two sizes point to that unit, and that there's no rival), and the relabeling by which a suggestion is tried, which its proof takes as given.
 - The default tolerances and allowance, and that a wrong command line exits with 2.
 
-Besides examples, the tests compare the report's failures, notes, doubts, controls that passed by an allowance, "Not checked" list and counts with a plain model, on generated months with varied tolerances and allowances for each substance, times, duplicates, blanks and ways to write a limit. They also plant a wrong unit on a row, a sample or a batch of a clean month. It has to be named, and no right result may be called a likely mistake.
+Besides examples, the tests compare the report's failures, notes, doubts, controls that passed by an allowance, "Not checked" list and counts with a plain model, on generated months with varied tolerances and allowances for each substance, times, dates alone, duplicates, blanks and ways to write a limit. They also plant a wrong unit on a row, a sample or a batch of a clean month. It has to be named, and no right result may be called a likely mistake.
 
 **Checked at run time:** that each result starts on a later line than the one before it, which tracing relies on, and arithmetic that isn't proved to fit. A script tries the largest numbers. A million results take about 2 seconds and 500 to 600 MB.
