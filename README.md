@@ -71,26 +71,35 @@ A negative value such as `-0.002` is read as `ND` if it's no further below zero 
 
 ## What's proved, and what's tested
 
-**Proved,** for every month that's accepted and all tolerances:
-- **Values.** A result counts as detected exactly when it's a bare number that reaches its row's detection limit. `ND`, `<0.05` and a number under the limit span zero to the limit, or to the larger of two limits. A negative value is read just as `ND` is if it's within its limit of zero, and is refused otherwise. A result's limit is its row's, or the number after `<` if that's larger. Units convert exactly.
-- **Which controls run.** Every control that the month allows is run, and no other. No stream sample has two results for one substance and fraction, so neither can hide the other.
-- **Verdicts.** Each control is judged by its own tolerance, and fails exactly when no values in its results' ranges would pass, either by that or by its allowance. For a balance, that's proved from the sample's results, through both sums, to the verdict. Each ion's charge is rounded outward, by less than a picoequivalent per liter, so rounding never fails water that's in balance.
-- **Allowances.** Only a pair, or a dissolved result and its total, gets one, and only if both have a limit. The controls that would fail with every allowance at 0 are exactly those that still fail, together with those that the review lists as passed near the detection limit, and none is in both. An allowance never passes a result that has to be over 11 times its partner. The lines, order and words of that section are only tested.
-- **Each substance's tolerances.** One that's given replaces the option, and any other is the option's. Adding, changing or removing a substance's row changes no balance's verdict, and nothing that another substance's controls find or weaken.
-- **Holding times.** With two full times, a result fails exactly when it was analyzed a whole minute or more over its limit, or a whole minute or more before its sampling. With a date alone, it fails exactly when it's a whole minute or more over its limit at every time that its cells allow, or before its sampling at every such time. Leaving off a time of day never fails a result that was analyzed in time and no earlier than its sampling. Nor does it hide one that's two days and a minute over its limit, or a day before its sampling.
-- **Blanks.** A contaminated blank weakens exactly the stream and duplicate results for its substance in its batch that were detected, above zero and up to the factor times its amount. No review blames it for another substance or batch. Blanks count as too coarse exactly when there are some, all are below their limits, and a result was detected, above zero, at less than each limit. Gathering a batch's blanks for that, and listing it, are only tested.
-- **Tracing.** A review's failures are exactly the controls that failed. Each names the lines of just the results that it weakens. Each of those is a doubt with that cause, and no other result is.
-- **Advice on units.** Each suggestion is 1,000 times larger or smaller, and is for a detected result in a failed control. Taken alone, it mends that control and breaks none that passed. Verdicts and doubts don't depend on it. It's "likely" only if the result has its own total, or a partner in a failed control, that was detected above zero.
-- **The command.** Each option sets its own tolerance. Once its command line is accepted, it exits with 0 only after a review in which no control failed, and with 1 only after one in which a control did.
+The proofs are about what the program finds. They begin once the tables have been read, end before the report is worded, and cover only runs that don't crash.
 
-**Where the proofs stop.** They begin at the cells that were read, end before the report is worded, and cover only runs that don't panic. So these are only tested:
-- Reading the tables: which cell goes where, the digits of a number, units' names, dates and times, a duplicate's pH, the table of tolerances, and that good tables are accepted and bad ones refused with their line.
+**Proved,** for every month that's accepted and all tolerances:
+- **Values.** A result counts as detected exactly when it's a bare number that reaches its row's detection limit. `ND`, `<0.05` and a number under the limit stand for anything from zero to the limit. That limit is the row's, or the number after `<` if that's larger. A negative value is read as `ND` if it's within its limit of zero, and is refused otherwise. Units convert exactly.
+- **Which controls run.** Every control for which the month has the results is run, and no other. No stream or duplicate sample is judged with two results for one substance and fraction.
+- **Verdicts.** A control fails exactly when no values in its results' ranges would pass, either by its own tolerance or by its allowance. That includes adding up a balance's charges, and rounding them never fails water that's in balance.
+- **Allowances.** Only a pair, or a dissolved result and its total, gets one, and only if both results have a detection limit. A control is marked as passed near the detection limit exactly when it passes, but would fail with no allowance. An allowance never passes a result that has to be over 11 times its partner.
+- **Each substance's tolerances.** One that's given replaces the option, and the option applies otherwise. Adding, changing or removing a substance's row changes no balance's verdict, and nothing that another substance's controls find or weaken.
+- **Holding times.** With two full times, a result fails exactly when it was analyzed a whole minute or more over its limit, or a whole minute or more before its sampling.
+- **Dates alone.** A result fails exactly when it has to be a whole minute or more late, or has to be before its sampling, whatever the missing time of day was. So leaving off a time never fails a result that was analyzed in time and no earlier than its sampling. One that's two days and a minute late, or a day before its sampling, still fails.
+- **Contaminated blanks.** One weakens exactly the stream and duplicate results for its substance, in its batch, that were detected above zero and at no more than the blank factor times its amount. It never weakens another substance or batch.
+- **Coarse blanks.** A substance's blanks in a batch are too coarse exactly when there's at least one, all are below their limits, and a result was detected, above zero, at less than each of those limits.
+- **Tracing.** Every control that fails is recorded, with the lines of just the results that it weakens. Each of those results is doubtful with that cause, and no other result is doubtful.
+- **Advice on units.** A suggested unit is 1,000 times larger or smaller, and is for a detected result in a failed control. Taken alone, it mends that control and breaks none that passed. It's "likely" only if the result's own total, or its partner in a failed control, was detected above zero. Advice changes no verdict and no doubt. It isn't proved to blame the right result, and even "likely" advice can be wrong ([REVIEWS.md](REVIEWS.md)).
+- **The command.** Each option sets its own tolerance. Once its command line is accepted, it exits with 0 only if it ran the controls and none failed, and with 1 only if one failed.
+
+**Only tested:**
+- Reading the tables: that no row is dropped, which cell goes where, numbers, units' names, dates, times, holding limits such as `48h`, a duplicate's pH, and the table of tolerances.
+- That good tables are accepted, and bad ones refused with their line. That includes refusing a second result for one sample, substance and fraction, so that neither hides the other.
 - That leaving off a time of day changes nothing that the other controls find or weaken.
 - The charge that a pH stands for. The proofs of a balance take it as given.
-- The "Not checked" list, that no control is counted twice, the note on a missing pH, and the report's text.
-- That advice is given when it should be, the other conditions for "likely" (that the two sizes point to that unit, and that there's no rival), and the relabeling by which a suggestion is tried, which its proof takes as given.
+- The report: its words, figures and order, that no control is counted twice, the note on a missing pH, and the "Not checked" list, including which blanks are gathered to judge whether they're too coarse.
+- That advice is given when it should be, and the other conditions for "likely": that the two amounts point to that unit, and that no other result is as good a suspect. Also the step that gives results the suggested unit in order to try it, which the proof of advice takes as given.
 - The default tolerances and allowance, and that a wrong command line exits with 2.
 
-Besides examples, the tests compare the report's failures, notes, doubts, controls that passed by an allowance, "Not checked" list and counts with a plain model, on generated months with varied tolerances and allowances for each substance, times, dates alone, duplicates, blanks and ways to write a limit. They also plant a wrong unit on a row, a sample or a batch of a clean month. It has to be named, and no right result may be called a likely mistake.
+Besides examples, the tests compare the report's failures, notes, doubts, controls that passed by an allowance, "Not checked" list and counts with a plain model. They use generated months with varied tolerances and allowances for each substance, times, dates alone, duplicates, blanks and ways to write a limit.
 
-**Checked at run time:** that each result starts on a later line than the one before it, which tracing relies on, and arithmetic that isn't proved to fit. A script tries the largest numbers. A million results take about 2 seconds and 500 to 600 MB.
+They also plant a wrong unit in a clean month, for one substance, on a row, a sample or a batch. If a control fails, the mistake has to be named, and no right result may be called a likely one. A wrong unit on all of a sample's or a batch's substances isn't covered.
+
+**Checked at run time:** that each result starts on a later line than the one before it, which tracing relies on, and arithmetic that isn't proved to fit. A script tries the largest numbers.
+
+A million results take about 2 seconds and 500 to 600 MB. If nearly all are doubtful, they can take over 10 seconds, or 1.3 GB.
