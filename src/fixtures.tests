@@ -45,13 +45,17 @@ pub fn sample_tables(rows: Str) -> Tables {
   }
 }
 
-// Takes each table's rows. The only batch is B1.
-pub fn one_batch_tables(substances: [Str], bottles: [Str], results: [Str]) -> Tables {
+// Takes each table's rows.
+pub fn month_tables(substances: [Str], bottles: [Str], runs: [Str], results: [Str]) -> Tables {
   var given = sample_tables(results.join("\n"))
   given.constants.text = "{constants.lines()[0]}\n{substances.join("\n")}"
   given.samples.text = "{samples.lines()[0]}\n{bottles.join("\n")}"
-  given.batches.text = "batch,analyzed_at\nB1,2027-01-05 10:00"
+  given.batches.text = "{batches.lines()[0]}\n{runs.join("\n")}"
   given
+}
+
+pub fn one_batch_tables(substances: [Str], bottles: [Str], results: [Str]) -> Tables {
+  month_tables(substances, bottles, ["B1,2027-01-05 10:00"], results)
 }
 
 pub fn tables_of(world: World) -> Tables {

@@ -1,6 +1,6 @@
 // These tests run the real main on a simulated machine.
 import server/scenarios { CommandResult, run_command, start_command, write_file }
-import ./fixtures { one_batch_tables, sample_tables }
+import ./fixtures { month_tables, one_batch_tables, sample_tables }
 import ./tables { Tables }
 
 const check = "jan --constants constants.csv"
@@ -170,6 +170,208 @@ test "a result's own total makes a unit mistake likely" with scenarios {
 
     """
   with_tables(adit_beside_clean_streams(rows), () => {
+    expect run_command(check) == CommandResult { exit_code: 1, stdout: expected }
+  })
+}
+
+const mine_ions: List<Str> = [
+  "Ca,40.078,+2,yes,180d", "SO4,96.06,-2,yes,28d", "Al,26.98,+3,no,180d", "Zn,65.38,+2,no,180d",
+]
+
+const trace_substances: List<Str> = [
+  "NO3,,,,48h", "Cl2,,,,15min", "Zn,,,,180d", "Cd,,,,180d", "Cu,,,,180d", "Pb,,,,180d", "B,,,,",
+]
+
+test "a duplicate that's all in the wrong unit makes its original no likely mistake"
+    with scenarios {
+  given = month_tables(
+    mine_ions,
+    ["Up,stream,2027-01-04,,7", "Weir,stream,2027-01-04,,7", "Weir-2,duplicate,2027-01-04,Weir,"],
+    ["B,2027-01-06"],
+    [
+      "Up,Ca,,38,mg/L,,B", "Up,SO4,,92,mg/L,,B", "Up,Zn,,1.8,mg/L,,B", "Weir,Ca,,40,mg/L,,B",
+      "Weir,SO4,,98,mg/L,,B", "Weir,Zn,,2,mg/L,,B", "Weir-2,Ca,,41,ug/L,,B",
+      "Weir-2,SO4,,99,ug/L,,B", "Weir-2,Zn,,2.1,ug/L,,B",
+    ],
+  )
+  expected = """
+    Failed controls
+      F1 paired samples disagree
+          Ca (total) in Weir is 40 mg/L, but 41 ug/L in Weir-2: 199.6% apart (limit 20%).
+          Weakens lines 5, 8.
+      F2 paired samples disagree
+          SO4 (total) in Weir is 98 mg/L, but 99 ug/L in Weir-2: 199.6% apart (limit 20%).
+          Weakens lines 6, 9.
+      F3 paired samples disagree
+          Zn (total) in Weir is 2 mg/L, but 2.1 ug/L in Weir-2: 199.6% apart (limit 20%).
+          Weakens lines 7, 10.
+
+    Doubtful results
+      Line 5: Ca (total) in Weir, 40 mg/L, batch B
+          Cause: paired samples disagree (F1)
+      Line 6: SO4 (total) in Weir, 98 mg/L, batch B
+          Cause: paired samples disagree (F2)
+      Line 7: Zn (total) in Weir, 2 mg/L, batch B
+          Cause: paired samples disagree (F3)
+          Possible unit mistake: read it as 2 ug/L
+      Line 8: Ca (total) in Weir-2, 41 ug/L, batch B
+          Cause: paired samples disagree (F1)
+      Line 9: SO4 (total) in Weir-2, 99 ug/L, batch B
+          Cause: paired samples disagree (F2)
+      Line 10: Zn (total) in Weir-2, 2.1 ug/L, batch B
+          Cause: paired samples disagree (F3)
+
+    Not checked
+      Batch B has no blank for Ca, SO4, Zn.
+
+    3 of 15 controls failed, leaving 6 of 9 results in doubt.
+
+    """
+  with_tables(given, () => {
+    expect run_command(check) == CommandResult { exit_code: 1, stdout: expected }
+  })
+}
+
+test "calcium in the wrong unit makes a trace of aluminum no likely mistake" with scenarios {
+  given = month_tables(
+    mine_ions,
+    ["Up,stream,2027-01-04,,7"],
+    ["A,2027-01-06", "B,2027-01-06"],
+    [
+      "Up,Ca,,20,ug/L,,A", "Up,SO4,,48,mg/L,,B", "Up,Al,dissolved,8,ug/L,,A",
+      "Up,Al,total,9,mg/L,,A",
+    ],
+  )
+  expected = """
+    Failed controls
+      F1 ions out of balance
+          Up has 0.002 meq/L positive and 0.999 negative: 99.7% apart (limit 10%).
+          Weakens lines 2, 3, 4.
+
+    Doubtful results
+      Line 2: Ca (total) in Up, 20 ug/L, batch A
+          Cause: ions out of balance (F1)
+      Line 3: SO4 (total) in Up, 48 mg/L, batch B
+          Cause: ions out of balance (F1)
+      Line 4: Al (dissolved) in Up, 8 ug/L, batch A
+          Cause: ions out of balance (F1)
+          Possible unit mistake: read it as 8 mg/L
+
+    Not checked
+      Batch A has no blank for Ca, Al.
+      Batch B has no blank for SO4.
+
+    1 of 6 controls failed, leaving 3 of 4 results in doubt.
+
+    """
+  with_tables(given, () => {
+    expect run_command(check) == CommandResult { exit_code: 1, stdout: expected }
+  })
+}
+
+test "advice isn't likely for mending other results' controls" with scenarios {
+  given = month_tables(
+    trace_substances,
+    [
+      "Up,stream,2027-01-04,,", "Up-2,duplicate,2027-01-04,Up,", "Adit,stream,2027-01-04,,",
+      "Adit-2,duplicate,2027-01-04,Adit,",
+    ],
+    ["A,2027-01-06", "B,2027-01-06", "C,2027-01-06"],
+    [
+      "Adit,Zn,dissolved,1.2,mg/L,,A", "Adit,Zn,total,1.5,ug/L,,B",
+      "Adit-2,Zn,dissolved,1.25,mg/L,,A", "Adit-2,Zn,total,1.55,ug/L,,B", "Up,Zn,total,14,ug/L,,B",
+      "Up-2,Zn,total,15,ug/L,,C",
+    ],
+  )
+  expected = """
+    Failed controls
+      F1 dissolved above total
+          Zn in Adit is 1.2 mg/L dissolved, but 1.5 ug/L in total.
+          Weakens lines 2, 3.
+      F2 dissolved above total
+          Zn in Adit-2 is 1.25 mg/L dissolved, but 1.55 ug/L in total.
+          Weakens lines 4, 5.
+
+    Doubtful results
+      Line 2: Zn (dissolved) in Adit, 1.2 mg/L, batch A
+          Cause: dissolved above total (F1)
+          Possible unit mistake: read it as 1.2 ug/L, and likewise all Zn given in mg/L in batch A
+      Line 3: Zn (total) in Adit, 1.5 ug/L, batch B
+          Cause: dissolved above total (F1)
+      Line 4: Zn (dissolved) in Adit-2, 1.25 mg/L, batch A
+          Cause: dissolved above total (F2)
+          Possible unit mistake: read it as 1.25 ug/L, and likewise all Zn given in mg/L in batch A
+      Line 5: Zn (total) in Adit-2, 1.55 ug/L, batch B
+          Cause: dissolved above total (F2)
+
+    Not checked
+      Up has no ion balance, which needs ions of both signs.
+      Up-2 has no ion balance, which needs ions of both signs.
+      Adit has no ion balance, which needs ions of both signs.
+      Adit-2 has no ion balance, which needs ions of both signs.
+      Batch A has no blank for Zn.
+      Batch B has no blank for Zn.
+      Batch C has no blank for Zn.
+
+    2 of 11 controls failed, leaving 4 of 6 results in doubt.
+
+    """
+  with_tables(given, () => {
+    expect run_command(check) == CommandResult { exit_code: 1, stdout: expected }
+  })
+}
+
+test "advice is likely if it mends two of its result's failures, and not just one" with scenarios {
+  given = month_tables(
+    ["Ca,40,+2,yes,180d", "SO4,96,-2,yes,28d", "Zn,,,,180d"],
+    ["Up,stream,2027-01-04,,7", "Up-2,duplicate,2027-01-04,Up,"],
+    ["A,2027-01-06"],
+    [
+      "Up,Ca,dissolved,40,ug/L,,A", "Up,Ca,total,41,mg/L,,A", "Up,SO4,,96,mg/L,,A",
+      "Up,Zn,dissolved,1750,ug/L,,A", "Up,Zn,total,21.6,ug/L,,A", "Up-2,Ca,dissolved,40,mg/L,,A",
+      "Up-2,SO4,,96,mg/L,,A", "Up-2,Zn,dissolved,17.6,ug/L,,A", "Up-2,Zn,total,21,ug/L,,A",
+    ],
+  )
+  expected = """
+    Failed controls
+      F1 ions out of balance
+          Up has 0.002 meq/L positive and 2.000 negative: 99.8% apart (limit 10%).
+          Weakens lines 2, 4.
+      F2 dissolved above total
+          Zn in Up is 1750 ug/L dissolved, but 21.6 ug/L in total.
+          Weakens lines 5, 6.
+      F3 paired samples disagree
+          Ca (dissolved) in Up is 40 ug/L, but 40 mg/L in Up-2: 199.7% apart (limit 20%).
+          Weakens lines 2, 7.
+      F4 paired samples disagree
+          Zn (dissolved) in Up is 1750 ug/L, but 17.6 ug/L in Up-2: 196.1% apart (limit 20%).
+          Weakens lines 5, 9.
+
+    Doubtful results
+      Line 2: Ca (dissolved) in Up, 40 ug/L, batch A
+          Cause: ions out of balance (F1)
+          Cause: paired samples disagree (F3)
+          Likely unit mistake: read it as 40 mg/L
+      Line 4: SO4 (total) in Up, 96 mg/L, batch A
+          Cause: ions out of balance (F1)
+      Line 5: Zn (dissolved) in Up, 1750 ug/L, batch A
+          Cause: dissolved above total (F2)
+          Cause: paired samples disagree (F4)
+          Possible unit mistake: read it as 1750 ng/L
+      Line 6: Zn (total) in Up, 21.6 ug/L, batch A
+          Cause: dissolved above total (F2)
+      Line 7: Ca (dissolved) in Up-2, 40 mg/L, batch A
+          Cause: paired samples disagree (F3)
+      Line 9: Zn (dissolved) in Up-2, 17.6 ug/L, batch A
+          Cause: paired samples disagree (F4)
+
+    Not checked
+      Batch A has no blank for Ca, SO4, Zn.
+
+    4 of 18 controls failed, leaving 6 of 9 results in doubt.
+
+    """
+  with_tables(given, () => {
     expect run_command(check) == CommandResult { exit_code: 1, stdout: expected }
   })
 }
@@ -673,9 +875,7 @@ test "a cell of the tolerances takes just the values that its option does" with 
 }
 
 fn dated_tables(bottles: [Str], batches: [Str], rows: [Str]) -> Tables {
-  var given = one_batch_tables(["NO3,,,,48h", "Zn,,,,180d", "B,,,,"], bottles, rows)
-  given.batches.text = "batch,analyzed_at\n{batches.join("\n")}"
-  given
+  month_tables(["NO3,,,,48h", "Zn,,,,180d", "B,,,,"], bottles, batches, rows)
 }
 
 test "dates and full times may be mixed" with scenarios {
