@@ -56,8 +56,16 @@ fn Planting.clean_month(self) -> Month {
   given.read()
 }
 
+fn Planting.target_in(self, clean: Month) -> Measurement {
+  clean.measurements[@target % clean.measurements.size]
+}
+
+fn Planting.wrong_unit(self, right: Unit) -> Unit {
+  Unit.all[Int(right) + if @is_too_large { 1 } else { -1 }]
+}
+
 fn Planting.is_mislabeled(self, measurement: Measurement, clean: Month) -> Bool {
-  target = clean.measurements[@target % clean.measurements.size]
+  target = @target_in(clean)
   measurement.substance == target.substance and match @reach {
     :line => measurement.line == target.line
     :sample => measurement.sample == target.sample
@@ -72,8 +80,7 @@ test "one wrong label never makes a right result a likely mistake" (planting: Pl
   var given = copy clean
   for edit measurement in given.measurements {
     if not planting.is_mislabeled(measurement, clean) { continue }
-    step = if planting.is_too_large { 1 } else { -1 }
-    measurement.reading.unit = Unit.all[Int(measurement.reading.unit) + step]
+    measurement.reading.unit = planting.wrong_unit(measurement.reading.unit)
   }
 
   found = Review.of(given, controls.defaults)
@@ -87,4 +94,22 @@ test "one wrong label never makes a right result a likely mistake" (planting: Pl
 
   // Silence would meet that too, so the true mistake has to be among the suggestions.
   expect is_named or found.failures.is_empty()
+}
+
+test "a whole bottle's wrong unit never makes a right result a likely mistake" (
+  planting: Planting,
+) {
+  clean = planting.clean_month()
+  bottle = planting.target_in(clean).sample
+  var given = copy clean
+  for edit measurement in given.measurements {
+    if measurement.sample != bottle { continue }
+    measurement.reading.unit = planting.wrong_unit(measurement.reading.unit)
+  }
+
+  found = Review.of(given, controls.defaults)
+  for right in clean.measurements {
+    mistake = found.mistakes_by_line.get(right.line) else continue
+    expect mistake.rereading.meant == right.reading.unit or not mistake.is_likely
+  }
 }

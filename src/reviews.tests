@@ -137,6 +137,24 @@ test "following any advice on units mends a control and breaks none" (draw: Draw
   }
 }
 
+test "following likely advice clears its result of two causes or more" (draw: Draw) {
+  given = tables_of(World.of(draw)).read()
+  tolerances = tolerances_of(draw.limits)
+  found = Review.of(given, tolerances)
+  for line, mistake in found.mistakes_by_line {
+    if not mistake.is_likely { continue }
+    mended = Review.of(relabeled(given, mistake.rereading), tolerances)
+    expect failed_comparisons(found, line) - failed_comparisons(mended, line) >= 2
+  }
+}
+
+fn failed_comparisons(found: Review, line: Int) -> Int {
+  found.failures.count(
+    failure => failure.lines.has(line)
+      and failure.control is :balance(_) | :fractions(_, _) | :pair(_, _)
+  )
+}
+
 test "advice is given whenever one unit would reconcile two results, and break nothing" (
   draw: Draw,
 ) {
@@ -225,14 +243,17 @@ test "a wrong unit on any one result of a clean month is named, with the right o
 
 // Relabels the month itself and plans it again, so as not to rely on `Rereading.passes`.
 fn only_mends(rereading: Rereading, given: Month, tolerances: Tolerances) -> Bool {
-  var mended = copy given
-  for edit measurement in mended.measurements {
+  before = verdicts(given, tolerances)
+  after = verdicts(relabeled(given, rereading), tolerances)
+  after != before and every at, has_failed in after { before[at] or not has_failed }
+}
+
+fn relabeled(take given: Month, rereading: Rereading) -> Month {
+  for edit measurement in given.measurements {
     if rereading.covers(measurement) { measurement.reading.unit = rereading.meant }
   }
 
-  before = verdicts(given, tolerances)
-  after = verdicts(mended, tolerances)
-  after != before and every at, has_failed in after { before[at] or not has_failed }
+  given
 }
 
 fn verdicts(given: Month, tolerances: Tolerances) -> List<Bool> {

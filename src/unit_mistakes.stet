@@ -44,6 +44,11 @@ pub fn find(
     if mistake.is_likely { same_water_bears_out(line, planned, tolerances) }
   }
 
+  // One failure never does: it has to mend two that this very result is in.
+  claim every line, mistake in result {
+    if mistake.is_likely { mends_two(mistake.rereading, line, planned, tolerances) }
+  }
+
   by_failure = candidates_by_failure(planned, Yardsticks.of(measurements, planned), tolerances)
   proposed = proposals(by_failure)
   harmful = find_harmful(proposed, planned, tolerances)
@@ -61,6 +66,27 @@ spec fn is_about(rereading: Rereading, line: Int, control: Control) -> Bool {
   is_one_step(rereading) and any each in control.compares() {
     each.line == line and each.reading.is_detected and rereading.covers(each)
   }
+}
+
+spec fn mends_two(
+  rereading: Rereading,
+  line: Int,
+  planned: [Control],
+  tolerances: Tolerances,
+) -> Bool {
+  any first in planned {
+    any second in planned {
+      first != second
+        and mends(rereading, line, first, tolerances)
+        and mends(rereading, line, second, tolerances)
+    }
+  }
+}
+
+spec fn mends(rereading: Rereading, line: Int, control: Control, tolerances: Tolerances) -> Bool {
+  control.compares().any(each => each.line == line)
+    and control.has_failed(tolerances)
+    and rereading.passes(control, tolerances)
 }
 
 // The evidence is the result's own total, or its partner in a control that failed.
