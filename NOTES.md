@@ -10,7 +10,7 @@
 4. Every result that a failed control weakens is listed with that cause, and no other result is listed.
 5. A unit mistake is suggested only if the other unit would mend a failed control and break none, under the same tolerances and allowances as the verdicts. It never changes a verdict.
 6. A table that can't be understood is refused, with its line. No row is skipped or guessed at.
-7. Results from other samples alone never make a unit mistake "likely".
+7. Results from other samples alone never make a unit mistake "likely". Nor is one "likely" unless it would mend two or more of that result's own failed controls.
 8. A negative value either gives the very report that `ND` would, or is refused with its line.
 9. A note on a missing pH or on a coarse blank changes no failed control, doubtful result, count or exit code.
 10. An allowance only excuses, and never silently. The controls that would fail with every allowance at 0 are exactly those that still fail, together with those listed as passed near the detection limit.
@@ -44,7 +44,8 @@
 - Two columns with the same heading are refused, even if neither is used.
 - Either all times have a UTC offset, or none do. Without one, a change of the clocks isn't seen. A date alone has no offset, and has to be written as `2027-01-06` is.
 - A suggested unit is 1,000 times larger or smaller, for a detected result, and may extend to that substance in the whole sample or batch. It has to bring the result nearer to a related one, if there is any: its partner in the control, its total, or a middling result for that substance.
-- A suggestion is borne out if that related result was detected above zero, and then it displaces those that aren't. It's "likely" if that result is its own total or its partner in the failed control, and blaming another result would neither take as few wrong labels nor explain more failures. Otherwise it's "possible". Each is judged alone, so two of them may be alternatives.
+- A suggestion is borne out if that related result was detected above zero, and then it displaces those that aren't. It's "likely" if that result is its own total or its partner in the failed control, no other suggestion that's left takes as few wrong labels or explains more failures, and it mends two of the result's own failed controls. Otherwise it's "possible". Each is judged alone, so two of them may be alternatives.
+- Those two are balances, pairs or dissolved results over their totals, since no unit mends a blank or a holding time. The second counts even if it wouldn't have led to the suggestion by itself.
 - A suggestion gives a row's detection limit the new unit too. A control that passes by its allowance counts as passed, both before the suggestion and after it.
 - The suggestions for a failed balance are rivals. So one ion's tolerances, by ruling its own suggestion in or out, can change the advice on another ion.
 - "Not checked" doesn't list a dissolved result that has no total, or the holding time of a blank that has no sampling time.

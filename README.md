@@ -41,7 +41,7 @@ Acid water won't balance without its pH. So if a sample with no pH fails with to
 
 A blank of `<0.5 mg/L` says nothing about a result of 2 ug/L. So if every blank for a substance in a batch is below a limit that's higher than some amount that was found there, "Not checked" says that the batch has no blank sensitive enough.
 
-A unit mistake is "likely" only if the same water bears it out: the result's own total, or its partner in the failed control. One that rests on other samples alone is "possible", since an adit may really carry 1,000 times as much as a clean stream. Where most results share one wrong unit, the right one may be blamed, so ask the laboratory before you change a result.
+A unit mistake is "likely" only if it would mend at least two failed controls that this very result is in, since one can't settle which result is wrong. The same water has to bear it out too: the result's own total, or its partner in a failed control. Other samples aren't enough, since an adit may really carry 1,000 times as much as a clean stream. Any other advice is "possible". Either kind may name a right result, while the wrong one gets no advice, so ask the laboratory before you change a result.
 
 ## The tables
 
@@ -84,7 +84,7 @@ The proofs are about what the program finds. They begin once the tables have bee
 - **Contaminated blanks.** One weakens exactly the stream and duplicate results for its substance, in its batch, that were detected above zero and at no more than the blank factor times its amount. It never weakens another substance or batch.
 - **Coarse blanks.** A substance's blanks in a batch are too coarse exactly when there's at least one, all are below their limits, and a result was detected, above zero, at less than each of those limits.
 - **Tracing.** Every control that fails is recorded, with the lines of just the results that it weakens. Each of those results is doubtful with that cause, and no other result is doubtful.
-- **Advice on units.** A suggested unit is 1,000 times larger or smaller, and is for a detected result in a failed control. Taken alone, it mends that control and breaks none that passed. It's "likely" only if the result's own total, or its partner in a failed control, was detected above zero. Advice changes no verdict and no doubt. It isn't proved to blame the right result, and even "likely" advice can be wrong ([REVIEWS.md](REVIEWS.md)).
+- **Advice on units.** A suggested unit is 1,000 times larger or smaller, and is for a detected result in a failed control. Taken alone, it mends that control and breaks none that passed. It's "likely" only if it mends two different failed controls that the result is in, and the result's own total, or its partner in a failed control, was detected above zero. Advice changes no verdict and no doubt. None of this shows that it names the result that's really wrong.
 - **The command.** Each option sets its own tolerance. Once its command line is accepted, it exits with 0 only if it ran the controls and none failed, and with 1 only if one failed.
 
 **Only tested:**
@@ -98,7 +98,7 @@ The proofs are about what the program finds. They begin once the tables have bee
 
 Besides examples, the tests compare the report's failures, notes, doubts, controls that passed by an allowance, "Not checked" list and counts with a plain model. They use generated months with varied tolerances and allowances for each substance, times, dates alone, duplicates, blanks and ways to write a limit.
 
-They also plant a wrong unit in a clean month, for one substance, on a row, a sample or a batch. If a control fails, the mistake has to be named, and no right result may be called a likely one. A wrong unit on all of a sample's or a batch's substances isn't covered.
+They also plant a wrong unit in a clean month, for one substance, on a row, a sample or a batch. If a control fails, the mistake has to be named, and no right result may be called a likely one. With a wrong unit on a whole bottle, they ask only that no right result is called likely. A wrong unit on all of a batch's substances isn't covered.
 
 **Checked at run time:** that each result starts on a later line than the one before it, which tracing relies on, and arithmetic that isn't proved to fit. A script tries the largest numbers.
 

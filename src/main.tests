@@ -98,10 +98,14 @@ test "a failed balance shows the range of each side" with scenarios {
 }
 
 test "a result with a likely unit mistake stays in doubt" with scenarios {
-  with_results(["A,Zn,dissolved,4,mg/L,,B1", "A,Zn,,5,ug/L,,B1", "A2,Zn,,5,ug/L,,B1"], () => {
+  rows = [
+    "A,Zn,dissolved,4,mg/L,,B1", "A,Zn,,5,ug/L,,B1", "A2,Zn,,5,ug/L,,B1",
+    "A2,Zn,dissolved,4,ug/L,,B1",
+  ]
+  with_results(rows, () => {
     run = run_command(check)
     expect run.exit_code == 1
-    expect run.stdout.contains("total (F1)\n      Likely unit mistake: read it as 4 ug/L\n")
+    expect run.stdout.contains("disagree (F2)\n      Likely unit mistake: read it as 4 ug/L\n")
   })
 }
 
@@ -148,7 +152,7 @@ test "clean streams make an adit's iron only a possible unit mistake" with scena
   })
 }
 
-test "a result's own total makes a unit mistake likely" with scenarios {
+test "with one failure, a result's own total makes a unit mistake only possible" with scenarios {
   rows = ["Adit,Ca,dissolved,40,ug/L,,B1", "Adit,Ca,total,41,mg/L,,B1", "Adit,SO4,,96,mg/L,,B1"]
   expected = """
     Failed controls
@@ -159,7 +163,7 @@ test "a result's own total makes a unit mistake likely" with scenarios {
     Doubtful results
       Line 8: Ca (dissolved) in Adit, 40 ug/L, batch B1
           Cause: ions out of balance (F1)
-          Likely unit mistake: read it as 40 mg/L
+          Possible unit mistake: read it as 40 mg/L
       Line 10: SO4 (total) in Adit, 96 mg/L, batch B1
           Cause: ions out of balance (F1)
 
@@ -670,7 +674,7 @@ test "advice on units doesn't break a control that passed by its allowance" with
           Cause: paired samples disagree (F1)
       Line 4: Cd (dissolved) in Up-2, 130 ug/L, batch B1
           Cause: paired samples disagree (F1)
-          Likely unit mistake: read it as 130 ng/L
+          Possible unit mistake: read it as 130 ng/L
 
     Passed near the detection limit
       Lines 2, 3: Cd in Up is 0.13 ug/L dissolved, but 0.1 ug/L in total.

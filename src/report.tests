@@ -204,10 +204,16 @@ test "advice says how sure it is, and how far it extends" {
     ),
     (
       "A,Ca,dissolved,40,ug/L,,B1\nA,Ca,total,41,mg/L,,B1\n{balanced}",
+      "Possible unit mistake: read it as 40 mg/L",
+    ),
+    (
+      "A,Ca,dissolved,40,ug/L,,B1\nA,Ca,total,41,mg/L,,B1\nA2,Ca,dissolved,40,mg/L,,B1\n"
+        + "A2,SO4,,96,mg/L,,B2\n{balanced}",
       "Likely unit mistake: read it as 40 mg/L",
     ),
   )
-  expect lines_under("Doubtful results", report_on(sample_tables(rows)))[2] == expected
+  listed = lines_under("Doubtful results", report_on(sample_tables(rows)))
+  expect listed[1..].first_where(line => not line.starts_with("Cause: ")) == expected
 }
 
 test "coarse blanks follow missing ones, in the order of their batches' results" {

@@ -3,7 +3,8 @@ import ./controls { Control, Tolerances }
 import ./month { Measurement }
 import ./rereadings { Rereading }
 
-// It's likely if nothing else explains a failure, and a result from the same water bears it out.
+// It's likely if nothing else explains a failure, a result from the same water bears it out, and it
+// mends two of its own result's failures.
 pub data Mistake { rereading: Rereading, is_likely: Bool }
 
 // A rereading of the result on `line` that would mend a failed control.
@@ -52,7 +53,8 @@ pub fn find(
   by_failure = candidates_by_failure(planned, Yardsticks.of(measurements, planned), tolerances)
   proposed = proposals(by_failure)
   harmful = find_harmful(proposed, planned, tolerances)
-  mistakes = choose(by_failure, harmful)
+  mistakes = demote_unconfirmed(choose(by_failure, harmful), planned, tolerances)
+  prove are_harmless_candidates(mistakes, by_failure, harmful)
   prove every _, mistake in mistakes {
     proposed.has(mistake.rereading) and not harmful.has(mistake.rereading)
   }
@@ -176,6 +178,128 @@ spec fn are_harmless_candidates(
           and if mistake.is_likely { each.support is :same_water }
       }
     }
+  }
+}
+
+// One failed control can't settle which of its results is wrong, so likely advice needs a second.
+fn demote_unconfirmed(
+  mistakes: Map<Int, Mistake>,
+  planned: [Control],
+  tolerances: Tolerances,
+) -> Map<Int, Mistake> {
+  // The same results get the same advice.
+  claim every line, _ in mistakes { result.has(line) }
+  claim every line, mistake in result {
+    mistakes.get(line) is some(chosen)
+      and mistake.rereading == chosen.rereading
+      and mistake.is_likely
+        == (chosen.is_likely and mends_two(chosen.rereading, line, planned, tolerances))
+  }
+
+  mended = find_mended(mistakes, planned, tolerances)
+  prove every control in planned {
+    every line, mistake in mistakes {
+      if mistake.is_likely and mends(mistake.rereading, line, control, tolerances) {
+        mended.has(Mended { control, line })
+      }
+    }
+  }
+
+  confirmed = lines_in_two(mended)
+  prove every line, mistake in mistakes {
+    confirmed.has(line)
+      == (mistake.is_likely and mends_two(mistake.rereading, line, planned, tolerances))
+  }
+
+  var demoted = Map<Int, Mistake>()
+  for line, mistake in mistakes {
+    invariant every done, _ in mistakes { _rest.has(done) or demoted.has(done) }
+    invariant every done, each in demoted {
+      mistakes.get(done) is some(chosen)
+        and each.rereading == chosen.rereading
+        and each.is_likely == confirmed.has(done)
+    }
+
+    demoted[line] = Mistake { ..mistake, is_likely: confirmed.has(line) }
+  }
+
+  demoted
+}
+
+// A failed control that the likely advice on one of its own results would mend.
+data Mended { control: Control, line: Int }
+
+fn find_mended(
+  mistakes: Map<Int, Mistake>,
+  planned: [Control],
+  tolerances: Tolerances,
+) -> List<Mended> {
+  claim are_all_mended(result, mistakes, planned, tolerances)
+
+  var mended = List<Mended>()
+  for at, control in planned {
+    invariant are_all_mended(mended, mistakes, planned[..at], tolerances)
+
+    if not control.has_failed(tolerances) { continue }
+    lines = control.compares()
+      .map(each => each.line)
+      .filter(
+        line => mistakes.get(line) is some(mistake)
+          and mistake.is_likely
+          and mistake.rereading.passes(control, tolerances)
+      )
+    prove every line, mistake in mistakes {
+      lines.has(line) == (mistake.is_likely and mends(mistake.rereading, line, control, tolerances))
+    }
+
+    found = lines.map(line => Mended { control, line })
+    prove every each: Mended {
+      found.has(each) == (each.control == control and lines.has(each.line))
+    }
+
+    mended += found
+  }
+
+  mended
+}
+
+spec fn are_all_mended(
+  mended: [Mended],
+  mistakes: Map<Int, Mistake>,
+  planned: [Control],
+  tolerances: Tolerances,
+) -> Bool {
+  every each: Mended {
+    mended.has(each)
+      == (planned.has(each.control)
+        and mistakes.get(each.line) is some(mistake)
+        and mistake.is_likely
+        and mends(mistake.rereading, each.line, each.control, tolerances))
+  }
+}
+
+fn lines_in_two(mended: [Mended]) -> Set<Int> {
+  claim every line: Int { result.has(line) == is_in_two(line, mended) }
+
+  var first_by_line = Map<Int, Control>(), lines = Set<Int>()
+  for at, each in mended {
+    invariant every line, control in first_by_line { mended[..at].has(Mended { control, line }) }
+    invariant every done in mended[..at] {
+      first_by_line.get(done.line) is some(first)
+        and (first == done.control or lines.has(done.line))
+    }
+
+    invariant every line in lines { is_in_two(line, mended) }
+
+    if first_by_line.get_or_insert(each.line, each.control) != each.control { lines.add(each.line) }
+  }
+
+  lines
+}
+
+spec fn is_in_two(line: Int, mended: [Mended]) -> Bool {
+  any a in mended {
+    any b in mended { a.line == line and b.line == line and a.control != b.control }
   }
 }
 

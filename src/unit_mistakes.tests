@@ -25,9 +25,27 @@ test "two results alone can't show which has the wrong unit" {
     == "2 may be ug/L; 3 may be mg/L"
 }
 
-test "a duplicate settles it" {
-  expect advice(["A,Zn,dissolved,40,mg/L,,B1", "A,Zn,total,42,ug/L,,B1", "A2,Zn,total,44,ug/L,,B1"])
-    == "2 is ug/L"
+test "a duplicate points to one of them, but it takes a second failure to settle it" {
+  rows: List<Str> = [
+    "A,Zn,dissolved,40,mg/L,,B1", "A,Zn,total,42,ug/L,,B1", "A2,Zn,total,44,ug/L,,B1",
+  ]
+  expect advice(rows) == "2 may be ug/L"
+  expect advice(rows + ["A2,Zn,dissolved,41,ug/L,,B1"]) == "2 is ug/L"
+}
+
+test "the second failure that's mended needn't point to a unit by itself" {
+  rows: List<Str> = [
+    "A,Zn,dissolved,40,mg/L,,B1", "A2,Zn,dissolved,40,ug/L,,B1", "A2,Zn,,<50,ug/L,,B1",
+  ]
+  expect advice(rows + ["A,Zn,total,<39,mg/L,,B1"]) == "2 is ug/L"
+  expect advice(rows + ["A,Zn,total,<40,mg/L,,B1"]) == "2 may be ug/L"
+}
+
+test "a late analysis or a contaminated blank is no second failure" {
+  rows: List<Str> = [
+    "A,CN,dissolved,40,mg/L,,B2", "A,CN,total,42,ug/L,,B1", "A2,CN,total,44,ug/L,,B1",
+  ]
+  expect advice(rows + ["FB,CN,,5,mg/L,,B2"]) == "2 may be ug/L"
 }
 
 test "a pair that's apart in both fractions can't show which sample has the wrong unit" {
@@ -73,8 +91,13 @@ test "a balance points to the ion whose unit would restore it" {
 
 test "a mistake that its total bears out isn't likely if other samples point to another result" {
   rows: List<Str> = ["A,Ca,dissolved,40,ug/L,,B1", "A,Ca,total,41,mg/L,,B1", "A,SO4,,96,mg/L,,B1"]
-  expect advice(rows + balanced) == "2 is mg/L"
+  expect advice(rows + balanced) == "2 may be mg/L"
   expect advice(rows + ["W,SO4,,100,ug/L,,B2"]) == "2 may be mg/L; 4 may be ug/L"
+
+  // The pair is a second failure, though it can't show which of its results is wrong.
+  paired = rows + ["A2,Ca,dissolved,40,mg/L,,B1"]
+  expect advice(paired + balanced) == "2 is mg/L; 5 may be ug/L"
+  expect advice(paired + ["W,SO4,,100,ug/L,,B2"]) == "2 may be mg/L; 4 may be ug/L; 5 may be ug/L"
 }
 
 test "an ion of ordinary size isn't blamed because dropping it would restore the balance" {
