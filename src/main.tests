@@ -1071,6 +1071,56 @@ test "bad input exits with 2 and prints no report" with scenarios {
   })
 }
 
+fn commented_results(rows: [Str]) -> Tables {
+  var given = month_tables(
+    trace_substances,
+    ["Up,stream,2027-01-04,,"],
+    ["A,2027-01-06", "B,2027-01-20"],
+    rows,
+  )
+  given.results.text = given.results.text.replace(",batch\n", ",batch,comment\n")
+  given
+}
+
+const joined_rows = "a cell runs over several lines, so a stray quote may have joined two rows"
+
+test "two rows that end in a ditto mark are refused" with scenarios {
+  rows = ["Up,Zn,,14,ug/L,,A,cloudy", "Up,Cd,,0.4,ug/L,,A,\"", "Up,NO3,,3,mg/L,,B,\""]
+  with_tables(commented_results(rows), () => {
+    expect run_command(check)
+      == CommandResult { exit_code: 2, stderr: "waterqc: results.csv, line 3: {joined_rows}\n" }
+  })
+}
+
+test "a comment may have several lines, or as many commas as a row" with scenarios {
+  rows = [
+    "Up,Zn,,14,ug/L,,A,\"cold, wet, windy, dark,\nturbid, brown, fast\"",
+    "Up,Cd,,0.4,ug/L,,A,\"runs 1, 2, 3, 4, 5, 6, 7, 8\"",
+    "Up,NO3,,3,mg/L,,B,",
+  ]
+  expected = """
+    Failed controls
+      F1 holding time not met
+          NO3 (total) in Up was sampled on 2027-01-04 and analyzed on 2027-01-20 (limit 2,880 minutes).
+          Weakens line 5.
+
+    Doubtful results
+      Line 5: NO3 (total) in Up, 3 mg/L, batch B
+          Cause: holding time not met (F1)
+
+    Not checked
+      Up has no ion balance, which needs ions of both signs.
+      Batch A has no blank for Zn, Cd.
+      Batch B has no blank for NO3.
+
+    1 of 3 controls failed, leaving 1 of 3 results in doubt.
+
+    """
+  with_tables(commented_results(rows), () => {
+    expect run_command(check) == CommandResult { exit_code: 1, stdout: expected }
+  })
+}
+
 test "a table that isn't UTF-8 is refused with its line" with scenarios {
   (path, name) = each(("constants.csv", "constants.csv"), ("jan/results.csv", "results.csv"))
   latin1_micro: [u8; 1] = [0xb5]
