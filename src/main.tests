@@ -1082,13 +1082,36 @@ fn commented_results(rows: [Str]) -> Tables {
   given
 }
 
-const joined_rows = "a cell runs over several lines, so a stray quote may have joined two rows"
+const joined_rows =
+  "a cell has several lines and a row's commas, so a stray quote may have joined two rows"
 
 test "two rows that end in a ditto mark are refused" with scenarios {
   rows = ["Up,Zn,,14,ug/L,,A,cloudy", "Up,Cd,,0.4,ug/L,,A,\"", "Up,NO3,,3,mg/L,,B,\""]
   with_tables(commented_results(rows), () => {
     expect run_command(check)
       == CommandResult { exit_code: 2, stderr: "waterqc: results.csv, line 3: {joined_rows}\n" }
+  })
+}
+
+test "a stray quote that joins two rows is refused in every table" with scenarios {
+  (path, name) = each(
+    ("constants.csv", "constants.csv"),
+    ("jan/samples.csv", "samples.csv"),
+    ("jan/batches.csv", "batches.csv"),
+    ("jan/results.csv", "results.csv"),
+    ("tolerances.csv", "tolerances.csv"),
+  )
+  line = each(1, 2)
+  with_results(["A,Zn,,1,mg/L,,B1", "A,Cu,,1,mg/L,,B1"], () => {
+    write_tolerances(["Zn,,,,", "Cu,,,,"])
+    var text = ""
+    for at, row in (scenarios.read_file(path) else panic("it was written")).lines() {
+      text += "{row},{if line <= at + 1 <= line + 1 { "\"" } else { "note" }}\n"
+    }
+
+    write_file(path, text)
+    expect run_command("{check} --tolerances tolerances.csv")
+      == CommandResult { exit_code: 2, stderr: "waterqc: {name}, line {line}: {joined_rows}\n" }
   })
 }
 
