@@ -41,6 +41,7 @@
 - A batch has "no blank sensitive enough" for a substance if its blanks for it, of either fraction, are all below their detection limits, and a stream or duplicate result there was detected, above zero, at less than the lowest of those limits. A blank of `0` with no limit isn't below one. These lines follow the "has no blank for" lines, and both go by the order of each substance's first stream or duplicate result in the batch.
 - A second result for one sample, substance and fraction is refused, except that a blank may be run in several batches. So is a month with no results, and a row that isn't a concentration, such as conductivity.
 - Names are matched exactly, apart from spaces around them, since Co isn't CO. Headings, units and keywords may be in any case, except that a capital Greek mu is refused, since `ΜG/L` looks like `MG/L`.
+- A heading is refused like any other cell if it has several lines and a row's commas. A row needs one comma fewer than the table has headings, counting those that are ignored. A CR with no LF doesn't start a line.
 - Two columns with the same heading are refused, even if neither is used.
 - Either all times have a UTC offset, or none do. Without one, a change of the clocks isn't seen. A date alone has no offset, and has to be written as `2027-01-06` is.
 - A suggested unit is 1,000 times larger or smaller, for a detected result, and may extend to that substance in the whole sample or batch. It has to bring the result nearer to a related one, if there is any: its partner in the control, its total, or a middling result for that substance.

@@ -65,6 +65,8 @@ All are comma-separated UTF-8. samples.csv, batches.csv and results.csv go in th
 | tolerances | `substance` | a name from the constants, listed once at most |
 | | `duplicate`\*, `dissolved`\*, `blank_factor`\*, `allowance`* | a value for the option of that name, which it replaces for this substance. An empty cell leaves the option in force, but `0` isn't empty. |
 
+A quoted cell may run over several lines. But one that also holds as many commas as a row needs between its cells, or more, is refused in any column, since a stray quote such as a ditto mark (`"`) may have joined two rows.
+
 Dates and full times may be mixed. But if any time has a UTC offset then all need one, and a date alone has none.
 
 A negative value such as `-0.002` is read as `ND` if it's no further below zero than its row's detection limit. One that's further below is refused, since it may be a code such as `-9999`.

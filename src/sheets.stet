@@ -48,6 +48,7 @@ pub fn Sheet.problem(self, line: Int, message: Str) -> BadSheet {
 pub fn Sheet.each_row(self, columns: [Str], handle: fn(Row) fails BadRow) {
   {
     var reader = csv.named_reader(@text, ',')
+    @refuse_joined_rows(reader.names, reader)
     reader.rename_columns(name => unicode.trim(name).lower_ascii().replace(" ", "_"))
     for column in columns {
       if not reader.names.any(name => name == column) {
@@ -55,11 +56,32 @@ pub fn Sheet.each_row(self, columns: [Str], handle: fn(Row) fails BadRow) {
       }
     }
 
-    while reader.next() {
+    while @next_row(edit reader) {
       if reader.row.all(cell => cell.is_blank()) { continue }
       handle(Row { line: reader.line, reader }) catch e { fail @problem(reader.line, e.message) }
     }
   } catch csv.ParseError(e) {
     fail @problem(e.line, "{e.kind.message()}")
+  }
+}
+
+fn Sheet.next_row(self, edit reader: csv.Reader) -> Bool {
+  has_row = reader.next() catch e {
+    // Stray quotes in two different columns leave the wrong number of cells too.
+    if e.kind is :wrong_cell_count { @refuse_joined_rows(reader.row, reader) }
+    fail e
+  }
+
+  if has_row { @refuse_joined_rows(reader.row, reader) }
+  has_row
+}
+
+// Two ditto marks, one under the other, are valid CSV for one cell that holds all between them.
+fn Sheet.refuse_joined_rows(self, cells: [Text], reader: csv.Reader) {
+  if cells.any(cell => cell.has('\n') and cell.count(",") >= reader.names.size - 1) {
+    fail @problem(
+      reader.line,
+      "a cell has several lines and a row's commas, so a stray quote may have joined two rows",
+    )
   }
 }
