@@ -1042,6 +1042,44 @@ test "pairs and blanks are judged as usual with dates alone" with scenarios {
   })
 }
 
+test "a result that a date alone allows to be late is listed as not checked" with scenarios {
+  given = month_tables(
+    trace_substances,
+    [
+      "Up,stream,2027-01-04,,",
+      "Adit,stream,2027-01-03 23:59,,",
+      "Side,stream,2027-01-03 23:58,,",
+      "FB,blank,2027-01-04,,",
+    ],
+    ["A1,2027-01-07", "A2,2027-01-05", "A3,2027-01-06 00:00", "A4,2027-01-06 00:01"],
+    [
+      "Up,NO3,total,1.9,mg/L,,A1", "Up,NO3,dissolved,1.8,mg/L,,A3", "FB,NO3,,<0.1,mg/L,,A4",
+      "Adit,NO3,,0.4,mg/L,,A2", "Side,NO3,,1.2,mg/L,,A2", "Up,Cl2,,0.2,mg/L,,A2",
+      "Up,Zn,,14,ug/L,,A1", "Up,B,,40,ug/L,,A1",
+    ],
+  )
+  expected = """
+    Not checked
+      Up has no ion balance, which needs ions of both signs.
+      Adit has no ion balance, which needs ions of both signs.
+      Side has no ion balance, which needs ions of both signs.
+      Batch A1 has no blank for NO3, Zn, B.
+      Batch A3 has no blank for NO3.
+      Batch A2 has no blank for NO3, Cl2.
+      B has no holding time.
+      NO3 (total) in Up may be late: sampled on 2027-01-04 and analyzed on 2027-01-07 (limit 2,880 minutes).
+      NO3 (total) in FB may be late: sampled on 2027-01-04 and analyzed on 2027-01-06 (limit 2,880 minutes).
+      NO3 (total) in Side may be late: sampled on 2027-01-03 and analyzed on 2027-01-05 (limit 2,880 minutes).
+      Cl2 (total) in Up may be late: sampled on 2027-01-04 and analyzed on 2027-01-05 (limit 15 minutes).
+
+    0 of 10 controls failed, leaving 0 of 8 results in doubt.
+
+    """
+  with_tables(given, () => {
+    expect run_command(check) == CommandResult { exit_code: 0, stdout: expected }
+  })
+}
+
 test "a bad date, or one beside an offset, is refused with its line" with scenarios {
   (bottles, batches, place): (List<Str>, List<Str>, Str) = each(
     (["Up,stream,2027-01-04,,"], ["M1,2027-02-01", "M2,2027-02-29"], "batches.csv, line 3"),
