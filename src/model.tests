@@ -320,6 +320,23 @@ fn World.holding_fault(self, entry: Entry) -> Text? {
     + "(limit {(hours * 60).with_commas()} minutes)"
 }
 
+fn World.late_note(self, entry: Entry) -> Text? {
+  hours = try entry.chemical.hours
+  if entry.bottle is :lab_blank or @holding_fault(entry) is not none { return none }
+
+  // The wait is longest if the sampling began its day, and the analysis ended its own.
+  batch_at = if entry.is_second_batch { 1 } else { 0 }
+  sampled = @sampled_at(entry.bottle)
+  analyzed = @analyzed_at(batch_at)
+  var longest = @times[Int(entry.bottle)].seconds + batch_at * 86_400
+  if not sampled.has(':') { longest += (9 * 3600 - longest).floor_mod(86_400) }
+  if not analyzed.has(':') { longest += 86_399 - 9 * 3600 }
+  if longest < hours * 3600 + 60 { return none }
+  "{entry.chemical.label} ({entry.fraction()}) in {entry.bottle.label} may be late: "
+    + "sampled on {day_of(sampled)} and analyzed on {day_of(analyzed)} "
+    + "(limit {(hours * 60).with_commas()} minutes)."
+}
+
 fn World.blank(self, blank: Entry) -> Check {
   factor = @row(blank)?.blank else @limits.blank
   weakened = @entries.filter(
@@ -416,8 +433,11 @@ pub fn World.not_checked(self) -> List<Text> {
     }
   }
 
-  notes.sorted()
+  (notes + @closing_notes()).sorted()
 }
+
+// Returns the lines that "Not checked" ends with, in their order.
+pub fn World.closing_notes(self) -> List<Text> { @entries.filter_map(entry => @late_note(entry)) }
 
 fn World.sample_note(self, bottle: Bottle) -> Text? {
   if not @entries.any(entry => entry.bottle == bottle) { return "{bottle.label} has no results." }

@@ -69,7 +69,10 @@ test "the report has just the failures, doubts and omissions of a plain model" (
       .filter(check => check.is_excused)
       .map(check => "Lines {check.lines[0]}, {check.lines[1]}")
       .sorted()
-  expect lines_under("Not checked", report).sorted() == world.not_checked()
+  not_checked = lines_under("Not checked", report)
+  closing = world.closing_notes()
+  expect not_checked.sorted() == world.not_checked()
+  expect not_checked.last_items(closing.size) == closing
   expect report.ends_with(
     "\n{failed.size} of {checks.size.with_noun("control", "controls")} failed, "
       + "leaving {doubted.size} of {world.entries.size.with_noun("result", "results")} in doubt.\n"
@@ -128,6 +131,19 @@ test "leaving off times of day changes nothing that's found, apart from holding 
   world = World.of(draw)
   expect findings_apart_from_holding(report_for(World { ..world, dates }))
     == findings_apart_from_holding(report_for(World { ..world, dates: none }))
+}
+
+test "leaving off times of day never lets a late result pass without a word" (
+  draw: Draw,
+  dates: Dates,
+) {
+  world = World.of(draw)
+  dated = report_for(World { ..world, dates })
+  for entry in failures_in(report_for(World { ..world, dates: none })) {
+    if not entry[1].contains(" after sampling ") { continue }
+    late = entry[1].cut_text(" was ").0
+    expect dated.contains(" {late} was ") or dated.contains(" {late} may be late: ")
+  }
 }
 
 // Holding times are listed last, so the other failures keep their labels.
