@@ -1,7 +1,7 @@
 # Notes
 
 ## Open questions
-1. When a date alone leaves it unknown whether a result was late, should the report say so? Sampled on 2027-01-04 and analyzed on 2027-01-07 may be just over 48 hours or nearly 96. The ticket doesn't say. For now it passes and isn't listed, like any control that some value in its range would pass. So a 15-minute limit is met by an analysis that's dated the next day. A line under "Not checked" could show these.
+None.
 
 ## Rules that must always hold
 1. A result below the detection limit may be anything from zero to that limit. A control fails only if it would fail for every such value.
@@ -12,12 +12,13 @@
 6. A table that can't be understood is refused, with its line. No row is skipped or guessed at.
 7. Results from other samples alone never make a unit mistake "likely". Nor is one "likely" unless it would mend two or more of that result's own failed controls.
 8. A negative value either gives the very report that `ND` would, or is refused with its line.
-9. A note on a missing pH or on a coarse blank changes no failed control, doubtful result, count or exit code.
+9. A note on a missing pH, a coarse blank or a result that may be late changes no failed control, doubtful result, count or exit code.
 10. An allowance only excuses, and never silently. The controls that would fail with every allowance at 0 are exactly those that still fail, together with those listed as passed near the detection limit.
 11. One substance's tolerances never change a balance's verdict, or what another substance's controls find or weaken.
 12. With no `--allowance` and no `--tolerances`, nothing is excused, and every substance has the same tolerances.
 13. A month in which every time is given in full is judged and worded as if dates alone weren't accepted.
 14. Leaving off a time of day never changes what a balance, a dissolved result and its total, a pair or a blank finds or weakens.
+15. With a date alone, a result that was really late either fails or is listed as one that may be late.
 
 ## Other rules
 - The default tolerances are 10% for the ion balance, 20% for paired samples, and no margin for a dissolved amount over its total.
@@ -25,6 +26,7 @@
 - A date alone runs to the last instant of its day. So a sample of 2027-01-04 with a limit of 48 hours is late from 2027-01-07 00:01, or from 2027-01-08 if the analysis has only a date too.
 - If either cell is a date alone, an analysis is before its sampling exactly when it's on an earlier day, even the day before. The minute's grace for unrecorded seconds is only for two full times.
 - If either cell is a date alone, a failed holding time gives the two days in place of the minutes that passed. `24:00` belongs to the next day.
+- Each result that may be late has its own line, a blank's too, in the order of results.csv. These follow the lines on samples, pairs, blanks and missing holding times. With a limit of under 1,439 minutes, two dates alone may be late even if they're the same day.
 - Checks that couldn't be made don't change the exit code, so a month with no blanks and no balances can exit with 0.
 - A number from zero up to its row's detection limit, but not reaching it, counts as below the limit. If a value such as `<0.05` and that column differ, the larger is the limit.
 - `-0.000` is zero and not negative, so it needs no detection limit.

@@ -26,9 +26,13 @@ It exits with 0 if no control failed, 1 if any did, 2 for input that it can't un
 
 A result below the detection limit is a range from zero to that limit. A control fails only if no value in the range would pass.
 
-A date with no time of day is a range too, over that whole day. A result is late only if it would be at every such time, so one that's up to two days over its limit may pass, and isn't listed. It's before its sampling if it's dated on an earlier day. Either failure gives the two days in place of the minutes:
+A date with no time of day is a range too, over that whole day. A result is late only if it would be at every such time, so one that's up to two days over its limit may pass. It's before its sampling if it's dated on an earlier day. Either failure gives the two days in place of the minutes:
 
     NO3 (total) in Up was sampled on 2027-01-04 and analyzed on 2027-01-11 (limit 2,880 minutes).
+
+A result that passes, but would be a whole minute or more late at some such time, still counts as passed. It's listed under "Not checked", so that you can ask the laboratory for the times:
+
+    NO3 (total) in Up may be late: sampled on 2027-01-04 and analyzed on 2027-01-07 (limit 2,880 minutes).
 
 Near the detection limit, noise is a large share of a result. With `--allowance N`, a pair, or a dissolved result and its total, that would fail by its percentage passes if the two differ by no more than N times the lower of their detection limits. N is from 0 to 10, with up to two decimal places, and is 0 by default. Both results need a limit, and the allowance is never added to the percentage. Such a control counts as passed and weakens nothing, but it's listed:
 
@@ -82,7 +86,7 @@ The proofs are about what the program finds. They begin once the tables have bee
 - **Allowances.** Only a pair, or a dissolved result and its total, gets one, and only if both results have a detection limit. A control is marked as passed near the detection limit exactly when it passes, but would fail with no allowance. An allowance never passes a result that has to be over 11 times its partner.
 - **Each substance's tolerances.** One that's given replaces the option, and the option applies otherwise. Adding, changing or removing a substance's row changes no balance's verdict, and nothing that another substance's controls find or weaken.
 - **Holding times.** With two full times, a result fails exactly when it was analyzed a whole minute or more over its limit, or a whole minute or more before its sampling.
-- **Dates alone.** A result fails exactly when it has to be a whole minute or more late, or has to be before its sampling, whatever the missing time of day was. So leaving off a time never fails a result that was analyzed in time and no earlier than its sampling. One that's two days and a minute late, or a day before its sampling, still fails.
+- **Dates alone.** A result fails exactly when it has to be a whole minute or more late, or has to be before its sampling, whatever the missing time of day was. So leaving off a time never fails a result that was analyzed in time and no earlier than its sampling. One that's two days and a minute late, or a day before its sampling, still fails. One that was really late either fails or is recorded as one that may be late.
 - **Contaminated blanks.** One weakens exactly the stream and duplicate results for its substance, in its batch, that were detected above zero and at no more than the blank factor times its amount. It never weakens another substance or batch.
 - **Coarse blanks.** A substance's blanks in a batch are too coarse exactly when there's at least one, all are below their limits, and a result was detected, above zero, at less than each of those limits.
 - **Tracing.** Every control that fails is recorded, with the lines of just the results that it weakens. Each of those results is doubtful with that cause, and no other result is doubtful.
@@ -94,7 +98,7 @@ The proofs are about what the program finds. They begin once the tables have bee
 - That good tables are accepted, and bad ones refused with their line. That includes refusing a second result for one sample, substance and fraction, so that neither hides the other.
 - That leaving off a time of day changes nothing that the other controls find or weaken.
 - The charge that a pH stands for. The proofs of a balance take it as given.
-- The report: its words, figures and order, that no control is counted twice, the note on a missing pH, and the "Not checked" list, including which blanks are gathered to judge whether they're too coarse.
+- The report: its words, figures and order, that no control is counted twice, the note on a missing pH, and the "Not checked" list, including which blanks are gathered to judge whether they're too coarse, and that no other result is said to be possibly late.
 - That advice is given when it should be, and the other conditions for "likely": that the two amounts point to that unit, and that no other result is as good a suspect. Also the step that gives results the suggested unit in order to try it, which the proof of advice takes as given.
 - The default tolerances and allowance, and that a wrong command line exits with 2.
 

@@ -41,6 +41,22 @@ pub fn fault(sampled_at: Time, analyzed_at: Time, limit: Minutes?) -> Fault? {
   if limit is some(minutes) and held > minutes { :late(held, minutes) } else { none }
 }
 
+pub fn may_be_late(sampled_at: Time, analyzed_at: Time, limit: Minutes?) -> Bool {
+  // **May be late.** It passes, though some times that its dates allow would be late.
+  claim result
+    == (fault(sampled_at, analyzed_at, limit) is none
+      and can_be_late(sampled_at, analyzed_at, limit))
+
+  longest = (analyzed_at.latest().micros() - sampled_at.earliest().micros()) / 1m.micros()
+  limit is some(minutes) and longest > minutes and fault(sampled_at, analyzed_at, limit) is none
+}
+
+pub spec fn can_be_late(sampled_at: Time, analyzed_at: Time, limit: Minutes?) -> Bool {
+  any s: Moment, a: Moment {
+    sampled_at.allows(s) and analyzed_at.allows(a) and is_late(a.micros() - s.micros(), limit)
+  }
+}
+
 pub fn are_full(sampled_at: Time, analyzed_at: Time) -> Bool {
   sampled_at is :full(_) and analyzed_at is :full(_)
 }

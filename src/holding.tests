@@ -44,3 +44,21 @@ test "with a date alone, the day before the sampling is too early" {
   (sampled_at, analyzed_at) = each((on(4), on(3)), (at(4, 0s), on(3)), (on(4), at(3, 24h - 1s)))
   expect fault(sampled_at, analyzed_at, none) is some(:before_sampling(_))
 }
+
+test "a result may be late once the longest wait is a whole minute over its limit" {
+  (sampled_at, last_prompt, first_unsure) =
+    each((on(4), on(5), on(6)), (on(4), at(6, 59s), at(6, 1m)), (at(4, 24h - 61s), on(5), on(6)))
+  expect not may_be_late(sampled_at, last_prompt, 2880)
+  expect may_be_late(sampled_at, first_unsure, 2880)
+  expect not may_be_late(at(4, 24h - 1m), on(6), 2880)
+}
+
+test "the day of the sampling may be late for a limit of under a day" {
+  expect may_be_late(on(4), on(4), each(0, 15, 1438))
+  expect not may_be_late(on(4), on(4), each(1439, 1440, Int.max_value(), none))
+}
+
+test "a result that fails, or has two full times, isn't one that may be late" {
+  expect not may_be_late(on(4), each(on(3), on(8)), 2880)
+  expect not may_be_late(at(4, 0s), at(6, each(59s, 1m)), 2880)
+}

@@ -13,6 +13,7 @@ pub type Omission =
   | no_sensitive_blank(batch: Text, substances: List<Text>)
   | no_holding_time(substance: Text)
   | no_results(sample: Text)
+  | may_be_late(Measurement)
 
 pub data Plan { controls: List<Control> = [], omissions: List<Omission> = [] }
 
@@ -121,6 +122,10 @@ pub fn Plan.of(month: Month) -> Plan {
   // **The plan.** It has every control that the month allows, and no other.
   claim every control: Control { result.controls.has(control) == is_due(control, month) }
 
+  claim every each in month.measurements {
+    if controls.may_be_late(each) { result.omissions.has(:may_be_late(each)) }
+  }
+
   from_streams = month.measurements.filter(each => each.sample.kind is not :blank)
   index: Index =
     Map.of(from_streams, each => ((each.sample.name, each.substance.name, each.fraction), each))
@@ -146,6 +151,8 @@ pub fn Plan.of(month: Month) -> Plan {
   plan.add_pairs(month, index)
   plan.add_blanks(month, from_streams)
   plan.add_holding_times(month)
+  plan.omissions += month.measurements.filter(controls.may_be_late)
+    .map(each => Omission.may_be_late(each))
   plan
 }
 

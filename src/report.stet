@@ -142,10 +142,14 @@ fn fault_in_minutes(fault: holding.Fault) -> Text {
 
 fn fault_in_days(fault: holding.Fault, sampled: time.Date, analyzed: time.Date) -> Text {
   match fault {
-    :late(_, limit) => "sampled on {sampled} and analyzed on {analyzed} (limit {minutes(limit)})"
+    :late(_, limit) => days_and_limit(sampled, analyzed, limit)
     :before_sampling(_) =>
       "sampled on {sampled} but analyzed on {analyzed}, so one of the dates is wrong"
   }
+}
+
+fn days_and_limit(sampled: time.Date, analyzed: time.Date, limit: Int) -> Text {
+  "sampled on {sampled} and analyzed on {analyzed} (limit {minutes(limit)})"
 }
 
 fn minutes(count: Int) -> Text { count.with_noun("minute", "minutes") }
@@ -196,5 +200,13 @@ fn omission_line(omission: Omission) -> Text {
       "Batch {batch} has no blank sensitive enough for {substances.join(", ")}."
     :no_holding_time(substance) => "{substance} has no holding time."
     :no_results(sample) => "{sample} has no results."
+    :may_be_late(measurement) => may_be_late_line(measurement)
   }
+}
+
+fn may_be_late_line(measurement: Measurement) -> Text {
+  sampled_at = measurement.sample.sampled_at else panic("a late result has a sampling time")
+  limit = measurement.substance.holding_time else panic("a late result has a limit")
+  when = days_and_limit(sampled_at.day(), measurement.batch.analyzed_at.day(), limit)
+  "{subject(measurement)} may be late: {when}."
 }

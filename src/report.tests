@@ -159,7 +159,8 @@ fn findings_apart_from_holding(report: Str) -> List<Text> {
     }
   }
 
-  findings + lines_under(excused_heading, report) + lines_under("Not checked", report)
+  notes = lines_under("Not checked", report).filter(line => not line.contains(" may be late: "))
+  findings + lines_under(excused_heading, report) + notes
 }
 
 fn report_on(given: Tables) -> Text {

@@ -1,5 +1,6 @@
 // Runs a month's controls, and traces each failure to the results that it weakens.
 import ./controls { Control, Tolerances }
+import ./holding
 import ./month { Measurement, Month, are_unambiguous }
 import ./plans { Plan }
 import ./unit_mistakes { Mistake }
@@ -33,6 +34,15 @@ pub fn Review.of(month: Month, tolerances: Tolerances) -> Review {
   claim every control: Control {
     result.excused.any(each => each.control == control)
       == (plans.is_due(control, month) and control.is_excused(tolerances))
+  }
+
+  // **Late results.** Whatever a missing time of day was, a late one fails or is listed.
+  claim every each in month.measurements {
+    if each.sample.sampled_at is some(sampled_at)
+        and holding.can_be_late(sampled_at, each.batch.analyzed_at, each.substance.holding_time) {
+      has_control(result.failures, :holding_time(each))
+        or result.plan.omissions.has(:may_be_late(each))
+    }
   }
 
   // **Lines.** Each failure names the results that it weakens, and no other line.
