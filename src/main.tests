@@ -1080,6 +1080,35 @@ test "a result that a date alone allows to be late is listed as not checked" wit
   })
 }
 
+test "numbers that were read as below the limit are listed last, for each batch" with scenarios {
+  given = month_tables(
+    trace_substances,
+    ["Up,stream,2027-01-04,,", "Up-2,duplicate,2027-01-04,Up,", "FB,blank,2027-01-04,,"],
+    ["B,2027-01-06", "A,2027-01-06"],
+    [
+      "Up,NO3,,0.1,mg/L,0.1,B", "Up,Cd,,0,ug/L,0.1,A", "Up,Zn,,0.014,mg/L,0.5,A",
+      "Up-2,Zn,,0.3,mg/L,0.5,A", "FB,Zn,,0.006,mg/L,0.5,A", "Up,Cu,,-0.002,ug/L,0.5,A",
+      "Up,Pb,,<0.05,ug/L,0.2,A", "FB,Pb,,0.1,ug/L,0.2,B", "FB,Cd,,0.09,ug/L,0.1,A",
+    ],
+  )
+  expected = """
+    Not checked
+      Up has no ion balance, which needs ions of both signs.
+      Up-2 has no ion balance, which needs ions of both signs.
+      Batch B has no blank for NO3.
+      Batch A has no blank for Cu, Pb.
+      NO3 (total) in Up may be late: sampled on 2027-01-04 and analyzed on 2027-01-06 (limit 2,880 minutes).
+      Batch A has numbers for Zn, Cd that were read as below the detection limit.
+      Batch B has numbers for Pb that were read as below the detection limit.
+
+    0 of 13 controls failed, leaving 0 of 9 results in doubt.
+
+    """
+  with_tables(given, () => {
+    expect run_command(check) == CommandResult { exit_code: 0, stdout: expected }
+  })
+}
+
 test "a bad date, or one beside an offset, is refused with its line" with scenarios {
   (bottles, batches, place): (List<Str>, List<Str>, Str) = each(
     (["Up,stream,2027-01-04,,"], ["M1,2027-02-01", "M2,2027-02-29"], "batches.csv, line 3"),
