@@ -20,13 +20,13 @@ pub table Chemical | label: Str | charge: Int | weight: Int | hours: Int? {
   cyanide          | "CN"       | 0           | 1           | 24
 }
 
-// With these, ties at each tolerance are common.
-pub table Level | count: Int {
-  one           | 1
-  nine          | 9
-  ten           | 10
-  eleven        | 11
-  twelve        | 12
+// With these, ties at each tolerance are common. `under_limit` is a value that's below any of them.
+pub table Level | count: Int | under_limit: Str {
+  one           | 1          | "<0.5"
+  nine          | 9          | "0"
+  ten           | 10         | "0.5"
+  eleven        | 11         | "-0.5"
+  twelve        | 12         | "1e-9"
 }
 
 // `seconds` is how long before batch B1 it was. B2 is a day after B1.
@@ -201,7 +201,7 @@ fn Entry.cells(self) -> (Text, Text) {
     (true, :plain) => ("<{number}", "")
     (true, :own_limit) => ("ND", number)
     (true, :low_limit) => ("<{number}", "0.5")
-    (true, :other) => (if @level is :one | :nine { "<0.5" } else { "0.5" }, number)
+    (true, :other) => (@level.under_limit, number)
   }
 }
 
@@ -437,7 +437,25 @@ pub fn World.not_checked(self) -> List<Text> {
 }
 
 // Returns the lines that "Not checked" ends with, in their order.
-pub fn World.closing_notes(self) -> List<Text> { @entries.filter_map(entry => @late_note(entry)) }
+pub fn World.closing_notes(self) -> List<Text> {
+  numbers = @entries.filter(
+    entry => entry.is_below_limit and entry.cells().0.to_float() is some(value) and value > 0.0
+  )
+  var notes = @entries.filter_map(entry => @late_note(entry))
+  for first in numbers {
+    var labels = List<Text>()
+    for entry in numbers {
+      if entry.batch() == first.batch() { labels.push_unique(entry.chemical.label) }
+    }
+
+    notes.push_unique(
+      "Batch {first.batch()} has numbers for {labels.join(", ")} "
+        + "that were read as below the detection limit."
+    )
+  }
+
+  notes
+}
 
 fn World.sample_note(self, bottle: Bottle) -> Text? {
   if not @entries.any(entry => entry.bottle == bottle) { return "{bottle.label} has no results." }
