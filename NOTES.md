@@ -12,7 +12,7 @@ None.
 6. A table that can't be understood is refused, with its line. No row is skipped or guessed at.
 7. Results from other samples alone never make a unit mistake "likely". Nor is one "likely" unless it would mend two or more of that result's own failed controls.
 8. A negative value either gives the very report that `ND` would, or is refused with its line.
-9. A note on a missing pH, a coarse blank or a result that may be late changes no failed control, doubtful result, count or exit code.
+9. A note on a missing pH, a coarse blank, a result that may be late or a number under its limit changes no failed control, doubtful result, count or exit code.
 10. An allowance only excuses, and never silently. The controls that would fail with every allowance at 0 are exactly those that still fail, together with those listed as passed near the detection limit.
 11. One substance's tolerances never change a balance's verdict, or what another substance's controls find or weaken.
 12. With no `--allowance` and no `--tolerances`, nothing is excused, and every substance has the same tolerances.
@@ -29,6 +29,7 @@ None.
 - Each result that may be late has its own line, a blank's too, in the order of results.csv. These follow the lines on samples, pairs, blanks and missing holding times. With a limit of under 1,439 minutes, two dates alone may be late even if they're the same day.
 - Checks that couldn't be made don't change the exit code, so a month with no blanks and no balances can exit with 0.
 - A number from zero up to its row's detection limit, but not reaching it, counts as below the limit. If a value such as `<0.05` and that column differ, the larger is the limit.
+- The lines on numbers that were read as below the limit come last under "Not checked". They cover every kind of sample. Batches, and the substances within each, go by the order of their first such row.
 - `-0.000` is zero and not negative, so it needs no detection limit.
 - The balance uses an ion's dissolved result, or else its total. It needs measured ions of both signs, and blanks aren't balanced.
 - A duplicate with no pH has its original's.

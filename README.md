@@ -26,6 +26,10 @@ It exits with 0 if no control failed, 1 if any did, 2 for input that it can't un
 
 A result below the detection limit is a range from zero to that limit. A control fails only if no value in the range would pass.
 
+A bare number under its row's detection limit counts as below it. But a limit in the wrong unit would then hide failures, so if such a number is above zero, "Not checked" ends with a line for its batch:
+
+    Batch A has numbers for Zn, Cd that were read as below the detection limit.
+
 A date with no time of day is a range too, over that whole day. A result is late only if it would be at every such time, so one that's up to two days over its limit may pass. It's before its sampling if it's dated on an earlier day. Either failure gives the two days in place of the minutes:
 
     NO3 (total) in Up was sampled on 2027-01-04 and analyzed on 2027-01-11 (limit 2,880 minutes).
@@ -80,7 +84,7 @@ A negative value such as `-0.002` is read as `ND` if it's no further below zero 
 The proofs are about what the program finds. They begin once the tables have been read, end before the report is worded, and cover only runs that don't crash.
 
 **Proved,** for every month that's accepted and all tolerances:
-- **Values.** A result counts as detected exactly when it's a bare number that reaches its row's detection limit. `ND`, `<0.05` and a number under the limit stand for anything from zero to the limit. That limit is the row's, or the number after `<` if that's larger. A negative value is read as `ND` if it's within its limit of zero, and is refused otherwise. Units convert exactly.
+- **Values.** A result counts as detected exactly when it's a bare number that reaches its row's detection limit. `ND`, `<0.05` and a number under the limit stand for anything from zero to the limit. Such a number is marked exactly when it's above zero. The limit is the row's, or the number after `<` if that's larger. A negative value is read as `ND` if it's within its limit of zero, and is refused otherwise. Units convert exactly.
 - **Which controls run.** Every control for which the month has the results is run, and no other. No stream or duplicate sample is judged with two results for one substance and fraction.
 - **Verdicts.** A control fails exactly when no values in its results' ranges would pass, either by its own tolerance or by its allowance. That includes adding up a balance's charges, and rounding them never fails water that's in balance.
 - **Allowances.** Only a pair, or a dissolved result and its total, gets one, and only if both results have a detection limit. A control is marked as passed near the detection limit exactly when it passes, but would fail with no allowance. An allowance never passes a result that has to be over 11 times its partner.
@@ -94,11 +98,11 @@ The proofs are about what the program finds. They begin once the tables have bee
 - **The command.** Each option sets its own tolerance. Once its command line is accepted, it exits with 0 only if it ran the controls and none failed, and with 1 only if one failed.
 
 **Only tested:**
-- Reading the tables: that no row is dropped, which cell goes where, numbers, units' names, dates, times, holding limits such as `48h`, a duplicate's pH, and the table of tolerances.
+- Reading the tables: that no row is dropped or joined to another by two stray quotes, which cell goes where, numbers, units' names, dates, times, holding limits such as `48h`, a duplicate's pH, and the table of tolerances.
 - That good tables are accepted, and bad ones refused with their line. That includes refusing a second result for one sample, substance and fraction, so that neither hides the other.
 - That leaving off a time of day changes nothing that the other controls find or weaken.
 - The charge that a pH stands for. The proofs of a balance take it as given.
-- The report: its words, figures and order, that no control is counted twice, the note on a missing pH, and the "Not checked" list, including which blanks are gathered to judge whether they're too coarse, and that no other result is said to be possibly late.
+- The report: its words, figures and order, that no control is counted twice, the note on a missing pH, and the "Not checked" list, including which blanks are gathered to judge whether they're too coarse, that no other result is listed as one that may be late, and gathering each batch's marked numbers.
 - That advice is given when it should be, and the other conditions for "likely": that the two amounts point to that unit, and that no other result is as good a suspect. Also the step that gives results the suggested unit in order to try it, which the proof of advice takes as given.
 - The default tolerances and allowance, and that a wrong command line exits with 2.
 

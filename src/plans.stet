@@ -14,6 +14,7 @@ pub type Omission =
   | no_holding_time(substance: Text)
   | no_results(sample: Text)
   | may_be_late(Measurement)
+  | hidden_numbers(batch: Text, substances: List<Text>)
 
 pub data Plan { controls: List<Control> = [], omissions: List<Omission> = [] }
 
@@ -153,6 +154,7 @@ pub fn Plan.of(month: Month) -> Plan {
   plan.add_holding_times(month)
   plan.omissions += month.measurements.filter(controls.may_be_late)
     .map(each => Omission.may_be_late(each))
+  plan.omissions += note_hidden_numbers(month.measurements)
   plan
 }
 
@@ -318,4 +320,12 @@ fn Plan.add_holding_times(edit self, month: Month) {
       @omissions.push(:no_holding_time(substance.name))
     }
   }
+}
+
+// A detection limit in the wrong unit can put every number under it, and then any control passes.
+fn note_hidden_numbers(measurements: [Measurement]) -> List<Omission> {
+  runs = Set.of(measurements.filter(each => each.reading.hides_number).map(run_of)).keys()
+  runs
+    .group_by(run => run.batch)
+    .map((batch, found) => Omission.hidden_numbers(batch, found.map(run => run.substance)))
 }

@@ -32,9 +32,15 @@ pub data Span { low: i128, high: i128 } where 0 <= low <= high
 pub spec fn Span.holds(self, value: i128) -> Bool { @low <= value <= @high }
 
 // `limit` is the detection limit, or zero if there's none. It's in the same unit as `number`, and
-// equals it if the substance wasn't detected.
-pub data Reading { number: Number, limit: Number, unit: Unit, is_detected: Bool }
-  where limit <= number
+// equals it if the substance wasn't detected. `hides_number` says that it wasn't, although the row
+// gave an amount above zero.
+pub data Reading {
+  number: Number,
+  limit: Number,
+  unit: Unit,
+  is_detected: Bool,
+  hides_number: Bool = false,
+} where limit <= number
 
 pub Reading is Shown {
   fn text(self) -> Text {
@@ -111,6 +117,12 @@ pub fn Reading.parse(value: Str, unit: Unit, detection_limit: Number?) -> Readin
     result.is_detected == (bare is some(number) and number >= stated_limit)
   }
 
+  // **Hidden numbers.** An amount above zero is either detected or marked, and nothing else is
+  // marked.
+  claim if succeeds {
+    result.hides_number == (bare is some(number) and number > 0 and not result.is_detected)
+  }
+
   // It's read as the largest amount that its row allows, in the unit that its row gives.
   spec written = written_number(value, stated_limit)
   claim if succeeds {
@@ -150,7 +162,10 @@ pub fn Reading.parse(value: Str, unit: Unit, detection_limit: Number?) -> Readin
   // Clean water can measure a little below zero, but a value such as -9999 may be a code.
   if limit > 0 and figure < -limit { fail BadValue.too_negative }
   number = Number.of(figure) else return below(limit, unit)
-  if number < limit { return below(limit, unit) }
+  if number < limit {
+    return Reading { ..below(limit, unit), hides_number: number > 0 }
+  }
+
   Reading { number, limit, unit, is_detected: true }
 }
 

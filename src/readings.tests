@@ -23,6 +23,15 @@ test "a result at the detection limit is detected" {
   expect parsed("100", 100) == "100 mg/L"
 }
 
+test "only a bare number between zero and the limit is marked as hidden" {
+  expect hides_number(each("0.049999999", "1e-9", "+0.01"))
+  expect not hides_number(each("0.05", "0", "-0.000", "-0.01", "ND", "<0.01"))
+}
+
+fn hides_number(value: Str) -> Bool {
+  Reading.parse(value, :milligrams_per_liter, 0.05).hides_number
+}
+
 test "of two limits, the larger counts" {
   expect parsed("<0.05", 0.01) == "<0.05 mg/L"
   expect parsed("<0.01", 0.05) == "<0.05 mg/L"

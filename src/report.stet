@@ -201,6 +201,8 @@ fn omission_line(omission: Omission) -> Text {
     :no_holding_time(substance) => "{substance} has no holding time."
     :no_results(sample) => "{sample} has no results."
     :may_be_late(measurement) => may_be_late_line(measurement)
+    :hidden_numbers(batch, substances) => "Batch {batch} has numbers for {substances.join(", ")} "
+      + "that were read as below the detection limit."
   }
 }
 
