@@ -70,6 +70,20 @@ expect_prompt 'one contaminated blank' 'Cause: contaminated blank'
 { echo 'A,Ca,,40,ug/L,,B'; for_each_sample 'S#,Ca,,40,mg/L,,B'; } | write_results
 expect_prompt 'one original of every sample' '199.7% apart'
 
+# Each duplicate is in balance, so only the original can be blamed for the pairs.
+{ echo 'A,Ca,dissolved,40,ug/L,,B'; for_each_sample 'S#,Ca,dissolved,40,mg/L,,B\nS#,SO4,,96,mg/L,,B'; } \
+  | write_results
+expect_prompt 'one likely mistake in every pair' '199.7% apart'
+test "$(grep -c 'Likely unit mistake: read it as 40 mg/L$' out)" = 1
+
+# Every result may be late, and is a number under its limit. Only D's pair fails.
+{ for_each_sample 'S#,stream,2027-01-04,,'; echo 'D,duplicate,2027-01-04,S1,'; } | write_samples
+for_each_sample 'B#,2027-01-07' | write_batches
+{ for_each_sample 'S#,Ca,,0.2,mg/L,0.5,B#'; echo 'D,Ca,,40,mg/L,,B1'; } | write_results
+expect_prompt 'a number under the limit in every batch' 'has numbers for Ca that were read as below'
+test "$(grep -c '^  Ca (total) in S.* may be late' out)" = "$samples"
+echo 'B,2027-01-05 09:00' | write_batches
+
 for_each_sample 'S#,stream,2027-01-04 09:00,,\nF#,blank,,,' | write_samples
 { for_each_sample 'S#,Ca,,40,mg/L,,B\nS#,SO4,,144,mg/L,,B\nF#,Ca,,<1,mg/L,,B'; echo 'F1,SO4,,<1,g/L,,B'; } \
   | write_results
