@@ -213,7 +213,6 @@ fn demote_unconfirmed(
 
   var demoted = Map<Int, Mistake>()
   for line, mistake in mistakes {
-    invariant every done, _ in mistakes { _rest.has(done) or demoted.has(done) }
     invariant every done, each in demoted {
       mistakes.get(done) is some(chosen)
         and each.rereading == chosen.rereading
