@@ -48,7 +48,7 @@ None.
 - Two columns with the same heading are refused, even if neither is used.
 - Either all times have a UTC offset, or none do. Without one, a change of the clocks isn't seen. A date alone has no offset, and has to be written as `2027-01-06` is.
 - A suggested unit is 1,000 times larger or smaller, for a detected result, and may extend to that substance in the whole sample or batch. It has to bring the result nearer to a related one, if there is any: its partner in the control, its total, or a middling result for that substance.
-- A suggestion is borne out if that related result was detected above zero, and then it displaces those that aren't. It's "likely" if that result is its own total or its partner in the failed control, no other suggestion that's left takes as few wrong labels or explains more failures, and it mends two of the result's own failed controls. Otherwise it's "possible". Each is judged alone, so two of them may be alternatives.
+- A suggestion is borne out if that related result was detected above zero, and then it displaces those that aren't. It's "likely" if that result is its own total or its partner in the failed control, no remaining suggestion for another result takes as few wrong labels or explains more failures, and it mends two of the result's own failed controls. Otherwise it's "possible". Each is judged alone, so two of them may be alternatives.
 - Those two are balances, pairs or dissolved results over their totals, since no unit mends a blank or a holding time. The second counts even if it wouldn't have led to the suggestion by itself.
 - A suggestion gives a row's detection limit the new unit too. A control that passes by its allowance counts as passed, both before the suggestion and after it.
 - The suggestions for a failed balance are rivals. So one ion's tolerances, by ruling its own suggestion in or out, can change the advice on another ion.

@@ -73,7 +73,7 @@ All are comma-separated UTF-8. samples.csv, batches.csv and results.csv go in th
 | tolerances | `substance` | a name from the constants, listed once at most |
 | | `duplicate`\*, `dissolved`\*, `blank_factor`\*, `allowance`* | a value for the option of that name, which it replaces for this substance. An empty cell leaves the option in force, but `0` isn't empty. |
 
-A quoted cell may run over several lines. But one that also holds as many commas as a row needs between its cells, or more, is refused in any column, since a stray quote such as a ditto mark (`"`) may have joined two rows.
+A quoted cell may run over several lines. But one that also holds as many commas as a row needs between its cells, or more, is refused in any column, since a stray quote such as a ditto mark (`"`) may have joined two rows. If the second row also lacks a cell, the join can't be told from a comment, and isn't seen.
 
 Dates and full times may be mixed. But if any time has a UTC offset then all need one, and a date alone has none.
 
@@ -84,7 +84,7 @@ A negative value such as `-0.002` is read as `ND` if it's no further below zero 
 The proofs are about what the program finds. They begin once the tables have been read, end before the report is worded, and cover only runs that don't crash.
 
 **Proved,** for every month that's accepted and all tolerances:
-- **Values.** A result counts as detected exactly when it's a bare number that reaches its row's detection limit. `ND`, `<0.05` and a number under the limit stand for anything from zero to the limit. Such a number is marked exactly when it's above zero. The limit is the row's, or the number after `<` if that's larger. A negative value is read as `ND` if it's within its limit of zero, and is refused otherwise. Units convert exactly.
+- **Values.** A result counts as detected exactly when it's a bare number that reaches its row's detection limit. `ND`, `<0.05` and a number under the limit stand for anything from zero to the limit. That limit is the row's, or the number after `<` if that's larger. A result is marked for the line on its batch's numbers exactly when it's a bare number, above zero and under the limit. A negative value is read as `ND` if it's within its limit of zero, and is refused otherwise. Units convert exactly.
 - **Which controls run.** Every control for which the month has the results is run, and no other. No stream or duplicate sample is judged with two results for one substance and fraction.
 - **Verdicts.** A control fails exactly when no values in its results' ranges would pass, either by its own tolerance or by its allowance. That includes adding up a balance's charges, and rounding them never fails water that's in balance.
 - **Allowances.** Only a pair, or a dissolved result and its total, gets one, and only if both results have a detection limit. A control is marked as passed near the detection limit exactly when it passes, but would fail with no allowance. An allowance never passes a result that has to be over 11 times its partner.
@@ -112,4 +112,4 @@ They also plant a wrong unit in a clean month, for one substance, on a row, a sa
 
 **Checked at run time:** that each result starts on a later line than the one before it, which tracing relies on, and arithmetic that isn't proved to fit. A script tries the largest numbers.
 
-A million results take about 2 seconds and 500 to 600 MB. If nearly all are doubtful, they can take over 10 seconds, or 1.3 GB.
+A million results take about 2 seconds and 500 to 600 MB, or 4 seconds and 750 MB if all may be late. If nearly all are doubtful, they can take over 10 seconds, or 1.3 GB.

@@ -1,5 +1,7 @@
 # Reviews
 
+These are records of the program as it was. The three bugs below have since been dealt with: their advice is now only "possible". The report now notes a result that may be late and a number under its limit, and rows joined by ditto marks are refused. The owner settled the other questions as built.
+
 ## 2027-01-08, after dates alone were accepted
 
 ### What was tried
