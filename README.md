@@ -98,7 +98,7 @@ The proofs are about what the program finds. They begin once the tables have bee
 - **The command.** Each option sets its own tolerance. Once its command line is accepted, it exits with 0 only if it ran the controls and none failed, and with 1 only if one failed.
 
 **Only tested:**
-- Reading the tables: that no row is dropped or joined to another by two stray quotes, which cell goes where, numbers, units' names, dates, times, holding limits such as `48h`, a duplicate's pH, and the table of tolerances.
+- Reading the tables: that no row is dropped, that whole rows joined by two stray quotes are refused, which cell goes where, numbers, units' names, dates, times, holding limits such as `48h`, a duplicate's pH, and the table of tolerances.
 - That good tables are accepted, and bad ones refused with their line. That includes refusing a second result for one sample, substance and fraction, so that neither hides the other.
 - That leaving off a time of day changes nothing that the other controls find or weaken.
 - The charge that a pH stands for. The proofs of a balance take it as given.
