@@ -5,57 +5,61 @@ import ./model { Chemical, Limits, Share, World }
 import ./sheets { Sheet }
 import ./tables { Tables }
 
-const constants = """
-  substance,molar_mass,charge,major,holding_time
-  Ca,40,+2,yes,180d
-  SO4,96,-2,yes,28d
-  Na,23,+1,no,180d
-  Cl,35,-1,no,28d
-  Zn,,,,180d
-  Cu,,,,180d
-  CN,,,,24h
-  Si,,,,
-  """
+// The rows of a month's tables. A test gives those that it's about, and the rest have defaults.
+pub data MonthRows {
+  substances: List<Str> = [
+    "Ca,40,+2,yes,180d", "SO4,96,-2,yes,28d", "Na,23,+1,no,180d", "Cl,35,-1,no,28d", "Zn,,,,180d",
+    "Cu,,,,180d", "CN,,,,24h", "Si,,,,",
+  ],
+  samples: List<Str> = [
+    "A2,duplicate,2027-01-04 09:00,A,",
+    "A,stream,2027-01-04 09:00,,",
+    "W,stream,2027-01-04 09:00,,",
+    "Acid,stream,2027-01-04 09:00,,3",
+    "FB,blank,,,",
+  ],
+  batches: List<Str> = ["B1,2027-01-05 09:00", "B2,2027-01-06 09:00"],
+  results: List<Str> = [],  // The first is line 2.
+  result_headings: Str = "sample,substance,fraction,value,unit,detection_limit,batch",
+}
 
-const samples = """
-  sample,kind,sampled_at,duplicate_of,ph
-  A2,duplicate,2027-01-04 09:00,A,
-  A,stream,2027-01-04 09:00,,
-  W,stream,2027-01-04 09:00,,
-  Acid,stream,2027-01-04 09:00,,3
-  FB,blank,,,
-  """
-
-const batches = """
-  batch,analyzed_at
-  B1,2027-01-05 09:00
-  B2,2027-01-06 09:00
-  """
-
-// The first of `rows` is line 2 of the results.
-pub fn sample_tables(rows: Str) -> Tables {
+pub fn MonthRows.tables(self) -> Tables {
   Tables {
-    constants: Sheet { name: "constants.csv", text: constants },
-    samples: Sheet { name: "samples.csv", text: samples },
-    batches: Sheet { name: "batches.csv", text: batches },
-    results: Sheet {
-      name: "results.csv",
-      text: "sample,substance,fraction,value,unit,detection_limit,batch\n{rows}",
-    },
+    constants: sheet_of(
+      "constants.csv",
+      "substance,molar_mass,charge,major,holding_time",
+      @substances,
+    ),
+    samples: sheet_of("samples.csv", "sample,kind,sampled_at,duplicate_of,ph", @samples),
+    batches: sheet_of("batches.csv", "batch,analyzed_at", @batches),
+    results: sheet_of("results.csv", @result_headings, @results),
   }
 }
 
-// Takes each table's rows.
-pub fn month_tables(substances: [Str], bottles: [Str], runs: [Str], results: [Str]) -> Tables {
-  var given = sample_tables(results.join("\n"))
-  given.constants.text = "{constants.lines()[0]}\n{substances.join("\n")}"
-  given.samples.text = "{samples.lines()[0]}\n{bottles.join("\n")}"
-  given.batches.text = "{batches.lines()[0]}\n{runs.join("\n")}"
-  given
+fn sheet_of(name: Str, headings: Str, rows: [Str]) -> Sheet {
+  Sheet { name, text: "{headings}\n{rows.join("\n")}" }
 }
 
-pub fn one_batch_tables(substances: [Str], bottles: [Str], results: [Str]) -> Tables {
-  month_tables(substances, bottles, ["B1,2027-01-05 10:00"], results)
+// The default month, with these lines as its results.
+pub fn sample_tables(results: Str) -> Tables { MonthRows { results: results.lines() }.tables() }
+
+// Rows that tests of several subjects use.
+pub const one_batch: List<Str> = ["B1,2027-01-05 10:00"]
+
+pub const calcium_iron_and_sulfate: List<Str> = [
+  "Ca,40,+2,yes,180d", "Fe,56,+2,no,180d", "SO4,96,-2,yes,28d",
+]
+
+pub const trace_substances: List<Str> = [
+  "NO3,,,,48h", "Cl2,,,,15min", "Zn,,,,180d", "Cd,,,,180d", "Cu,,,,180d", "Pb,,,,180d", "B,,,,",
+]
+
+pub const short_and_long_holding_times: List<Str> = ["NO3,,,,48h", "Zn,,,,180d", "B,,,,"]
+
+pub const metals_in_a_pair = MonthRows {
+  substances: ["Cd,,,,180d", "Zn,,,,180d", "Cu,,,,180d", "Pb,,,,180d", "As,,,,180d"],
+  samples: ["Up,stream,2027-01-04 09:00,,", "Up-2,duplicate,2027-01-04 09:00,Up,"],
+  batches: one_batch,
 }
 
 pub fn tables_of(world: World) -> Tables {

@@ -1,13 +1,14 @@
 // These tests run the real main on a simulated machine.
 import server/scenarios { CommandResult, run_command, start_command, write_file }
-import ./fixtures { month_tables, one_batch_tables, sample_tables }
-import ./tables { Tables }
+import ./fixtures {
+  MonthRows, calcium_iron_and_sulfate, metals_in_a_pair, one_batch, short_and_long_holding_times,
+  trace_substances,
+}
 
 const check = "jan --constants constants.csv"
 
-fn with_results(rows: [Str], scene: fn()) { with_tables(sample_tables(rows.join("\n")), scene) }
-
-fn with_tables(given: Tables, scene: fn()) {
+fn with_month(rows: MonthRows, scene: fn()) {
+  given = rows.tables()
   scenarios.run(
     main,
     autostart: false,
@@ -22,10 +23,13 @@ fn with_tables(given: Tables, scene: fn()) {
 }
 
 test "each doubtful result is listed with its causes" with scenarios {
-  rows = [
-    "A,CN,,<1,ug/L,,B1", "A2,CN,,9,ug/L,,B2", "W,Zn,dissolved,1.1,mg/L,,B1",
-    "W,Zn,total,1,mg/L,,B1", "A2,Si,,4,mg/L,,B1",
-  ]
+  given = MonthRows {
+    results: [
+      "A,CN,,<1,ug/L,,B1", "A2,CN,,9,ug/L,,B2", "W,Zn,dissolved,1.1,mg/L,,B1",
+      "W,Zn,total,1,mg/L,,B1", "A2,Si,,4,mg/L,,B1",
+    ],
+  }
+
   expected = """
     Failed controls
       F1 dissolved above total
@@ -63,25 +67,25 @@ test "each doubtful result is listed with its causes" with scenarios {
     3 of 7 controls failed, leaving 4 of 5 results in doubt.
 
     """
-  with_results(rows, () => {
+  with_month(given, () => {
     expect run_command(check) == CommandResult { exit_code: 1, stdout: expected }
   })
 }
 
 test "a wider tolerance lets a control pass" with scenarios {
-  (rows, option) = each(
+  (results, option): (List<Str>, Str) = each(
     (["W,Zn,dissolved,1.1,mg/L,,B1", "W,Zn,total,1,mg/L,,B1"], "--dissolved 10"),
     (["A,Zn,,3,mg/L,,B1", "A2,Zn,,5,mg/L,,B1"], "--duplicate 50"),
     (["A,Ca,,60,mg/L,,B1", "A,SO4,,96,mg/L,,B1"], "--balance 20"),
   )
-  with_results(rows, () => {
+  with_month(MonthRows { results }, () => {
     expect run_command(check).exit_code == 1
     expect run_command("{check} {option}").exit_code == 0
   })
 }
 
 test "a contaminated blank fails even if it weakens nothing" with scenarios {
-  with_results(["FB,Zn,,2,ug/L,,B1", "A,Zn,,21,ug/L,,B1"], () => {
+  with_month(MonthRows { results: ["FB,Zn,,2,ug/L,,B1", "A,Zn,,21,ug/L,,B1"] }, () => {
     run = run_command(check)
     expect run.exit_code == 1
     expect run.stdout.contains("Zn (total) in FB is 2 ug/L, in batch B1.\n      Weakens no result.")
@@ -90,7 +94,8 @@ test "a contaminated blank fails even if it weakens nothing" with scenarios {
 }
 
 test "a failed balance shows the range of each side" with scenarios {
-  with_results(["A,Ca,,20,mg/L,,B1", "A,Na,,<23,mg/L,,B1", "A,SO4,,144,mg/L,,B1"], () => {
+  given = MonthRows { results: ["A,Ca,,20,mg/L,,B1", "A,Na,,<23,mg/L,,B1", "A,SO4,,144,mg/L,,B1"] }
+  with_month(given, () => {
     expect run_command(check).stdout.contains(
       "A has 1.000 to 2.000 meq/L positive and 3.000 negative: 20.0% apart at best (limit 10%)."
     )
@@ -98,34 +103,42 @@ test "a failed balance shows the range of each side" with scenarios {
 }
 
 test "a result with a likely unit mistake stays in doubt" with scenarios {
-  rows = [
-    "A,Zn,dissolved,4,mg/L,,B1", "A,Zn,,5,ug/L,,B1", "A2,Zn,,5,ug/L,,B1",
-    "A2,Zn,dissolved,4,ug/L,,B1",
-  ]
-  with_results(rows, () => {
+  given = MonthRows {
+    results: [
+      "A,Zn,dissolved,4,mg/L,,B1", "A,Zn,,5,ug/L,,B1", "A2,Zn,,5,ug/L,,B1",
+      "A2,Zn,dissolved,4,ug/L,,B1",
+    ],
+  }
+
+  with_month(given, () => {
     run = run_command(check)
     expect run.exit_code == 1
     expect run.stdout.contains("disagree (F2)\n      Likely unit mistake: read it as 4 ug/L\n")
   })
 }
 
-const major_ions: List<Str> = ["Ca,40,+2,yes,180d", "Fe,56,+2,no,180d", "SO4,96,-2,yes,28d"]
-
-fn adit_beside_clean_streams(adit_rows: [Str]) -> Tables {
-  samples: List<Str> = [
+const adit_beside_clean_streams = MonthRows {
+  substances: calcium_iron_and_sulfate,
+  samples: [
     "Up,stream,2027-01-04 09:00,,7",
     "Side,stream,2027-01-04 09:00,,7",
     "Adit,stream,2027-01-04 09:00,,6",
-  ]
-  clean_rows: List<Str> = [
-    "Up,Ca,,20,mg/L,,B1", "Up,Fe,,0.05,mg/L,,B1", "Up,SO4,,48,mg/L,,B1",
-    "Side,Ca,,20,mg/L,,B1", "Side,Fe,,0.05,mg/L,,B1", "Side,SO4,,48,mg/L,,B1",
-  ]
-  one_batch_tables(major_ions, samples, clean_rows + adit_rows)
+  ],
+  batches: one_batch,
 }
 
+const clean_results: List<Str> = [
+  "Up,Ca,,20,mg/L,,B1", "Up,Fe,,0.05,mg/L,,B1", "Up,SO4,,48,mg/L,,B1",
+  "Side,Ca,,20,mg/L,,B1", "Side,Fe,,0.05,mg/L,,B1", "Side,SO4,,48,mg/L,,B1",
+]
+
 test "clean streams make an adit's iron only a possible unit mistake" with scenarios {
-  rows = ["Adit,Ca,,40,mg/L,,B1", "Adit,Fe,,28,mg/L,,B1", "Adit,SO4,,96,mg/L,,B1"]
+  given = MonthRows {
+    ..adit_beside_clean_streams,
+    results: clean_results
+      + ["Adit,Ca,,40,mg/L,,B1", "Adit,Fe,,28,mg/L,,B1", "Adit,SO4,,96,mg/L,,B1"],
+  }
+
   expected = """
     Failed controls
       F1 ions out of balance
@@ -147,13 +160,18 @@ test "clean streams make an adit's iron only a possible unit mistake" with scena
     1 of 12 controls failed, leaving 3 of 9 results in doubt.
 
     """
-  with_tables(adit_beside_clean_streams(rows), () => {
+  with_month(given, () => {
     expect run_command(check) == CommandResult { exit_code: 1, stdout: expected }
   })
 }
 
 test "with one failure, a result's own total makes a unit mistake only possible" with scenarios {
-  rows = ["Adit,Ca,dissolved,40,ug/L,,B1", "Adit,Ca,total,41,mg/L,,B1", "Adit,SO4,,96,mg/L,,B1"]
+  given = MonthRows {
+    ..adit_beside_clean_streams,
+    results: clean_results
+      + ["Adit,Ca,dissolved,40,ug/L,,B1", "Adit,Ca,total,41,mg/L,,B1", "Adit,SO4,,96,mg/L,,B1"],
+  }
+
   expected = """
     Failed controls
       F1 ions out of balance
@@ -173,7 +191,7 @@ test "with one failure, a result's own total makes a unit mistake only possible"
     1 of 13 controls failed, leaving 2 of 9 results in doubt.
 
     """
-  with_tables(adit_beside_clean_streams(rows), () => {
+  with_month(given, () => {
     expect run_command(check) == CommandResult { exit_code: 1, stdout: expected }
   })
 }
@@ -182,22 +200,21 @@ const mine_ions: List<Str> = [
   "Ca,40.078,+2,yes,180d", "SO4,96.06,-2,yes,28d", "Al,26.98,+3,no,180d", "Zn,65.38,+2,no,180d",
 ]
 
-const trace_substances: List<Str> = [
-  "NO3,,,,48h", "Cl2,,,,15min", "Zn,,,,180d", "Cd,,,,180d", "Cu,,,,180d", "Pb,,,,180d", "B,,,,",
-]
-
 test "a duplicate that's all in the wrong unit makes its original no likely mistake"
     with scenarios {
-  given = month_tables(
-    mine_ions,
-    ["Up,stream,2027-01-04,,7", "Weir,stream,2027-01-04,,7", "Weir-2,duplicate,2027-01-04,Weir,"],
-    ["B,2027-01-06"],
-    [
+  given = MonthRows {
+    substances: mine_ions,
+    samples: [
+      "Up,stream,2027-01-04,,7", "Weir,stream,2027-01-04,,7", "Weir-2,duplicate,2027-01-04,Weir,",
+    ],
+    batches: ["B,2027-01-06"],
+    results: [
       "Up,Ca,,38,mg/L,,B", "Up,SO4,,92,mg/L,,B", "Up,Zn,,1.8,mg/L,,B", "Weir,Ca,,40,mg/L,,B",
       "Weir,SO4,,98,mg/L,,B", "Weir,Zn,,2,mg/L,,B", "Weir-2,Ca,,41,ug/L,,B",
       "Weir-2,SO4,,99,ug/L,,B", "Weir-2,Zn,,2.1,ug/L,,B",
     ],
-  )
+  }
+
   expected = """
     Failed controls
       F1 paired samples disagree
@@ -231,21 +248,22 @@ test "a duplicate that's all in the wrong unit makes its original no likely mist
     3 of 15 controls failed, leaving 6 of 9 results in doubt.
 
     """
-  with_tables(given, () => {
+  with_month(given, () => {
     expect run_command(check) == CommandResult { exit_code: 1, stdout: expected }
   })
 }
 
 test "calcium in the wrong unit makes a trace of aluminum no likely mistake" with scenarios {
-  given = month_tables(
-    mine_ions,
-    ["Up,stream,2027-01-04,,7"],
-    ["A,2027-01-06", "B,2027-01-06"],
-    [
+  given = MonthRows {
+    substances: mine_ions,
+    samples: ["Up,stream,2027-01-04,,7"],
+    batches: ["A,2027-01-06", "B,2027-01-06"],
+    results: [
       "Up,Ca,,20,ug/L,,A", "Up,SO4,,48,mg/L,,B", "Up,Al,dissolved,8,ug/L,,A",
       "Up,Al,total,9,mg/L,,A",
     ],
-  )
+  }
+
   expected = """
     Failed controls
       F1 ions out of balance
@@ -268,25 +286,26 @@ test "calcium in the wrong unit makes a trace of aluminum no likely mistake" wit
     1 of 6 controls failed, leaving 3 of 4 results in doubt.
 
     """
-  with_tables(given, () => {
+  with_month(given, () => {
     expect run_command(check) == CommandResult { exit_code: 1, stdout: expected }
   })
 }
 
 test "advice isn't likely for mending other results' controls" with scenarios {
-  given = month_tables(
-    trace_substances,
-    [
+  given = MonthRows {
+    substances: trace_substances,
+    samples: [
       "Up,stream,2027-01-04,,", "Up-2,duplicate,2027-01-04,Up,", "Adit,stream,2027-01-04,,",
       "Adit-2,duplicate,2027-01-04,Adit,",
     ],
-    ["A,2027-01-06", "B,2027-01-06", "C,2027-01-06"],
-    [
+    batches: ["A,2027-01-06", "B,2027-01-06", "C,2027-01-06"],
+    results: [
       "Adit,Zn,dissolved,1.2,mg/L,,A", "Adit,Zn,total,1.5,ug/L,,B",
       "Adit-2,Zn,dissolved,1.25,mg/L,,A", "Adit-2,Zn,total,1.55,ug/L,,B", "Up,Zn,total,14,ug/L,,B",
       "Up-2,Zn,total,15,ug/L,,C",
     ],
-  )
+  }
+
   expected = """
     Failed controls
       F1 dissolved above total
@@ -320,22 +339,23 @@ test "advice isn't likely for mending other results' controls" with scenarios {
     2 of 11 controls failed, leaving 4 of 6 results in doubt.
 
     """
-  with_tables(given, () => {
+  with_month(given, () => {
     expect run_command(check) == CommandResult { exit_code: 1, stdout: expected }
   })
 }
 
 test "advice is likely if it mends two of its result's failures, and not just one" with scenarios {
-  given = month_tables(
-    ["Ca,40,+2,yes,180d", "SO4,96,-2,yes,28d", "Zn,,,,180d"],
-    ["Up,stream,2027-01-04,,7", "Up-2,duplicate,2027-01-04,Up,"],
-    ["A,2027-01-06"],
-    [
+  given = MonthRows {
+    substances: ["Ca,40,+2,yes,180d", "SO4,96,-2,yes,28d", "Zn,,,,180d"],
+    samples: ["Up,stream,2027-01-04,,7", "Up-2,duplicate,2027-01-04,Up,"],
+    batches: ["A,2027-01-06"],
+    results: [
       "Up,Ca,dissolved,40,ug/L,,A", "Up,Ca,total,41,mg/L,,A", "Up,SO4,,96,mg/L,,A",
       "Up,Zn,dissolved,1750,ug/L,,A", "Up,Zn,total,21.6,ug/L,,A", "Up-2,Ca,dissolved,40,mg/L,,A",
       "Up-2,SO4,,96,mg/L,,A", "Up-2,Zn,dissolved,17.6,ug/L,,A", "Up-2,Zn,total,21,ug/L,,A",
     ],
-  )
+  }
+
   expected = """
     Failed controls
       F1 ions out of balance
@@ -375,23 +395,26 @@ test "advice is likely if it mends two of its result's failures, and not just on
     4 of 18 controls failed, leaving 6 of 9 results in doubt.
 
     """
-  with_tables(given, () => {
+  with_month(given, () => {
     expect run_command(check) == CommandResult { exit_code: 1, stdout: expected }
   })
 }
 
-fn zinc_and_its_blank(rows: [Str]) -> Tables {
-  one_batch_tables(
-    ["Zn,,,,180d", "Cd,,,,180d", "Pb,,,,180d", "Cu,,,,180d"],
-    ["A,stream,2027-01-04 09:00,,", "FB,blank,2027-01-04 09:00,,"],
-    rows,
-  )
+const metals_with_a_blank = MonthRows {
+  substances: ["Zn,,,,180d", "Cd,,,,180d", "Pb,,,,180d", "Cu,,,,180d"],
+  samples: ["A,stream,2027-01-04 09:00,,", "FB,blank,2027-01-04 09:00,,"],
+  batches: one_batch,
 }
 
 test "a slightly negative value is below the detection limit" with scenarios {
-  rows = [
-    "A,Zn,dissolved,2,ug/L,0.5,B1", "A,Zn,total,-0.5,ug/L,0.5,B1", "FB,Zn,total,-0.002,ug/L,0.5,B1",
-  ]
+  given = MonthRows {
+    ..metals_with_a_blank,
+    results: [
+      "A,Zn,dissolved,2,ug/L,0.5,B1", "A,Zn,total,-0.5,ug/L,0.5,B1",
+      "FB,Zn,total,-0.002,ug/L,0.5,B1",
+    ],
+  }
+
   expected = """
     Failed controls
       F1 dissolved above total
@@ -410,13 +433,13 @@ test "a slightly negative value is below the detection limit" with scenarios {
     1 of 5 controls failed, leaving 2 of 3 results in doubt.
 
     """
-  with_tables(zinc_and_its_blank(rows), () => {
+  with_month(given, () => {
     expect run_command(check) == CommandResult { exit_code: 1, stdout: expected }
   })
 }
 
 test "any other negative value is refused with its line, and the reason" with scenarios {
-  (rows, message) = each(
+  (results, message): (List<Str>, Str) = each(
     (
       ["A,Zn,total,2,ug/L,0.5,B1", "FB,Zn,total,-0.51,ug/L,0.5,B1"],
       `line 3: value "-0.51" must be no further below zero than its detection limit`,
@@ -426,25 +449,27 @@ test "any other negative value is refused with its line, and the reason" with sc
       `line 2: value "-0.002" must be given with a detection limit above zero`,
     ),
   )
-  with_tables(zinc_and_its_blank(rows), () => {
+  with_month(MonthRows { ..metals_with_a_blank, results }, () => {
     expect run_command(check)
       == CommandResult { exit_code: 2, stderr: "waterqc: results.csv, {message}\n" }
   })
 }
 
 test "a balance that's short of positive charge says if it had no pH" with scenarios {
-  given = one_batch_tables(
-    major_ions,
-    [
+  given = MonthRows {
+    substances: calcium_iron_and_sulfate,
+    samples: [
       "Adit,stream,2027-01-04 09:00,,",
       "Weir,stream,2027-01-04 09:00,,",
       "Up,stream,2027-01-04 09:00,,",
     ],
-    [
+    batches: one_batch,
+    results: [
       "Adit,Ca,,40,mg/L,,B1", "Adit,SO4,,144,mg/L,,B1", "Weir,Ca,,60,mg/L,,B1",
       "Weir,SO4,,96,mg/L,,B1", "Up,Ca,,40,mg/L,,B1", "Up,SO4,,100,mg/L,,B1",
     ],
-  )
+  }
+
   expected = """
     Failed controls
       F1 ions out of balance
@@ -471,20 +496,22 @@ test "a balance that's short of positive charge says if it had no pH" with scena
     2 of 9 controls failed, leaving 4 of 6 results in doubt.
 
     """
-  with_tables(given, () => {
+  with_month(given, () => {
     expect run_command(check) == CommandResult { exit_code: 1, stdout: expected }
   })
 }
 
 test "a duplicate that has its original's pH isn't said to lack one" with scenarios {
-  given = one_batch_tables(
-    major_ions,
-    ["Weir,stream,2027-01-04 09:00,,7", "Weir-2,duplicate,2027-01-04 09:00,Weir,"],
-    [
+  given = MonthRows {
+    substances: calcium_iron_and_sulfate,
+    samples: ["Weir,stream,2027-01-04 09:00,,7", "Weir-2,duplicate,2027-01-04 09:00,Weir,"],
+    batches: one_batch,
+    results: [
       "Weir,Ca,,40,mg/L,,B1", "Weir,SO4,,144,mg/L,,B1", "Weir-2,Ca,,40,mg/L,,B1",
       "Weir-2,SO4,,144,mg/L,,B1",
     ],
-  )
+  }
+
   expected = """
     Failed controls
       F1 ions out of balance
@@ -510,21 +537,25 @@ test "a duplicate that has its original's pH isn't said to lack one" with scenar
     2 of 8 controls failed, leaving 4 of 4 results in doubt.
 
     """
-  with_tables(given, () => {
+  with_month(given, () => {
     expect run_command(check) == CommandResult { exit_code: 1, stdout: expected }
   })
 }
 
 test "blanks that are too coarse for their batch are listed as not checked" with scenarios {
-  given = one_batch_tables(
-    ["Zn,,,,180d", "Cd,,,,180d", "Pb,,,,180d", "Cu,,,,180d", "Ni,,,,180d", "As,,,,180d"],
-    ["A,stream,2027-01-04 09:00,,", "FB,blank,2027-01-04 09:00,,", "LB,blank,,,"],
-    [
+  given = MonthRows {
+    substances: [
+      "Zn,,,,180d", "Cd,,,,180d", "Pb,,,,180d", "Cu,,,,180d", "Ni,,,,180d", "As,,,,180d",
+    ],
+    samples: ["A,stream,2027-01-04 09:00,,", "FB,blank,2027-01-04 09:00,,", "LB,blank,,,"],
+    batches: one_batch,
+    results: [
       "A,Zn,,2,ug/L,,B1", "A,Cd,,0.1,ug/L,,B1", "A,Pb,,<0.2,ug/L,,B1", "A,Cu,,3,ug/L,,B1",
       "A,Ni,,4,ug/L,,B1", "A,As,,0.9,ug/L,,B1", "FB,Zn,,<0.5,mg/L,,B1", "FB,Cd,,<0.1,ug/L,,B1",
       "FB,Pb,,<5,ug/L,,B1", "FB,Cu,,<10,ug/L,,B1", "LB,Cu,,<1,ug/L,,B1", "FB,As,,ND,ug/L,1,B1",
     ],
-  )
+  }
+
   expected = """
     Not checked
       A has no ion balance, which needs ions of both signs.
@@ -534,27 +565,20 @@ test "blanks that are too coarse for their batch are listed as not checked" with
     0 of 17 controls failed, leaving 0 of 12 results in doubt.
 
     """
-  with_tables(given, () => {
+  with_month(given, () => {
     expect run_command(check) == CommandResult { exit_code: 0, stdout: expected }
   })
 }
 
-const duplicate = "Up-2,duplicate,2027-01-04 09:00,Up,"
-const field_blank = "FB,blank,,,"
-
-fn trace_metals(other_sample: Str, rows: [Str]) -> Tables {
-  one_batch_tables(
-    ["Cd,,,,180d", "Zn,,,,180d", "Cu,,,,180d", "Pb,,,,180d", "As,,,,180d"],
-    ["Up,stream,2027-01-04 09:00,,", other_sample],
-    rows,
-  )
-}
-
 test "controls that pass by their allowance are listed, and fail nothing" with scenarios {
-  rows = [
-    "Up,Cd,,0.10,ug/L,0.1,B1", "Up-2,Cd,,0.13,ug/L,0.1,B1", "Up,Zn,total,5,ug/L,2,B1",
-    "Up,Zn,dissolved,7,ug/L,2,B1", "Up,Cu,,1.0,ug/L,0.5,B1", "Up-2,Cu,,1.1,ug/L,0.5,B1",
-  ]
+  given = MonthRows {
+    ..metals_in_a_pair,
+    results: [
+      "Up,Cd,,0.10,ug/L,0.1,B1", "Up-2,Cd,,0.13,ug/L,0.1,B1", "Up,Zn,total,5,ug/L,2,B1",
+      "Up,Zn,dissolved,7,ug/L,2,B1", "Up,Cu,,1.0,ug/L,0.5,B1", "Up-2,Cu,,1.1,ug/L,0.5,B1",
+    ],
+  }
+
   expected = """
     Passed near the detection limit
       Lines 4, 5: Zn in Up is 7 ug/L dissolved, but 5 ug/L in total.
@@ -568,17 +592,21 @@ test "controls that pass by their allowance are listed, and fail nothing" with s
     0 of 9 controls failed, leaving 0 of 6 results in doubt.
 
     """
-  with_tables(trace_metals(duplicate, rows), () => {
+  with_month(given, () => {
     expect run_command("{check} --allowance 2") == CommandResult { exit_code: 0, stdout: expected }
   })
 }
 
 test "an allowance needs both limits, and is counted in the lower one, in any unit" with scenarios {
-  rows = [
-    "Up,Cd,,0.1,ug/L,0.1,B1", "Up-2,Cd,,250,ng/L,100,B1", "Up,Pb,,0.1,ug/L,0.1,B1",
-    "Up-2,Pb,,0.251,ug/L,0.1,B1", "Up,Zn,,6,ug/L,5,B1", "Up-2,Zn,,10,ug/L,2,B1",
-    "Up,Cu,,1,ug/L,1,B1", "Up-2,Cu,,1.5,ug/L,,B1",
-  ]
+  given = MonthRows {
+    ..metals_in_a_pair,
+    results: [
+      "Up,Cd,,0.1,ug/L,0.1,B1", "Up-2,Cd,,250,ng/L,100,B1", "Up,Pb,,0.1,ug/L,0.1,B1",
+      "Up-2,Pb,,0.251,ug/L,0.1,B1", "Up,Zn,,6,ug/L,5,B1", "Up-2,Zn,,10,ug/L,2,B1",
+      "Up,Cu,,1,ug/L,1,B1", "Up-2,Cu,,1.5,ug/L,,B1",
+    ],
+  }
+
   expected = """
     Failed controls
       F1 paired samples disagree
@@ -616,7 +644,7 @@ test "an allowance needs both limits, and is counted in the lower one, in any un
     3 of 12 controls failed, leaving 6 of 8 results in doubt.
 
     """
-  with_tables(trace_metals(duplicate, rows), () => {
+  with_month(given, () => {
     expect run_command("{check} --allowance 1.5")
       == CommandResult { exit_code: 1, stdout: expected }
   })
@@ -624,10 +652,14 @@ test "an allowance needs both limits, and is counted in the lower one, in any un
 
 test "an allowance is measured from a range's end, and isn't added to the percentage"
     with scenarios {
-  rows = [
-    "Up,Cd,,ND,ug/L,0.1,B1", "Up-2,Cd,,0.3,ug/L,0.1,B1", "Up,Cu,total,<0.5,ug/L,0.1,B1",
-    "Up,Cu,dissolved,1.4,ug/L,0.5,B1", "Up,Zn,total,20,ug/L,1,B1", "Up,Zn,dissolved,23,ug/L,1,B1",
-  ]
+  given = MonthRows {
+    ..metals_in_a_pair,
+    results: [
+      "Up,Cd,,ND,ug/L,0.1,B1", "Up-2,Cd,,0.3,ug/L,0.1,B1", "Up,Cu,total,<0.5,ug/L,0.1,B1",
+      "Up,Cu,dissolved,1.4,ug/L,0.5,B1", "Up,Zn,total,20,ug/L,1,B1", "Up,Zn,dissolved,23,ug/L,1,B1",
+    ],
+  }
+
   expected = """
     Failed controls
       F1 dissolved above total
@@ -652,17 +684,21 @@ test "an allowance is measured from a range's end, and isn't added to the percen
     1 of 9 controls failed, leaving 2 of 6 results in doubt.
 
     """
-  with_tables(trace_metals(duplicate, rows), () => {
+  with_month(given, () => {
     expect run_command("{check} --allowance 2 --dissolved 10")
       == CommandResult { exit_code: 1, stdout: expected }
   })
 }
 
 test "advice on units doesn't break a control that passed by its allowance" with scenarios {
-  rows = [
-    "Up,Cd,dissolved,0.13,ug/L,0.1,B1", "Up,Cd,total,0.1,ug/L,0.1,B1",
-    "Up-2,Cd,dissolved,130,ug/L,100,B1",
-  ]
+  given = MonthRows {
+    ..metals_in_a_pair,
+    results: [
+      "Up,Cd,dissolved,0.13,ug/L,0.1,B1", "Up,Cd,total,0.1,ug/L,0.1,B1",
+      "Up-2,Cd,dissolved,130,ug/L,100,B1",
+    ],
+  }
+
   expected = """
     Failed controls
       F1 paired samples disagree
@@ -687,13 +723,13 @@ test "advice on units doesn't break a control that passed by its allowance" with
     1 of 5 controls failed, leaving 2 of 3 results in doubt.
 
     """
-  with_tables(trace_metals(duplicate, rows), () => {
+  with_month(given, () => {
     expect run_command("{check} --allowance 2") == CommandResult { exit_code: 1, stdout: expected }
   })
 }
 
 test "an allowance is from 0 to 10, with up to two decimal places" with scenarios {
-  with_results(["A,Zn,,1,mg/L,,B1"], () => {
+  with_month(MonthRows { results: ["A,Zn,,1,mg/L,,B1"] }, () => {
     for good in ["0", "0.01", "10"] {
       expect run_command("{check} --allowance {good}").exit_code == 0
     }
@@ -710,11 +746,15 @@ fn write_tolerances(rows: [Str]) {
 }
 
 test "a substance's own tolerances replace the options, whether stricter or looser" with scenarios {
-  rows = [
-    "Up,Cd,,0.1,ug/L,0.1,B1", "Up-2,Cd,,0.15,ug/L,0.1,B1", "Up,Zn,,90,ug/L,2,B1",
-    "Up-2,Zn,,110,ug/L,2,B1", "Up,Pb,,0.2,ug/L,0.2,B1", "Up-2,Pb,,0.3,ug/L,0.2,B1",
-    "Up,Cu,,44,ug/L,0.5,B1", "Up-2,Cu,,56,ug/L,0.5,B1", "Up,Zn,dissolved,99,ug/L,2,B1",
-  ]
+  given = MonthRows {
+    ..metals_in_a_pair,
+    results: [
+      "Up,Cd,,0.1,ug/L,0.1,B1", "Up-2,Cd,,0.15,ug/L,0.1,B1", "Up,Zn,,90,ug/L,2,B1",
+      "Up-2,Zn,,110,ug/L,2,B1", "Up,Pb,,0.2,ug/L,0.2,B1", "Up-2,Pb,,0.3,ug/L,0.2,B1",
+      "Up,Cu,,44,ug/L,0.5,B1", "Up-2,Cu,,56,ug/L,0.5,B1", "Up,Zn,dissolved,99,ug/L,2,B1",
+    ],
+  }
+
   expected = """
     Failed controls
       F1 paired samples disagree
@@ -745,7 +785,7 @@ test "a substance's own tolerances replace the options, whether stricter or loos
     2 of 14 controls failed, leaving 4 of 9 results in doubt.
 
     """
-  with_tables(trace_metals(duplicate, rows), () => {
+  with_month(given, () => {
     write_tolerances(["Cd,35,,,", "Zn,12.5,10,,", "Pb,,,,0", "As,50,50,5,3"])
     expect run_command("{check} --duplicate 25 --allowance 1 --tolerances tolerances.csv")
       == CommandResult { exit_code: 1, stdout: expected }
@@ -753,10 +793,15 @@ test "a substance's own tolerances replace the options, whether stricter or loos
 }
 
 test "a substance may have its own blank factor, and blanks get no allowance" with scenarios {
-  rows = [
-    "FB,Zn,,3,ug/L,2,B1", "FB,Cu,,0.6,ug/L,0.5,B1", "Up,Zn,total,18,ug/L,2,B1",
-    "Up,Zn,dissolved,15,ug/L,2,B1", "Up,Cu,,6,ug/L,0.5,B1",
-  ]
+  given = MonthRows {
+    ..metals_in_a_pair,
+    samples: ["Up,stream,2027-01-04 09:00,,", "FB,blank,,,"],
+    results: [
+      "FB,Zn,,3,ug/L,2,B1", "FB,Cu,,0.6,ug/L,0.5,B1", "Up,Zn,total,18,ug/L,2,B1",
+      "Up,Zn,dissolved,15,ug/L,2,B1", "Up,Cu,,6,ug/L,0.5,B1",
+    ],
+  }
+
   expected = """
     Failed controls
       F1 contaminated blank
@@ -778,7 +823,7 @@ test "a substance may have its own blank factor, and blanks get no allowance" wi
     2 of 6 controls failed, leaving 2 of 5 results in doubt.
 
     """
-  with_tables(trace_metals(field_blank, rows), () => {
+  with_month(given, () => {
     write_tolerances(["Zn,,,5,"])
     expect run_command("{check} --allowance 2 --tolerances tolerances.csv")
       == CommandResult { exit_code: 1, stdout: expected }
@@ -786,10 +831,14 @@ test "a substance may have its own blank factor, and blanks get no allowance" wi
 }
 
 test "advice on units may mend a control by its substance's allowance" with scenarios {
-  rows = [
-    "Up,Cd,dissolved,0.13,mg/L,0.1,B1", "Up,Cd,total,0.1,ug/L,0.1,B1",
-    "Up-2,Cd,dissolved,0.1,ug/L,0.1,B1", "Up-2,Cd,total,0.1,ug/L,0.1,B1",
-  ]
+  given = MonthRows {
+    ..metals_in_a_pair,
+    results: [
+      "Up,Cd,dissolved,0.13,mg/L,0.1,B1", "Up,Cd,total,0.1,ug/L,0.1,B1",
+      "Up-2,Cd,dissolved,0.1,ug/L,0.1,B1", "Up-2,Cd,total,0.1,ug/L,0.1,B1",
+    ],
+  }
+
   expected = """
     Failed controls
       F1 dissolved above total
@@ -817,7 +866,7 @@ test "advice on units may mend a control by its substance's allowance" with scen
     2 of 8 controls failed, leaving 3 of 4 results in doubt.
 
     """
-  with_tables(trace_metals(duplicate, rows), () => {
+  with_month(given, () => {
     write_tolerances(["Cd,,,,2"])
     expect run_command("{check} --tolerances tolerances.csv")
       == CommandResult { exit_code: 1, stdout: expected }
@@ -825,20 +874,22 @@ test "advice on units may mend a control by its substance's allowance" with scen
 }
 
 test "a table of tolerances with only its headings changes nothing" with scenarios {
-  with_tables(
-    trace_metals(duplicate, ["Up,Cd,,0.1,ug/L,0.1,B1", "Up-2,Cd,,0.2,ug/L,0.1,B1"]),
-    () => {
-      write_tolerances([])
-      for options in ["", " --allowance 1", " --duplicate 70"] {
-        expect run_command("{check}{options} --tolerances tolerances.csv")
-          == run_command("{check}{options}")
-      }
-    },
-  )
+  given = MonthRows {
+    ..metals_in_a_pair,
+    results: ["Up,Cd,,0.1,ug/L,0.1,B1", "Up-2,Cd,,0.2,ug/L,0.1,B1"],
+  }
+
+  with_month(given, () => {
+    write_tolerances([])
+    for options in ["", " --allowance 1", " --duplicate 70"] {
+      expect run_command("{check}{options} --tolerances tolerances.csv")
+        == run_command("{check}{options}")
+    }
+  })
 }
 
 test "a table of tolerances that's wrong or can't be read exits with 2" with scenarios {
-  with_tables(trace_metals(duplicate, ["Up,Cd,,0.1,ug/L,0.1,B1"]), () => {
+  with_month(MonthRows { ..metals_in_a_pair, results: ["Up,Cd,,0.1,ug/L,0.1,B1"] }, () => {
     command = "{check} --tolerances tolerances.csv"
     expect run_command(command) == CommandResult {
       exit_code: 2,
@@ -864,11 +915,14 @@ test "a cell of the tolerances takes just the values that its option does" with 
     "0", "-0", "-1", "1", "+5", "05", "5.", ".5", "5.000", "5.001", "1e1", "10", "10.01", "200",
     "200.01", "4294967295", "4294967296", "5%", "ND",
   ]
-  rows = [
-    "A,Zn,total,5,ug/L,1,B1", "A,Zn,dissolved,6,ug/L,1,B1", "A2,Zn,total,9,ug/L,1,B1",
-    "FB,Zn,,1,ug/L,1,B1",
-  ]
-  with_results(rows, () => {
+  given = MonthRows {
+    results: [
+      "A,Zn,total,5,ug/L,1,B1", "A,Zn,dissolved,6,ug/L,1,B1", "A2,Zn,total,9,ug/L,1,B1",
+      "FB,Zn,,1,ug/L,1,B1",
+    ],
+  }
+
+  with_month(given, () => {
     for value in values {
       write_tolerances([row.replace("#", value)])
       by_table = run_command("{check} --tolerances tolerances.csv")
@@ -878,16 +932,14 @@ test "a cell of the tolerances takes just the values that its option does" with 
   })
 }
 
-fn dated_tables(bottles: [Str], batches: [Str], rows: [Str]) -> Tables {
-  month_tables(["NO3,,,,48h", "Zn,,,,180d", "B,,,,"], bottles, batches, rows)
-}
-
 test "dates and full times may be mixed" with scenarios {
-  given = dated_tables(
-    ["Up,stream,2027-01-04 09:30,,", "Weir,stream,2027-01-04,,", "FB,blank,2027-01-04,,"],
-    ["M1,2027-01-20"],
-    ["Up,Zn,,14,ug/L,2,M1", "Weir,Zn,,310,ug/L,2,M1", "FB,Zn,,<2,ug/L,2,M1"],
-  )
+  given = MonthRows {
+    substances: short_and_long_holding_times,
+    samples: ["Up,stream,2027-01-04 09:30,,", "Weir,stream,2027-01-04,,", "FB,blank,2027-01-04,,"],
+    batches: ["M1,2027-01-20"],
+    results: ["Up,Zn,,14,ug/L,2,M1", "Weir,Zn,,310,ug/L,2,M1", "FB,Zn,,<2,ug/L,2,M1"],
+  }
+
   expected = """
     Not checked
       Up has no ion balance, which needs ions of both signs.
@@ -896,17 +948,19 @@ test "dates and full times may be mixed" with scenarios {
     0 of 4 controls failed, leaving 0 of 3 results in doubt.
 
     """
-  with_tables(given, () => {
+  with_month(given, () => {
     expect run_command(check) == CommandResult { exit_code: 0, stdout: expected }
   })
 }
 
 test "a late result with a date alone is given by its days" with scenarios {
-  given = dated_tables(
-    ["Up,stream,2027-01-04,,"],
-    ["A1,2027-01-11"],
-    ["Up,NO3,,1.9,mg/L,,A1", "Up,Zn,,14,ug/L,,A1"],
-  )
+  given = MonthRows {
+    substances: short_and_long_holding_times,
+    samples: ["Up,stream,2027-01-04,,"],
+    batches: ["A1,2027-01-11"],
+    results: ["Up,NO3,,1.9,mg/L,,A1", "Up,Zn,,14,ug/L,,A1"],
+  }
+
   expected = """
     Failed controls
       F1 holding time not met
@@ -924,17 +978,23 @@ test "a late result with a date alone is given by its days" with scenarios {
     1 of 2 controls failed, leaving 1 of 2 results in doubt.
 
     """
-  with_tables(given, () => {
+  with_month(given, () => {
     expect run_command(check) == CommandResult { exit_code: 1, stdout: expected }
   })
 }
 
 test "only two full times give the minutes that passed" with scenarios {
-  given = dated_tables(
-    ["Up,stream,2027-01-04 09:30,,", "Adit,stream,2027-01-03,,", "Weir,stream,2027-01-04 11:00,,"],
-    ["A1,2027-01-12", "A2,2027-01-10 11:00"],
-    ["Up,NO3,,1.9,mg/L,,A1", "Adit,NO3,,0.4,mg/L,,A2", "Weir,NO3,,1.2,mg/L,,A2"],
-  )
+  given = MonthRows {
+    substances: short_and_long_holding_times,
+    samples: [
+      "Up,stream,2027-01-04 09:30,,",
+      "Adit,stream,2027-01-03,,",
+      "Weir,stream,2027-01-04 11:00,,",
+    ],
+    batches: ["A1,2027-01-12", "A2,2027-01-10 11:00"],
+    results: ["Up,NO3,,1.9,mg/L,,A1", "Adit,NO3,,0.4,mg/L,,A2", "Weir,NO3,,1.2,mg/L,,A2"],
+  }
+
   expected = """
     Failed controls
       F1 holding time not met
@@ -965,17 +1025,19 @@ test "only two full times give the minutes that passed" with scenarios {
     3 of 3 controls failed, leaving 3 of 3 results in doubt.
 
     """
-  with_tables(given, () => {
+  with_month(given, () => {
     expect run_command(check) == CommandResult { exit_code: 1, stdout: expected }
   })
 }
 
 test "an analysis that's dated before its sampling is given by its days" with scenarios {
-  given = dated_tables(
-    ["Up,stream,2027-01-14 09:30,,"],
-    ["A1,2027-01-06"],
-    ["Up,NO3,,1.9,mg/L,,A1", "Up,B,dissolved,40,ug/L,,A1"],
-  )
+  given = MonthRows {
+    substances: short_and_long_holding_times,
+    samples: ["Up,stream,2027-01-14 09:30,,"],
+    batches: ["A1,2027-01-06"],
+    results: ["Up,NO3,,1.9,mg/L,,A1", "Up,B,dissolved,40,ug/L,,A1"],
+  }
+
   expected = """
     Failed controls
       F1 holding time not met
@@ -999,17 +1061,21 @@ test "an analysis that's dated before its sampling is given by its days" with sc
     2 of 2 controls failed, leaving 2 of 2 results in doubt.
 
     """
-  with_tables(given, () => {
+  with_month(given, () => {
     expect run_command(check) == CommandResult { exit_code: 1, stdout: expected }
   })
 }
 
 test "pairs and blanks are judged as usual with dates alone" with scenarios {
-  given = dated_tables(
-    ["Up,stream,2027-01-04,,", "Up-2,duplicate,2027-01-04,Up,", "Lab,blank,,,"],
-    ["M1,2027-02-01", "M2,2027-08-02"],
-    ["Up,Zn,,10,ug/L,2,M1", "Up-2,Zn,,30,ug/L,2,M2", "Lab,Zn,,3,ug/L,2,M1", "Lab,Zn,,<2,ug/L,2,M2"],
-  )
+  given = MonthRows {
+    substances: short_and_long_holding_times,
+    samples: ["Up,stream,2027-01-04,,", "Up-2,duplicate,2027-01-04,Up,", "Lab,blank,,,"],
+    batches: ["M1,2027-02-01", "M2,2027-08-02"],
+    results: [
+      "Up,Zn,,10,ug/L,2,M1", "Up-2,Zn,,30,ug/L,2,M2", "Lab,Zn,,3,ug/L,2,M1", "Lab,Zn,,<2,ug/L,2,M2",
+    ],
+  }
+
   expected = """
     Failed controls
       F1 paired samples disagree
@@ -1037,27 +1103,28 @@ test "pairs and blanks are judged as usual with dates alone" with scenarios {
     3 of 5 controls failed, leaving 2 of 4 results in doubt.
 
     """
-  with_tables(given, () => {
+  with_month(given, () => {
     expect run_command(check) == CommandResult { exit_code: 1, stdout: expected }
   })
 }
 
 test "a result that a date alone allows to be late is listed as not checked" with scenarios {
-  given = month_tables(
-    trace_substances,
-    [
+  given = MonthRows {
+    substances: trace_substances,
+    samples: [
       "Up,stream,2027-01-04,,",
       "Adit,stream,2027-01-03 23:59,,",
       "Side,stream,2027-01-03 23:58,,",
       "FB,blank,2027-01-04,,",
     ],
-    ["A1,2027-01-07", "A2,2027-01-05", "A3,2027-01-06 00:00", "A4,2027-01-06 00:01"],
-    [
+    batches: ["A1,2027-01-07", "A2,2027-01-05", "A3,2027-01-06 00:00", "A4,2027-01-06 00:01"],
+    results: [
       "Up,NO3,total,1.9,mg/L,,A1", "Up,NO3,dissolved,1.8,mg/L,,A3", "FB,NO3,,<0.1,mg/L,,A4",
       "Adit,NO3,,0.4,mg/L,,A2", "Side,NO3,,1.2,mg/L,,A2", "Up,Cl2,,0.2,mg/L,,A2",
       "Up,Zn,,14,ug/L,,A1", "Up,B,,40,ug/L,,A1",
     ],
-  )
+  }
+
   expected = """
     Not checked
       Up has no ion balance, which needs ions of both signs.
@@ -1075,22 +1142,23 @@ test "a result that a date alone allows to be late is listed as not checked" wit
     0 of 10 controls failed, leaving 0 of 8 results in doubt.
 
     """
-  with_tables(given, () => {
+  with_month(given, () => {
     expect run_command(check) == CommandResult { exit_code: 0, stdout: expected }
   })
 }
 
 test "numbers that were read as below the limit are listed last, for each batch" with scenarios {
-  given = month_tables(
-    trace_substances,
-    ["Up,stream,2027-01-04,,", "Up-2,duplicate,2027-01-04,Up,", "FB,blank,2027-01-04,,"],
-    ["B,2027-01-06", "A,2027-01-06"],
-    [
+  given = MonthRows {
+    substances: trace_substances,
+    samples: ["Up,stream,2027-01-04,,", "Up-2,duplicate,2027-01-04,Up,", "FB,blank,2027-01-04,,"],
+    batches: ["B,2027-01-06", "A,2027-01-06"],
+    results: [
       "Up,NO3,,0.1,mg/L,0.1,B", "Up,Cd,,0,ug/L,0.1,A", "Up,Zn,,0.014,mg/L,0.5,A",
       "Up-2,Zn,,0.3,mg/L,0.5,A", "FB,Zn,,0.006,mg/L,0.5,A", "Up,Cu,,-0.002,ug/L,0.5,A",
       "Up,Pb,,<0.05,ug/L,0.2,A", "FB,Pb,,0.1,ug/L,0.2,B", "FB,Cd,,0.09,ug/L,0.1,A",
     ],
-  )
+  }
+
   expected = """
     Not checked
       Up has no ion balance, which needs ions of both signs.
@@ -1104,25 +1172,32 @@ test "numbers that were read as below the limit are listed last, for each batch"
     0 of 13 controls failed, leaving 0 of 9 results in doubt.
 
     """
-  with_tables(given, () => {
+  with_month(given, () => {
     expect run_command(check) == CommandResult { exit_code: 0, stdout: expected }
   })
 }
 
 test "a bad date, or one beside an offset, is refused with its line" with scenarios {
-  (bottles, batches, place): (List<Str>, List<Str>, Str) = each(
+  (samples, batches, place): (List<Str>, List<Str>, Str) = each(
     (["Up,stream,2027-01-04,,"], ["M1,2027-02-01", "M2,2027-02-29"], "batches.csv, line 3"),
     (["Up,stream,2027-01-04,,", "Weir,stream,2027-01,,"], ["M1,2027-02-10"], "samples.csv, line 3"),
     (["Up,stream,2027-01-04T09:30+01:00,,"], ["M1,2027-01-20"], "batches.csv, line 2"),
   )
-  with_tables(dated_tables(bottles, batches, ["Up,Zn,,14,ug/L,,M1"]), () => {
+  given = MonthRows {
+    substances: short_and_long_holding_times,
+    samples,
+    batches,
+    results: ["Up,Zn,,14,ug/L,,M1"],
+  }
+
+  with_month(given, () => {
     refused = run_command(check)
     expect refused.exit_code == 2 and refused.stdout == "" and refused.stderr.contains(place)
   })
 }
 
 test "bad input exits with 2 and prints no report" with scenarios {
-  with_results(["A,Pb,,1,mg/L,,B1"], () => {
+  with_month(MonthRows { results: ["A,Pb,,1,mg/L,,B1"] }, () => {
     expect run_command(check) == CommandResult {
       exit_code: 2,
       stderr: "waterqc: results.csv, line 2: substance \"Pb\" must be listed in constants.csv\n",
@@ -1138,23 +1213,23 @@ test "bad input exits with 2 and prints no report" with scenarios {
   })
 }
 
-fn commented_results(rows: [Str]) -> Tables {
-  var given = month_tables(
-    trace_substances,
-    ["Up,stream,2027-01-04,,"],
-    ["A,2027-01-06", "B,2027-01-20"],
-    rows,
-  )
-  given.results.text = given.results.text.replace(",batch\n", ",batch,comment\n")
-  given
+const with_comments = MonthRows {
+  substances: trace_substances,
+  samples: ["Up,stream,2027-01-04,,"],
+  batches: ["A,2027-01-06", "B,2027-01-20"],
+  result_headings: "sample,substance,fraction,value,unit,detection_limit,batch,comment",
 }
 
 const joined_rows =
   "a cell has several lines and a row's commas, so a stray quote may have joined two rows"
 
 test "two rows that end in a ditto mark are refused" with scenarios {
-  rows = ["Up,Zn,,14,ug/L,,A,cloudy", "Up,Cd,,0.4,ug/L,,A,\"", "Up,NO3,,3,mg/L,,B,\""]
-  with_tables(commented_results(rows), () => {
+  given = MonthRows {
+    ..with_comments,
+    results: ["Up,Zn,,14,ug/L,,A,cloudy", "Up,Cd,,0.4,ug/L,,A,\"", "Up,NO3,,3,mg/L,,B,\""],
+  }
+
+  with_month(given, () => {
     expect run_command(check)
       == CommandResult { exit_code: 2, stderr: "waterqc: results.csv, line 3: {joined_rows}\n" }
   })
@@ -1169,7 +1244,7 @@ test "a stray quote that joins two rows is refused in every table" with scenario
     ("tolerances.csv", "tolerances.csv"),
   )
   line = each(1, 2)
-  with_results(["A,Zn,,1,mg/L,,B1", "A,Cu,,1,mg/L,,B1"], () => {
+  with_month(MonthRows { results: ["A,Zn,,1,mg/L,,B1", "A,Cu,,1,mg/L,,B1"] }, () => {
     write_tolerances(["Zn,,,,", "Cu,,,,"])
     var text = ""
     for at, row in (scenarios.read_file(path) else panic("it was written")).lines() {
@@ -1183,11 +1258,15 @@ test "a stray quote that joins two rows is refused in every table" with scenario
 }
 
 test "a comment may have several lines, or as many commas as a row" with scenarios {
-  rows = [
-    "Up,Zn,,14,ug/L,,A,\"cold, wet, windy, dark,\nturbid, brown, fast\"",
-    "Up,Cd,,0.4,ug/L,,A,\"runs 1, 2, 3, 4, 5, 6, 7, 8\"",
-    "Up,NO3,,3,mg/L,,B,",
-  ]
+  given = MonthRows {
+    ..with_comments,
+    results: [
+      "Up,Zn,,14,ug/L,,A,\"cold, wet, windy, dark,\nturbid, brown, fast\"",
+      "Up,Cd,,0.4,ug/L,,A,\"runs 1, 2, 3, 4, 5, 6, 7, 8\"",
+      "Up,NO3,,3,mg/L,,B,",
+    ],
+  }
+
   expected = """
     Failed controls
       F1 holding time not met
@@ -1206,7 +1285,7 @@ test "a comment may have several lines, or as many commas as a row" with scenari
     1 of 3 controls failed, leaving 1 of 3 results in doubt.
 
     """
-  with_tables(commented_results(rows), () => {
+  with_month(given, () => {
     expect run_command(check) == CommandResult { exit_code: 1, stdout: expected }
   })
 }
@@ -1214,7 +1293,7 @@ test "a comment may have several lines, or as many commas as a row" with scenari
 test "a table that isn't UTF-8 is refused with its line" with scenarios {
   (path, name) = each(("constants.csv", "constants.csv"), ("jan/results.csv", "results.csv"))
   latin1_micro: [u8; 1] = [0xb5]
-  with_results(["A,Zn,,1,mg/L,,B1"], () => {
+  with_month(MonthRows { results: ["A,Zn,,1,mg/L,,B1"] }, () => {
     write_file(path, concat(["heading\r\n\u{b5}g/L\r\n", latin1_micro, "g/L\r\n"]))
     expect run_command(check)
       == CommandResult { exit_code: 2, stderr: "waterqc: {name}, line 3: it isn't UTF-8 text\n" }
@@ -1222,7 +1301,7 @@ test "a table that isn't UTF-8 is refused with its line" with scenarios {
 }
 
 test "a reader that goes away ends the tool with 141" with scenarios {
-  with_results(["A,Zn,,1,mg/L,,B1"], () => {
+  with_month(MonthRows { results: ["A,Zn,,1,mg/L,,B1"] }, () => {
     process = start_command(check)
     process.close_output()
     expect process.wait_for_exit(1m) == 141
