@@ -1,13 +1,14 @@
-// These tests run the real main on a simulated machine.
+// These tests run the real main on a simulated machine. Those on one subject are in command/, and
+// share the helpers here.
 import server/scenarios { CommandResult, run_command, start_command, write_file }
 import ./fixtures {
   MonthRows, calcium_iron_and_sulfate, metals_in_a_pair, one_batch, short_and_long_holding_times,
   trace_substances,
 }
 
-const check = "jan --constants constants.csv"
+pub const check = "jan --constants constants.csv"
 
-fn with_month(rows: MonthRows, scene: fn()) {
+pub fn with_month(rows: MonthRows, scene: fn()) {
   given = rows.tables()
   scenarios.run(
     main,
@@ -20,6 +21,20 @@ fn with_month(rows: MonthRows, scene: fn()) {
     ],
     scene,
   )
+}
+
+pub fn write_tolerances(rows: [Str]) {
+  headings = "substance,duplicate,dissolved,blank_factor,allowance"
+  write_file("tolerances.csv", "{headings}\n{rows.join("\n")}")
+}
+
+const saved_reports = embed "command/reports/"
+
+// Returns a run that printed all of command/reports/NAME.txt, and nothing else.
+pub fn saved_run(name: Str, exit_code: Int) -> CommandResult {
+  (_, report) = saved_reports.first_where(((file, _)) => file == "{name}.txt")
+    else panic("no report is saved as {name}.txt")
+  CommandResult { exit_code, stdout: report.utf8_lossy() }
 }
 
 test "each doubtful result is listed with its causes" with scenarios {
@@ -99,304 +114,6 @@ test "a failed balance shows the range of each side" with scenarios {
     expect run_command(check).stdout.contains(
       "A has 1.000 to 2.000 meq/L positive and 3.000 negative: 20.0% apart at best (limit 10%)."
     )
-  })
-}
-
-test "a result with a likely unit mistake stays in doubt" with scenarios {
-  given = MonthRows {
-    results: [
-      "A,Zn,dissolved,4,mg/L,,B1", "A,Zn,,5,ug/L,,B1", "A2,Zn,,5,ug/L,,B1",
-      "A2,Zn,dissolved,4,ug/L,,B1",
-    ],
-  }
-
-  with_month(given, () => {
-    run = run_command(check)
-    expect run.exit_code == 1
-    expect run.stdout.contains("disagree (F2)\n      Likely unit mistake: read it as 4 ug/L\n")
-  })
-}
-
-const adit_beside_clean_streams = MonthRows {
-  substances: calcium_iron_and_sulfate,
-  samples: [
-    "Up,stream,2027-01-04 09:00,,7",
-    "Side,stream,2027-01-04 09:00,,7",
-    "Adit,stream,2027-01-04 09:00,,6",
-  ],
-  batches: one_batch,
-}
-
-const clean_results: List<Str> = [
-  "Up,Ca,,20,mg/L,,B1", "Up,Fe,,0.05,mg/L,,B1", "Up,SO4,,48,mg/L,,B1",
-  "Side,Ca,,20,mg/L,,B1", "Side,Fe,,0.05,mg/L,,B1", "Side,SO4,,48,mg/L,,B1",
-]
-
-test "clean streams make an adit's iron only a possible unit mistake" with scenarios {
-  given = MonthRows {
-    ..adit_beside_clean_streams,
-    results: clean_results
-      + ["Adit,Ca,,40,mg/L,,B1", "Adit,Fe,,28,mg/L,,B1", "Adit,SO4,,96,mg/L,,B1"],
-  }
-
-  expected = """
-    Failed controls
-      F1 ions out of balance
-          Adit has 3.001 meq/L positive and 2.000 negative: 20.1% apart (limit 10%).
-          Weakens lines 8, 9, 10.
-
-    Doubtful results
-      Line 8: Ca (total) in Adit, 40 mg/L, batch B1
-          Cause: ions out of balance (F1)
-      Line 9: Fe (total) in Adit, 28 mg/L, batch B1
-          Cause: ions out of balance (F1)
-          Possible unit mistake: read it as 28 ug/L
-      Line 10: SO4 (total) in Adit, 96 mg/L, batch B1
-          Cause: ions out of balance (F1)
-
-    Not checked
-      Batch B1 has no blank for Ca, Fe, SO4.
-
-    1 of 12 controls failed, leaving 3 of 9 results in doubt.
-
-    """
-  with_month(given, () => {
-    expect run_command(check) == CommandResult { exit_code: 1, stdout: expected }
-  })
-}
-
-test "with one failure, a result's own total makes a unit mistake only possible" with scenarios {
-  given = MonthRows {
-    ..adit_beside_clean_streams,
-    results: clean_results
-      + ["Adit,Ca,dissolved,40,ug/L,,B1", "Adit,Ca,total,41,mg/L,,B1", "Adit,SO4,,96,mg/L,,B1"],
-  }
-
-  expected = """
-    Failed controls
-      F1 ions out of balance
-          Adit has 0.003 meq/L positive and 2.000 negative: 99.8% apart (limit 10%).
-          Weakens lines 8, 10.
-
-    Doubtful results
-      Line 8: Ca (dissolved) in Adit, 40 ug/L, batch B1
-          Cause: ions out of balance (F1)
-          Possible unit mistake: read it as 40 mg/L
-      Line 10: SO4 (total) in Adit, 96 mg/L, batch B1
-          Cause: ions out of balance (F1)
-
-    Not checked
-      Batch B1 has no blank for Ca, Fe, SO4.
-
-    1 of 13 controls failed, leaving 2 of 9 results in doubt.
-
-    """
-  with_month(given, () => {
-    expect run_command(check) == CommandResult { exit_code: 1, stdout: expected }
-  })
-}
-
-const mine_ions: List<Str> = [
-  "Ca,40.078,+2,yes,180d", "SO4,96.06,-2,yes,28d", "Al,26.98,+3,no,180d", "Zn,65.38,+2,no,180d",
-]
-
-test "a duplicate that's all in the wrong unit makes its original no likely mistake"
-    with scenarios {
-  given = MonthRows {
-    substances: mine_ions,
-    samples: [
-      "Up,stream,2027-01-04,,7", "Weir,stream,2027-01-04,,7", "Weir-2,duplicate,2027-01-04,Weir,",
-    ],
-    batches: ["B,2027-01-06"],
-    results: [
-      "Up,Ca,,38,mg/L,,B", "Up,SO4,,92,mg/L,,B", "Up,Zn,,1.8,mg/L,,B", "Weir,Ca,,40,mg/L,,B",
-      "Weir,SO4,,98,mg/L,,B", "Weir,Zn,,2,mg/L,,B", "Weir-2,Ca,,41,ug/L,,B",
-      "Weir-2,SO4,,99,ug/L,,B", "Weir-2,Zn,,2.1,ug/L,,B",
-    ],
-  }
-
-  expected = """
-    Failed controls
-      F1 paired samples disagree
-          Ca (total) in Weir is 40 mg/L, but 41 ug/L in Weir-2: 199.6% apart (limit 20%).
-          Weakens lines 5, 8.
-      F2 paired samples disagree
-          SO4 (total) in Weir is 98 mg/L, but 99 ug/L in Weir-2: 199.6% apart (limit 20%).
-          Weakens lines 6, 9.
-      F3 paired samples disagree
-          Zn (total) in Weir is 2 mg/L, but 2.1 ug/L in Weir-2: 199.6% apart (limit 20%).
-          Weakens lines 7, 10.
-
-    Doubtful results
-      Line 5: Ca (total) in Weir, 40 mg/L, batch B
-          Cause: paired samples disagree (F1)
-      Line 6: SO4 (total) in Weir, 98 mg/L, batch B
-          Cause: paired samples disagree (F2)
-      Line 7: Zn (total) in Weir, 2 mg/L, batch B
-          Cause: paired samples disagree (F3)
-          Possible unit mistake: read it as 2 ug/L
-      Line 8: Ca (total) in Weir-2, 41 ug/L, batch B
-          Cause: paired samples disagree (F1)
-      Line 9: SO4 (total) in Weir-2, 99 ug/L, batch B
-          Cause: paired samples disagree (F2)
-      Line 10: Zn (total) in Weir-2, 2.1 ug/L, batch B
-          Cause: paired samples disagree (F3)
-
-    Not checked
-      Batch B has no blank for Ca, SO4, Zn.
-
-    3 of 15 controls failed, leaving 6 of 9 results in doubt.
-
-    """
-  with_month(given, () => {
-    expect run_command(check) == CommandResult { exit_code: 1, stdout: expected }
-  })
-}
-
-test "calcium in the wrong unit makes a trace of aluminum no likely mistake" with scenarios {
-  given = MonthRows {
-    substances: mine_ions,
-    samples: ["Up,stream,2027-01-04,,7"],
-    batches: ["A,2027-01-06", "B,2027-01-06"],
-    results: [
-      "Up,Ca,,20,ug/L,,A", "Up,SO4,,48,mg/L,,B", "Up,Al,dissolved,8,ug/L,,A",
-      "Up,Al,total,9,mg/L,,A",
-    ],
-  }
-
-  expected = """
-    Failed controls
-      F1 ions out of balance
-          Up has 0.002 meq/L positive and 0.999 negative: 99.7% apart (limit 10%).
-          Weakens lines 2, 3, 4.
-
-    Doubtful results
-      Line 2: Ca (total) in Up, 20 ug/L, batch A
-          Cause: ions out of balance (F1)
-      Line 3: SO4 (total) in Up, 48 mg/L, batch B
-          Cause: ions out of balance (F1)
-      Line 4: Al (dissolved) in Up, 8 ug/L, batch A
-          Cause: ions out of balance (F1)
-          Possible unit mistake: read it as 8 mg/L
-
-    Not checked
-      Batch A has no blank for Ca, Al.
-      Batch B has no blank for SO4.
-
-    1 of 6 controls failed, leaving 3 of 4 results in doubt.
-
-    """
-  with_month(given, () => {
-    expect run_command(check) == CommandResult { exit_code: 1, stdout: expected }
-  })
-}
-
-test "advice isn't likely for mending other results' controls" with scenarios {
-  given = MonthRows {
-    substances: trace_substances,
-    samples: [
-      "Up,stream,2027-01-04,,", "Up-2,duplicate,2027-01-04,Up,", "Adit,stream,2027-01-04,,",
-      "Adit-2,duplicate,2027-01-04,Adit,",
-    ],
-    batches: ["A,2027-01-06", "B,2027-01-06", "C,2027-01-06"],
-    results: [
-      "Adit,Zn,dissolved,1.2,mg/L,,A", "Adit,Zn,total,1.5,ug/L,,B",
-      "Adit-2,Zn,dissolved,1.25,mg/L,,A", "Adit-2,Zn,total,1.55,ug/L,,B", "Up,Zn,total,14,ug/L,,B",
-      "Up-2,Zn,total,15,ug/L,,C",
-    ],
-  }
-
-  expected = """
-    Failed controls
-      F1 dissolved above total
-          Zn in Adit is 1.2 mg/L dissolved, but 1.5 ug/L in total.
-          Weakens lines 2, 3.
-      F2 dissolved above total
-          Zn in Adit-2 is 1.25 mg/L dissolved, but 1.55 ug/L in total.
-          Weakens lines 4, 5.
-
-    Doubtful results
-      Line 2: Zn (dissolved) in Adit, 1.2 mg/L, batch A
-          Cause: dissolved above total (F1)
-          Possible unit mistake: read it as 1.2 ug/L, and likewise all Zn given in mg/L in batch A
-      Line 3: Zn (total) in Adit, 1.5 ug/L, batch B
-          Cause: dissolved above total (F1)
-      Line 4: Zn (dissolved) in Adit-2, 1.25 mg/L, batch A
-          Cause: dissolved above total (F2)
-          Possible unit mistake: read it as 1.25 ug/L, and likewise all Zn given in mg/L in batch A
-      Line 5: Zn (total) in Adit-2, 1.55 ug/L, batch B
-          Cause: dissolved above total (F2)
-
-    Not checked
-      Up has no ion balance, which needs ions of both signs.
-      Up-2 has no ion balance, which needs ions of both signs.
-      Adit has no ion balance, which needs ions of both signs.
-      Adit-2 has no ion balance, which needs ions of both signs.
-      Batch A has no blank for Zn.
-      Batch B has no blank for Zn.
-      Batch C has no blank for Zn.
-
-    2 of 11 controls failed, leaving 4 of 6 results in doubt.
-
-    """
-  with_month(given, () => {
-    expect run_command(check) == CommandResult { exit_code: 1, stdout: expected }
-  })
-}
-
-test "advice is likely if it mends two of its result's failures, and not just one" with scenarios {
-  given = MonthRows {
-    substances: ["Ca,40,+2,yes,180d", "SO4,96,-2,yes,28d", "Zn,,,,180d"],
-    samples: ["Up,stream,2027-01-04,,7", "Up-2,duplicate,2027-01-04,Up,"],
-    batches: ["A,2027-01-06"],
-    results: [
-      "Up,Ca,dissolved,40,ug/L,,A", "Up,Ca,total,41,mg/L,,A", "Up,SO4,,96,mg/L,,A",
-      "Up,Zn,dissolved,1750,ug/L,,A", "Up,Zn,total,21.6,ug/L,,A", "Up-2,Ca,dissolved,40,mg/L,,A",
-      "Up-2,SO4,,96,mg/L,,A", "Up-2,Zn,dissolved,17.6,ug/L,,A", "Up-2,Zn,total,21,ug/L,,A",
-    ],
-  }
-
-  expected = """
-    Failed controls
-      F1 ions out of balance
-          Up has 0.002 meq/L positive and 2.000 negative: 99.8% apart (limit 10%).
-          Weakens lines 2, 4.
-      F2 dissolved above total
-          Zn in Up is 1750 ug/L dissolved, but 21.6 ug/L in total.
-          Weakens lines 5, 6.
-      F3 paired samples disagree
-          Ca (dissolved) in Up is 40 ug/L, but 40 mg/L in Up-2: 199.7% apart (limit 20%).
-          Weakens lines 2, 7.
-      F4 paired samples disagree
-          Zn (dissolved) in Up is 1750 ug/L, but 17.6 ug/L in Up-2: 196.1% apart (limit 20%).
-          Weakens lines 5, 9.
-
-    Doubtful results
-      Line 2: Ca (dissolved) in Up, 40 ug/L, batch A
-          Cause: ions out of balance (F1)
-          Cause: paired samples disagree (F3)
-          Likely unit mistake: read it as 40 mg/L
-      Line 4: SO4 (total) in Up, 96 mg/L, batch A
-          Cause: ions out of balance (F1)
-      Line 5: Zn (dissolved) in Up, 1750 ug/L, batch A
-          Cause: dissolved above total (F2)
-          Cause: paired samples disagree (F4)
-          Possible unit mistake: read it as 1750 ng/L
-      Line 6: Zn (total) in Up, 21.6 ug/L, batch A
-          Cause: dissolved above total (F2)
-      Line 7: Ca (dissolved) in Up-2, 40 mg/L, batch A
-          Cause: paired samples disagree (F3)
-      Line 9: Zn (dissolved) in Up-2, 17.6 ug/L, batch A
-          Cause: paired samples disagree (F4)
-
-    Not checked
-      Batch A has no blank for Ca, SO4, Zn.
-
-    4 of 18 controls failed, leaving 6 of 9 results in doubt.
-
-    """
-  with_month(given, () => {
-    expect run_command(check) == CommandResult { exit_code: 1, stdout: expected }
   })
 }
 
@@ -690,44 +407,6 @@ test "an allowance is measured from a range's end, and isn't added to the percen
   })
 }
 
-test "advice on units doesn't break a control that passed by its allowance" with scenarios {
-  given = MonthRows {
-    ..metals_in_a_pair,
-    results: [
-      "Up,Cd,dissolved,0.13,ug/L,0.1,B1", "Up,Cd,total,0.1,ug/L,0.1,B1",
-      "Up-2,Cd,dissolved,130,ug/L,100,B1",
-    ],
-  }
-
-  expected = """
-    Failed controls
-      F1 paired samples disagree
-          Cd (dissolved) in Up is 0.13 ug/L, but 130 ug/L in Up-2: 199.7% apart (limit 20%).
-          Weakens lines 2, 4.
-
-    Doubtful results
-      Line 2: Cd (dissolved) in Up, 0.13 ug/L, batch B1
-          Cause: paired samples disagree (F1)
-      Line 4: Cd (dissolved) in Up-2, 130 ug/L, batch B1
-          Cause: paired samples disagree (F1)
-          Possible unit mistake: read it as 130 ng/L
-
-    Passed near the detection limit
-      Lines 2, 3: Cd in Up is 0.13 ug/L dissolved, but 0.1 ug/L in total.
-
-    Not checked
-      Up has no ion balance, which needs ions of both signs.
-      Up-2 has no ion balance, which needs ions of both signs.
-      Batch B1 has no blank for Cd.
-
-    1 of 5 controls failed, leaving 2 of 3 results in doubt.
-
-    """
-  with_month(given, () => {
-    expect run_command("{check} --allowance 2") == CommandResult { exit_code: 1, stdout: expected }
-  })
-}
-
 test "an allowance is from 0 to 10, with up to two decimal places" with scenarios {
   with_month(MonthRows { results: ["A,Zn,,1,mg/L,,B1"] }, () => {
     for good in ["0", "0.01", "10"] {
@@ -738,11 +417,6 @@ test "an allowance is from 0 to 10, with up to two decimal places" with scenario
       expect run_command("{check} --allowance {bad}").exit_code == 2
     }
   })
-}
-
-fn write_tolerances(rows: [Str]) {
-  headings = "substance,duplicate,dissolved,blank_factor,allowance"
-  write_file("tolerances.csv", "{headings}\n{rows.join("\n")}")
 }
 
 test "a substance's own tolerances replace the options, whether stricter or looser" with scenarios {
@@ -826,49 +500,6 @@ test "a substance may have its own blank factor, and blanks get no allowance" wi
   with_month(given, () => {
     write_tolerances(["Zn,,,5,"])
     expect run_command("{check} --allowance 2 --tolerances tolerances.csv")
-      == CommandResult { exit_code: 1, stdout: expected }
-  })
-}
-
-test "advice on units may mend a control by its substance's allowance" with scenarios {
-  given = MonthRows {
-    ..metals_in_a_pair,
-    results: [
-      "Up,Cd,dissolved,0.13,mg/L,0.1,B1", "Up,Cd,total,0.1,ug/L,0.1,B1",
-      "Up-2,Cd,dissolved,0.1,ug/L,0.1,B1", "Up-2,Cd,total,0.1,ug/L,0.1,B1",
-    ],
-  }
-
-  expected = """
-    Failed controls
-      F1 dissolved above total
-          Cd in Up is 0.13 mg/L dissolved, but 0.1 ug/L in total.
-          Weakens lines 2, 3.
-      F2 paired samples disagree
-          Cd (dissolved) in Up is 0.13 mg/L, but 0.1 ug/L in Up-2: 199.7% apart (limit 20%).
-          Weakens lines 2, 4.
-
-    Doubtful results
-      Line 2: Cd (dissolved) in Up, 0.13 mg/L, batch B1
-          Cause: dissolved above total (F1)
-          Cause: paired samples disagree (F2)
-          Likely unit mistake: read it as 0.13 ug/L
-      Line 3: Cd (total) in Up, 0.1 ug/L, batch B1
-          Cause: dissolved above total (F1)
-      Line 4: Cd (dissolved) in Up-2, 0.1 ug/L, batch B1
-          Cause: paired samples disagree (F2)
-
-    Not checked
-      Up has no ion balance, which needs ions of both signs.
-      Up-2 has no ion balance, which needs ions of both signs.
-      Batch B1 has no blank for Cd.
-
-    2 of 8 controls failed, leaving 3 of 4 results in doubt.
-
-    """
-  with_month(given, () => {
-    write_tolerances(["Cd,,,,2"])
-    expect run_command("{check} --tolerances tolerances.csv")
       == CommandResult { exit_code: 1, stdout: expected }
   })
 }

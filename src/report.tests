@@ -5,7 +5,7 @@ import ./tables { Tables }
 const excused_heading = "Passed near the detection limit"
 
 // Returns the lines under a heading, without their indentation.
-fn lines_under(heading: Str, report: Str) -> List<Text> {
+pub fn lines_under(heading: Str, report: Str) -> List<Text> {
   (_, some(rest)) = report.cut_text("{heading}\n") else return []
   rest.cut_text("\n\n").0.lines().map(line => "{line.trim()}")
 }
