@@ -87,18 +87,6 @@ test "each doubtful result is listed with its causes" with scenarios {
   })
 }
 
-test "a wider tolerance lets a control pass" with scenarios {
-  (results, option): (List<Str>, Str) = each(
-    (["W,Zn,dissolved,1.1,mg/L,,B1", "W,Zn,total,1,mg/L,,B1"], "--dissolved 10"),
-    (["A,Zn,,3,mg/L,,B1", "A2,Zn,,5,mg/L,,B1"], "--duplicate 50"),
-    (["A,Ca,,60,mg/L,,B1", "A,SO4,,96,mg/L,,B1"], "--balance 20"),
-  )
-  with_month(MonthRows { results }, () => {
-    expect run_command(check).exit_code == 1
-    expect run_command("{check} {option}").exit_code == 0
-  })
-}
-
 test "a contaminated blank fails even if it weakens nothing" with scenarios {
   with_month(MonthRows { results: ["FB,Zn,,2,ug/L,,B1", "A,Zn,,21,ug/L,,B1"] }, () => {
     run = run_command(check)
@@ -287,238 +275,6 @@ test "blanks that are too coarse for their batch are listed as not checked" with
   })
 }
 
-test "controls that pass by their allowance are listed, and fail nothing" with scenarios {
-  given = MonthRows {
-    ..metals_in_a_pair,
-    results: [
-      "Up,Cd,,0.10,ug/L,0.1,B1", "Up-2,Cd,,0.13,ug/L,0.1,B1", "Up,Zn,total,5,ug/L,2,B1",
-      "Up,Zn,dissolved,7,ug/L,2,B1", "Up,Cu,,1.0,ug/L,0.5,B1", "Up-2,Cu,,1.1,ug/L,0.5,B1",
-    ],
-  }
-
-  expected = """
-    Passed near the detection limit
-      Lines 4, 5: Zn in Up is 7 ug/L dissolved, but 5 ug/L in total.
-      Lines 2, 3: Cd (total) in Up is 0.1 ug/L, but 0.13 ug/L in Up-2: 26.1% apart (limit 20%).
-
-    Not checked
-      Up has no ion balance, which needs ions of both signs.
-      Up-2 has no ion balance, which needs ions of both signs.
-      Batch B1 has no blank for Cd, Zn, Cu.
-
-    0 of 9 controls failed, leaving 0 of 6 results in doubt.
-
-    """
-  with_month(given, () => {
-    expect run_command("{check} --allowance 2") == CommandResult { exit_code: 0, stdout: expected }
-  })
-}
-
-test "an allowance needs both limits, and is counted in the lower one, in any unit" with scenarios {
-  given = MonthRows {
-    ..metals_in_a_pair,
-    results: [
-      "Up,Cd,,0.1,ug/L,0.1,B1", "Up-2,Cd,,250,ng/L,100,B1", "Up,Pb,,0.1,ug/L,0.1,B1",
-      "Up-2,Pb,,0.251,ug/L,0.1,B1", "Up,Zn,,6,ug/L,5,B1", "Up-2,Zn,,10,ug/L,2,B1",
-      "Up,Cu,,1,ug/L,1,B1", "Up-2,Cu,,1.5,ug/L,,B1",
-    ],
-  }
-
-  expected = """
-    Failed controls
-      F1 paired samples disagree
-          Pb (total) in Up is 0.1 ug/L, but 0.251 ug/L in Up-2: 86.1% apart (limit 20%).
-          Weakens lines 4, 5.
-      F2 paired samples disagree
-          Zn (total) in Up is 6 ug/L, but 10 ug/L in Up-2: 50.0% apart (limit 20%).
-          Weakens lines 6, 7.
-      F3 paired samples disagree
-          Cu (total) in Up is 1 ug/L, but 1.5 ug/L in Up-2: 40.0% apart (limit 20%).
-          Weakens lines 8, 9.
-
-    Doubtful results
-      Line 4: Pb (total) in Up, 0.1 ug/L, batch B1
-          Cause: paired samples disagree (F1)
-      Line 5: Pb (total) in Up-2, 0.251 ug/L, batch B1
-          Cause: paired samples disagree (F1)
-      Line 6: Zn (total) in Up, 6 ug/L, batch B1
-          Cause: paired samples disagree (F2)
-      Line 7: Zn (total) in Up-2, 10 ug/L, batch B1
-          Cause: paired samples disagree (F2)
-      Line 8: Cu (total) in Up, 1 ug/L, batch B1
-          Cause: paired samples disagree (F3)
-      Line 9: Cu (total) in Up-2, 1.5 ug/L, batch B1
-          Cause: paired samples disagree (F3)
-
-    Passed near the detection limit
-      Lines 2, 3: Cd (total) in Up is 0.1 ug/L, but 250 ng/L in Up-2: 85.8% apart (limit 20%).
-
-    Not checked
-      Up has no ion balance, which needs ions of both signs.
-      Up-2 has no ion balance, which needs ions of both signs.
-      Batch B1 has no blank for Cd, Pb, Zn, Cu.
-
-    3 of 12 controls failed, leaving 6 of 8 results in doubt.
-
-    """
-  with_month(given, () => {
-    expect run_command("{check} --allowance 1.5")
-      == CommandResult { exit_code: 1, stdout: expected }
-  })
-}
-
-test "an allowance is measured from a range's end, and isn't added to the percentage"
-    with scenarios {
-  given = MonthRows {
-    ..metals_in_a_pair,
-    results: [
-      "Up,Cd,,ND,ug/L,0.1,B1", "Up-2,Cd,,0.3,ug/L,0.1,B1", "Up,Cu,total,<0.5,ug/L,0.1,B1",
-      "Up,Cu,dissolved,1.4,ug/L,0.5,B1", "Up,Zn,total,20,ug/L,1,B1", "Up,Zn,dissolved,23,ug/L,1,B1",
-    ],
-  }
-
-  expected = """
-    Failed controls
-      F1 dissolved above total
-          Zn in Up is 23 ug/L dissolved, but 20 ug/L in total.
-          Weakens lines 6, 7.
-
-    Doubtful results
-      Line 6: Zn (total) in Up, 20 ug/L, batch B1
-          Cause: dissolved above total (F1)
-      Line 7: Zn (dissolved) in Up, 23 ug/L, batch B1
-          Cause: dissolved above total (F1)
-
-    Passed near the detection limit
-      Lines 4, 5: Cu in Up is 1.4 ug/L dissolved, but <0.5 ug/L in total.
-      Lines 2, 3: Cd (total) in Up is <0.1 ug/L, but 0.3 ug/L in Up-2: 100.0% apart at best (limit 20%).
-
-    Not checked
-      Up has no ion balance, which needs ions of both signs.
-      Up-2 has no ion balance, which needs ions of both signs.
-      Batch B1 has no blank for Cd, Cu, Zn.
-
-    1 of 9 controls failed, leaving 2 of 6 results in doubt.
-
-    """
-  with_month(given, () => {
-    expect run_command("{check} --allowance 2 --dissolved 10")
-      == CommandResult { exit_code: 1, stdout: expected }
-  })
-}
-
-test "an allowance is from 0 to 10, with up to two decimal places" with scenarios {
-  with_month(MonthRows { results: ["A,Zn,,1,mg/L,,B1"] }, () => {
-    for good in ["0", "0.01", "10"] {
-      expect run_command("{check} --allowance {good}").exit_code == 0
-    }
-
-    for bad in ["-0.01", "10.01", "0.001", "two"] {
-      expect run_command("{check} --allowance {bad}").exit_code == 2
-    }
-  })
-}
-
-test "a substance's own tolerances replace the options, whether stricter or looser" with scenarios {
-  given = MonthRows {
-    ..metals_in_a_pair,
-    results: [
-      "Up,Cd,,0.1,ug/L,0.1,B1", "Up-2,Cd,,0.15,ug/L,0.1,B1", "Up,Zn,,90,ug/L,2,B1",
-      "Up-2,Zn,,110,ug/L,2,B1", "Up,Pb,,0.2,ug/L,0.2,B1", "Up-2,Pb,,0.3,ug/L,0.2,B1",
-      "Up,Cu,,44,ug/L,0.5,B1", "Up-2,Cu,,56,ug/L,0.5,B1", "Up,Zn,dissolved,99,ug/L,2,B1",
-    ],
-  }
-
-  expected = """
-    Failed controls
-      F1 paired samples disagree
-          Zn (total) in Up is 90 ug/L, but 110 ug/L in Up-2: 20.0% apart (limit 12.5%).
-          Weakens lines 4, 5.
-      F2 paired samples disagree
-          Pb (total) in Up is 0.2 ug/L, but 0.3 ug/L in Up-2: 40.0% apart (limit 25%).
-          Weakens lines 6, 7.
-
-    Doubtful results
-      Line 4: Zn (total) in Up, 90 ug/L, batch B1
-          Cause: paired samples disagree (F1)
-      Line 5: Zn (total) in Up-2, 110 ug/L, batch B1
-          Cause: paired samples disagree (F1)
-      Line 6: Pb (total) in Up, 0.2 ug/L, batch B1
-          Cause: paired samples disagree (F2)
-      Line 7: Pb (total) in Up-2, 0.3 ug/L, batch B1
-          Cause: paired samples disagree (F2)
-
-    Passed near the detection limit
-      Lines 2, 3: Cd (total) in Up is 0.1 ug/L, but 0.15 ug/L in Up-2: 40.0% apart (limit 35%).
-
-    Not checked
-      Up has no ion balance, which needs ions of both signs.
-      Up-2 has no ion balance, which needs ions of both signs.
-      Batch B1 has no blank for Cd, Zn, Pb, Cu.
-
-    2 of 14 controls failed, leaving 4 of 9 results in doubt.
-
-    """
-  with_month(given, () => {
-    write_tolerances(["Cd,35,,,", "Zn,12.5,10,,", "Pb,,,,0", "As,50,50,5,3"])
-    expect run_command("{check} --duplicate 25 --allowance 1 --tolerances tolerances.csv")
-      == CommandResult { exit_code: 1, stdout: expected }
-  })
-}
-
-test "a substance may have its own blank factor, and blanks get no allowance" with scenarios {
-  given = MonthRows {
-    ..metals_in_a_pair,
-    samples: ["Up,stream,2027-01-04 09:00,,", "FB,blank,,,"],
-    results: [
-      "FB,Zn,,3,ug/L,2,B1", "FB,Cu,,0.6,ug/L,0.5,B1", "Up,Zn,total,18,ug/L,2,B1",
-      "Up,Zn,dissolved,15,ug/L,2,B1", "Up,Cu,,6,ug/L,0.5,B1",
-    ],
-  }
-
-  expected = """
-    Failed controls
-      F1 contaminated blank
-          Zn (total) in FB is 3 ug/L, in batch B1.
-          Weakens line 5.
-      F2 contaminated blank
-          Cu (total) in FB is 0.6 ug/L, in batch B1.
-          Weakens line 6.
-
-    Doubtful results
-      Line 5: Zn (dissolved) in Up, 15 ug/L, batch B1
-          Cause: contaminated blank (F1)
-      Line 6: Cu (total) in Up, 6 ug/L, batch B1
-          Cause: contaminated blank (F2)
-
-    Not checked
-      Up has no ion balance, which needs ions of both signs.
-
-    2 of 6 controls failed, leaving 2 of 5 results in doubt.
-
-    """
-  with_month(given, () => {
-    write_tolerances(["Zn,,,5,"])
-    expect run_command("{check} --allowance 2 --tolerances tolerances.csv")
-      == CommandResult { exit_code: 1, stdout: expected }
-  })
-}
-
-test "a table of tolerances with only its headings changes nothing" with scenarios {
-  given = MonthRows {
-    ..metals_in_a_pair,
-    results: ["Up,Cd,,0.1,ug/L,0.1,B1", "Up-2,Cd,,0.2,ug/L,0.1,B1"],
-  }
-
-  with_month(given, () => {
-    write_tolerances([])
-    for options in ["", " --allowance 1", " --duplicate 70"] {
-      expect run_command("{check}{options} --tolerances tolerances.csv")
-        == run_command("{check}{options}")
-    }
-  })
-}
-
 test "a table of tolerances that's wrong or can't be read exits with 2" with scenarios {
   with_month(MonthRows { ..metals_in_a_pair, results: ["Up,Cd,,0.1,ug/L,0.1,B1"] }, () => {
     command = "{check} --tolerances tolerances.csv"
@@ -531,34 +287,6 @@ test "a table of tolerances that's wrong or can't be read exits with 2" with sce
     expect run_command(command) == CommandResult {
       exit_code: 2,
       stderr: "waterqc: tolerances.csv, line 3: substance \"ZN\" must be listed in constants.csv\n",
-    }
-  })
-}
-
-test "a cell of the tolerances takes just the values that its option does" with scenarios {
-  (option, row) = each(
-    ("duplicate", "Zn,#,,,"),
-    ("dissolved", "Zn,,#,,"),
-    ("blank-factor", "Zn,,,#,"),
-    ("allowance", "Zn,,,,#"),
-  )
-  values = [
-    "0", "-0", "-1", "1", "+5", "05", "5.", ".5", "5.000", "5.001", "1e1", "10", "10.01", "200",
-    "200.01", "4294967295", "4294967296", "5%", "ND",
-  ]
-  given = MonthRows {
-    results: [
-      "A,Zn,total,5,ug/L,1,B1", "A,Zn,dissolved,6,ug/L,1,B1", "A2,Zn,total,9,ug/L,1,B1",
-      "FB,Zn,,1,ug/L,1,B1",
-    ],
-  }
-
-  with_month(given, () => {
-    for value in values {
-      write_tolerances([row.replace("#", value)])
-      by_table = run_command("{check} --tolerances tolerances.csv")
-      by_option = run_command("{check} --{option}={value}")
-      expect by_table.exit_code == by_option.exit_code and by_table.stdout == by_option.stdout
     }
   })
 }

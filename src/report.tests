@@ -2,7 +2,7 @@ import ./fixtures { sample_tables, tables_of, tolerances_of }
 import ./model { Chemical, Dates, Draw, Own, World }
 import ./tables { Tables }
 
-const excused_heading = "Passed near the detection limit"
+pub const excused_heading = "Passed near the detection limit"
 
 // Returns the lines under a heading, without their indentation.
 pub fn lines_under(heading: Str, report: Str) -> List<Text> {
