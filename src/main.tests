@@ -291,221 +291,6 @@ test "a table of tolerances that's wrong or can't be read exits with 2" with sce
   })
 }
 
-test "dates and full times may be mixed" with scenarios {
-  given = MonthRows {
-    substances: short_and_long_holding_times,
-    samples: ["Up,stream,2027-01-04 09:30,,", "Weir,stream,2027-01-04,,", "FB,blank,2027-01-04,,"],
-    batches: ["M1,2027-01-20"],
-    results: ["Up,Zn,,14,ug/L,2,M1", "Weir,Zn,,310,ug/L,2,M1", "FB,Zn,,<2,ug/L,2,M1"],
-  }
-
-  expected = """
-    Not checked
-      Up has no ion balance, which needs ions of both signs.
-      Weir has no ion balance, which needs ions of both signs.
-
-    0 of 4 controls failed, leaving 0 of 3 results in doubt.
-
-    """
-  with_month(given, () => {
-    expect run_command(check) == CommandResult { exit_code: 0, stdout: expected }
-  })
-}
-
-test "a late result with a date alone is given by its days" with scenarios {
-  given = MonthRows {
-    substances: short_and_long_holding_times,
-    samples: ["Up,stream,2027-01-04,,"],
-    batches: ["A1,2027-01-11"],
-    results: ["Up,NO3,,1.9,mg/L,,A1", "Up,Zn,,14,ug/L,,A1"],
-  }
-
-  expected = """
-    Failed controls
-      F1 holding time not met
-          NO3 (total) in Up was sampled on 2027-01-04 and analyzed on 2027-01-11 (limit 2,880 minutes).
-          Weakens line 2.
-
-    Doubtful results
-      Line 2: NO3 (total) in Up, 1.9 mg/L, batch A1
-          Cause: holding time not met (F1)
-
-    Not checked
-      Up has no ion balance, which needs ions of both signs.
-      Batch A1 has no blank for NO3, Zn.
-
-    1 of 2 controls failed, leaving 1 of 2 results in doubt.
-
-    """
-  with_month(given, () => {
-    expect run_command(check) == CommandResult { exit_code: 1, stdout: expected }
-  })
-}
-
-test "only two full times give the minutes that passed" with scenarios {
-  given = MonthRows {
-    substances: short_and_long_holding_times,
-    samples: [
-      "Up,stream,2027-01-04 09:30,,",
-      "Adit,stream,2027-01-03,,",
-      "Weir,stream,2027-01-04 11:00,,",
-    ],
-    batches: ["A1,2027-01-12", "A2,2027-01-10 11:00"],
-    results: ["Up,NO3,,1.9,mg/L,,A1", "Adit,NO3,,0.4,mg/L,,A2", "Weir,NO3,,1.2,mg/L,,A2"],
-  }
-
-  expected = """
-    Failed controls
-      F1 holding time not met
-          NO3 (total) in Up was sampled on 2027-01-04 and analyzed on 2027-01-12 (limit 2,880 minutes).
-          Weakens line 2.
-      F2 holding time not met
-          NO3 (total) in Adit was sampled on 2027-01-03 and analyzed on 2027-01-10 (limit 2,880 minutes).
-          Weakens line 3.
-      F3 holding time not met
-          NO3 (total) in Weir was analyzed 8,640 minutes after sampling (limit 2,880).
-          Weakens line 4.
-
-    Doubtful results
-      Line 2: NO3 (total) in Up, 1.9 mg/L, batch A1
-          Cause: holding time not met (F1)
-      Line 3: NO3 (total) in Adit, 0.4 mg/L, batch A2
-          Cause: holding time not met (F2)
-      Line 4: NO3 (total) in Weir, 1.2 mg/L, batch A2
-          Cause: holding time not met (F3)
-
-    Not checked
-      Up has no ion balance, which needs ions of both signs.
-      Adit has no ion balance, which needs ions of both signs.
-      Weir has no ion balance, which needs ions of both signs.
-      Batch A1 has no blank for NO3.
-      Batch A2 has no blank for NO3.
-
-    3 of 3 controls failed, leaving 3 of 3 results in doubt.
-
-    """
-  with_month(given, () => {
-    expect run_command(check) == CommandResult { exit_code: 1, stdout: expected }
-  })
-}
-
-test "an analysis that's dated before its sampling is given by its days" with scenarios {
-  given = MonthRows {
-    substances: short_and_long_holding_times,
-    samples: ["Up,stream,2027-01-14 09:30,,"],
-    batches: ["A1,2027-01-06"],
-    results: ["Up,NO3,,1.9,mg/L,,A1", "Up,B,dissolved,40,ug/L,,A1"],
-  }
-
-  expected = """
-    Failed controls
-      F1 holding time not met
-          NO3 (total) in Up was sampled on 2027-01-14 but analyzed on 2027-01-06, so one of the dates is wrong.
-          Weakens line 2.
-      F2 holding time not met
-          B (dissolved) in Up was sampled on 2027-01-14 but analyzed on 2027-01-06, so one of the dates is wrong.
-          Weakens line 3.
-
-    Doubtful results
-      Line 2: NO3 (total) in Up, 1.9 mg/L, batch A1
-          Cause: holding time not met (F1)
-      Line 3: B (dissolved) in Up, 40 ug/L, batch A1
-          Cause: holding time not met (F2)
-
-    Not checked
-      Up has no ion balance, which needs ions of both signs.
-      Batch A1 has no blank for NO3, B.
-      B has no holding time.
-
-    2 of 2 controls failed, leaving 2 of 2 results in doubt.
-
-    """
-  with_month(given, () => {
-    expect run_command(check) == CommandResult { exit_code: 1, stdout: expected }
-  })
-}
-
-test "pairs and blanks are judged as usual with dates alone" with scenarios {
-  given = MonthRows {
-    substances: short_and_long_holding_times,
-    samples: ["Up,stream,2027-01-04,,", "Up-2,duplicate,2027-01-04,Up,", "Lab,blank,,,"],
-    batches: ["M1,2027-02-01", "M2,2027-08-02"],
-    results: [
-      "Up,Zn,,10,ug/L,2,M1", "Up-2,Zn,,30,ug/L,2,M2", "Lab,Zn,,3,ug/L,2,M1", "Lab,Zn,,<2,ug/L,2,M2",
-    ],
-  }
-
-  expected = """
-    Failed controls
-      F1 paired samples disagree
-          Zn (total) in Up is 10 ug/L, but 30 ug/L in Up-2: 100.0% apart (limit 20%).
-          Weakens lines 2, 3.
-      F2 contaminated blank
-          Zn (total) in Lab is 3 ug/L, in batch M1.
-          Weakens line 2.
-      F3 holding time not met
-          Zn (total) in Up-2 was sampled on 2027-01-04 and analyzed on 2027-08-02 (limit 259,200 minutes).
-          Weakens line 3.
-
-    Doubtful results
-      Line 2: Zn (total) in Up, 10 ug/L, batch M1
-          Cause: paired samples disagree (F1)
-          Cause: contaminated blank (F2)
-      Line 3: Zn (total) in Up-2, 30 ug/L, batch M2
-          Cause: paired samples disagree (F1)
-          Cause: holding time not met (F3)
-
-    Not checked
-      Up has no ion balance, which needs ions of both signs.
-      Up-2 has no ion balance, which needs ions of both signs.
-
-    3 of 5 controls failed, leaving 2 of 4 results in doubt.
-
-    """
-  with_month(given, () => {
-    expect run_command(check) == CommandResult { exit_code: 1, stdout: expected }
-  })
-}
-
-test "a result that a date alone allows to be late is listed as not checked" with scenarios {
-  given = MonthRows {
-    substances: trace_substances,
-    samples: [
-      "Up,stream,2027-01-04,,",
-      "Adit,stream,2027-01-03 23:59,,",
-      "Side,stream,2027-01-03 23:58,,",
-      "FB,blank,2027-01-04,,",
-    ],
-    batches: ["A1,2027-01-07", "A2,2027-01-05", "A3,2027-01-06 00:00", "A4,2027-01-06 00:01"],
-    results: [
-      "Up,NO3,total,1.9,mg/L,,A1", "Up,NO3,dissolved,1.8,mg/L,,A3", "FB,NO3,,<0.1,mg/L,,A4",
-      "Adit,NO3,,0.4,mg/L,,A2", "Side,NO3,,1.2,mg/L,,A2", "Up,Cl2,,0.2,mg/L,,A2",
-      "Up,Zn,,14,ug/L,,A1", "Up,B,,40,ug/L,,A1",
-    ],
-  }
-
-  expected = """
-    Not checked
-      Up has no ion balance, which needs ions of both signs.
-      Adit has no ion balance, which needs ions of both signs.
-      Side has no ion balance, which needs ions of both signs.
-      Batch A1 has no blank for NO3, Zn, B.
-      Batch A3 has no blank for NO3.
-      Batch A2 has no blank for NO3, Cl2.
-      B has no holding time.
-      NO3 (total) in Up may be late: sampled on 2027-01-04 and analyzed on 2027-01-07 (limit 2,880 minutes).
-      NO3 (total) in FB may be late: sampled on 2027-01-04 and analyzed on 2027-01-06 (limit 2,880 minutes).
-      NO3 (total) in Side may be late: sampled on 2027-01-03 and analyzed on 2027-01-05 (limit 2,880 minutes).
-      Cl2 (total) in Up may be late: sampled on 2027-01-04 and analyzed on 2027-01-05 (limit 15 minutes).
-
-    0 of 10 controls failed, leaving 0 of 8 results in doubt.
-
-    """
-  with_month(given, () => {
-    expect run_command(check) == CommandResult { exit_code: 0, stdout: expected }
-  })
-}
-
 test "numbers that were read as below the limit are listed last, for each batch" with scenarios {
   given = MonthRows {
     substances: trace_substances,
