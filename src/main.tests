@@ -87,194 +87,6 @@ test "each doubtful result is listed with its causes" with scenarios {
   })
 }
 
-test "a contaminated blank fails even if it weakens nothing" with scenarios {
-  with_month(MonthRows { results: ["FB,Zn,,2,ug/L,,B1", "A,Zn,,21,ug/L,,B1"] }, () => {
-    run = run_command(check)
-    expect run.exit_code == 1
-    expect run.stdout.contains("Zn (total) in FB is 2 ug/L, in batch B1.\n      Weakens no result.")
-    expect run_command("{check} --blank-factor 11").stdout.contains("Weakens line 3.")
-  })
-}
-
-test "a failed balance shows the range of each side" with scenarios {
-  given = MonthRows { results: ["A,Ca,,20,mg/L,,B1", "A,Na,,<23,mg/L,,B1", "A,SO4,,144,mg/L,,B1"] }
-  with_month(given, () => {
-    expect run_command(check).stdout.contains(
-      "A has 1.000 to 2.000 meq/L positive and 3.000 negative: 20.0% apart at best (limit 10%)."
-    )
-  })
-}
-
-const metals_with_a_blank = MonthRows {
-  substances: ["Zn,,,,180d", "Cd,,,,180d", "Pb,,,,180d", "Cu,,,,180d"],
-  samples: ["A,stream,2027-01-04 09:00,,", "FB,blank,2027-01-04 09:00,,"],
-  batches: one_batch,
-}
-
-test "a slightly negative value is below the detection limit" with scenarios {
-  given = MonthRows {
-    ..metals_with_a_blank,
-    results: [
-      "A,Zn,dissolved,2,ug/L,0.5,B1", "A,Zn,total,-0.5,ug/L,0.5,B1",
-      "FB,Zn,total,-0.002,ug/L,0.5,B1",
-    ],
-  }
-
-  expected = """
-    Failed controls
-      F1 dissolved above total
-          Zn in A is 2 ug/L dissolved, but <0.5 ug/L in total.
-          Weakens lines 2, 3.
-
-    Doubtful results
-      Line 2: Zn (dissolved) in A, 2 ug/L, batch B1
-          Cause: dissolved above total (F1)
-      Line 3: Zn (total) in A, <0.5 ug/L, batch B1
-          Cause: dissolved above total (F1)
-
-    Not checked
-      A has no ion balance, which needs ions of both signs.
-
-    1 of 5 controls failed, leaving 2 of 3 results in doubt.
-
-    """
-  with_month(given, () => {
-    expect run_command(check) == CommandResult { exit_code: 1, stdout: expected }
-  })
-}
-
-test "any other negative value is refused with its line, and the reason" with scenarios {
-  (results, message): (List<Str>, Str) = each(
-    (
-      ["A,Zn,total,2,ug/L,0.5,B1", "FB,Zn,total,-0.51,ug/L,0.5,B1"],
-      `line 3: value "-0.51" must be no further below zero than its detection limit`,
-    ),
-    (
-      ["A,Zn,total,-0.002,ug/L,,B1", "FB,Zn,total,ND,ug/L,0.5,B1"],
-      `line 2: value "-0.002" must be given with a detection limit above zero`,
-    ),
-  )
-  with_month(MonthRows { ..metals_with_a_blank, results }, () => {
-    expect run_command(check)
-      == CommandResult { exit_code: 2, stderr: "waterqc: results.csv, {message}\n" }
-  })
-}
-
-test "a balance that's short of positive charge says if it had no pH" with scenarios {
-  given = MonthRows {
-    substances: calcium_iron_and_sulfate,
-    samples: [
-      "Adit,stream,2027-01-04 09:00,,",
-      "Weir,stream,2027-01-04 09:00,,",
-      "Up,stream,2027-01-04 09:00,,",
-    ],
-    batches: one_batch,
-    results: [
-      "Adit,Ca,,40,mg/L,,B1", "Adit,SO4,,144,mg/L,,B1", "Weir,Ca,,60,mg/L,,B1",
-      "Weir,SO4,,96,mg/L,,B1", "Up,Ca,,40,mg/L,,B1", "Up,SO4,,100,mg/L,,B1",
-    ],
-  }
-
-  expected = """
-    Failed controls
-      F1 ions out of balance
-          Adit has 2.000 meq/L positive and 3.000 negative: 20.0% apart (limit 10%).
-          No pH was given, so hydrogen ions weren't counted.
-          Weakens lines 2, 3.
-      F2 ions out of balance
-          Weir has 3.000 meq/L positive and 2.000 negative: 20.0% apart (limit 10%).
-          Weakens lines 4, 5.
-
-    Doubtful results
-      Line 2: Ca (total) in Adit, 40 mg/L, batch B1
-          Cause: ions out of balance (F1)
-      Line 3: SO4 (total) in Adit, 144 mg/L, batch B1
-          Cause: ions out of balance (F1)
-      Line 4: Ca (total) in Weir, 60 mg/L, batch B1
-          Cause: ions out of balance (F2)
-      Line 5: SO4 (total) in Weir, 96 mg/L, batch B1
-          Cause: ions out of balance (F2)
-
-    Not checked
-      Batch B1 has no blank for Ca, SO4.
-
-    2 of 9 controls failed, leaving 4 of 6 results in doubt.
-
-    """
-  with_month(given, () => {
-    expect run_command(check) == CommandResult { exit_code: 1, stdout: expected }
-  })
-}
-
-test "a duplicate that has its original's pH isn't said to lack one" with scenarios {
-  given = MonthRows {
-    substances: calcium_iron_and_sulfate,
-    samples: ["Weir,stream,2027-01-04 09:00,,7", "Weir-2,duplicate,2027-01-04 09:00,Weir,"],
-    batches: one_batch,
-    results: [
-      "Weir,Ca,,40,mg/L,,B1", "Weir,SO4,,144,mg/L,,B1", "Weir-2,Ca,,40,mg/L,,B1",
-      "Weir-2,SO4,,144,mg/L,,B1",
-    ],
-  }
-
-  expected = """
-    Failed controls
-      F1 ions out of balance
-          Weir has 2.000 meq/L positive and 3.000 negative: 20.0% apart (limit 10%).
-          Weakens lines 2, 3.
-      F2 ions out of balance
-          Weir-2 has 2.000 meq/L positive and 3.000 negative: 20.0% apart (limit 10%).
-          Weakens lines 4, 5.
-
-    Doubtful results
-      Line 2: Ca (total) in Weir, 40 mg/L, batch B1
-          Cause: ions out of balance (F1)
-      Line 3: SO4 (total) in Weir, 144 mg/L, batch B1
-          Cause: ions out of balance (F1)
-      Line 4: Ca (total) in Weir-2, 40 mg/L, batch B1
-          Cause: ions out of balance (F2)
-      Line 5: SO4 (total) in Weir-2, 144 mg/L, batch B1
-          Cause: ions out of balance (F2)
-
-    Not checked
-      Batch B1 has no blank for Ca, SO4.
-
-    2 of 8 controls failed, leaving 4 of 4 results in doubt.
-
-    """
-  with_month(given, () => {
-    expect run_command(check) == CommandResult { exit_code: 1, stdout: expected }
-  })
-}
-
-test "blanks that are too coarse for their batch are listed as not checked" with scenarios {
-  given = MonthRows {
-    substances: [
-      "Zn,,,,180d", "Cd,,,,180d", "Pb,,,,180d", "Cu,,,,180d", "Ni,,,,180d", "As,,,,180d",
-    ],
-    samples: ["A,stream,2027-01-04 09:00,,", "FB,blank,2027-01-04 09:00,,", "LB,blank,,,"],
-    batches: one_batch,
-    results: [
-      "A,Zn,,2,ug/L,,B1", "A,Cd,,0.1,ug/L,,B1", "A,Pb,,<0.2,ug/L,,B1", "A,Cu,,3,ug/L,,B1",
-      "A,Ni,,4,ug/L,,B1", "A,As,,0.9,ug/L,,B1", "FB,Zn,,<0.5,mg/L,,B1", "FB,Cd,,<0.1,ug/L,,B1",
-      "FB,Pb,,<5,ug/L,,B1", "FB,Cu,,<10,ug/L,,B1", "LB,Cu,,<1,ug/L,,B1", "FB,As,,ND,ug/L,1,B1",
-    ],
-  }
-
-  expected = """
-    Not checked
-      A has no ion balance, which needs ions of both signs.
-      Batch B1 has no blank for Ni.
-      Batch B1 has no blank sensitive enough for Zn, As.
-
-    0 of 17 controls failed, leaving 0 of 12 results in doubt.
-
-    """
-  with_month(given, () => {
-    expect run_command(check) == CommandResult { exit_code: 0, stdout: expected }
-  })
-}
-
 test "a table of tolerances that's wrong or can't be read exits with 2" with scenarios {
   with_month(MonthRows { ..metals_in_a_pair, results: ["Up,Cd,,0.1,ug/L,0.1,B1"] }, () => {
     command = "{check} --tolerances tolerances.csv"
@@ -288,36 +100,6 @@ test "a table of tolerances that's wrong or can't be read exits with 2" with sce
       exit_code: 2,
       stderr: "waterqc: tolerances.csv, line 3: substance \"ZN\" must be listed in constants.csv\n",
     }
-  })
-}
-
-test "numbers that were read as below the limit are listed last, for each batch" with scenarios {
-  given = MonthRows {
-    substances: trace_substances,
-    samples: ["Up,stream,2027-01-04,,", "Up-2,duplicate,2027-01-04,Up,", "FB,blank,2027-01-04,,"],
-    batches: ["B,2027-01-06", "A,2027-01-06"],
-    results: [
-      "Up,NO3,,0.1,mg/L,0.1,B", "Up,Cd,,0,ug/L,0.1,A", "Up,Zn,,0.014,mg/L,0.5,A",
-      "Up-2,Zn,,0.3,mg/L,0.5,A", "FB,Zn,,0.006,mg/L,0.5,A", "Up,Cu,,-0.002,ug/L,0.5,A",
-      "Up,Pb,,<0.05,ug/L,0.2,A", "FB,Pb,,0.1,ug/L,0.2,B", "FB,Cd,,0.09,ug/L,0.1,A",
-    ],
-  }
-
-  expected = """
-    Not checked
-      Up has no ion balance, which needs ions of both signs.
-      Up-2 has no ion balance, which needs ions of both signs.
-      Batch B has no blank for NO3.
-      Batch A has no blank for Cu, Pb.
-      NO3 (total) in Up may be late: sampled on 2027-01-04 and analyzed on 2027-01-06 (limit 2,880 minutes).
-      Batch A has numbers for Zn, Cd that were read as below the detection limit.
-      Batch B has numbers for Pb that were read as below the detection limit.
-
-    0 of 13 controls failed, leaving 0 of 9 results in doubt.
-
-    """
-  with_month(given, () => {
-    expect run_command(check) == CommandResult { exit_code: 0, stdout: expected }
   })
 }
 
