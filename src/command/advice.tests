@@ -54,6 +54,24 @@ test "advice is likely if it mends two of its result's failures, and not just on
   })
 }
 
+test "a failure that suggests no unit is still a second one to mend" with scenarios {
+  given = MonthRows {
+    substances: ["Zn,,,,180d"],
+    samples: ["Up,stream,2027-01-04,,", "Up-2,duplicate,2027-01-04,Up,"],
+    batches: ["A,2027-01-06"],
+    results: [
+      "Up,Zn,dissolved,40,mg/L,,A", "Up-2,Zn,dissolved,40,ug/L,,A", "Up-2,Zn,total,<50,ug/L,,A",
+      "Up,Zn,total,<39,mg/L,,A",
+    ],
+  }
+
+  with_month(given, () => {
+    run = run_command(check)
+    expect advice_in(run.stdout) == ["Line 2: Likely unit mistake: read it as 40 ug/L"]
+    expect run == saved_run("second_failure_suggests_nothing", exit_code: 1)
+  })
+}
+
 test "advice isn't likely for mending other results' controls" with scenarios {
   given = MonthRows {
     substances: trace_substances,
@@ -77,6 +95,50 @@ test "advice isn't likely for mending other results' controls" with scenarios {
       "Line 4: Possible unit mistake: read it as 1.25 ug/L, {likewise}",
     ]
     expect run == saved_run("others_failures_mended", exit_code: 1)
+  })
+}
+
+// Up's balance fails first, and suggests 40 g/L for line 2. Its pair then singles out 40 ug/L.
+test "a result keeps the advice of the failure that singles it out, even if it isn't likely"
+    with scenarios {
+  given = MonthRows {
+    substances: ["Ca,40,+2,yes,180d", "SO4,96,-2,yes,28d"],
+    samples: [
+      "Up,stream,2027-01-04,,", "Up-2,duplicate,2027-01-04,Up,", "Weir,stream,2027-01-04,,",
+    ],
+    batches: ["A,2027-01-06", "B,2027-01-06"],
+    results: [
+      "Up,Ca,dissolved,40,mg/L,,B", "Up,SO4,total,96,g/L,,A", "Up-2,Ca,dissolved,40,ug/L,,A",
+      "Up-2,SO4,total,96,ug/L,,B", "Weir,Ca,dissolved,40,g/L,,B",
+    ],
+  }
+
+  with_month(given, () => {
+    run = run_command(check)
+    expect advice_in(run.stdout) == [
+      "Line 2: Possible unit mistake: read it as 40 ug/L",
+      "Line 3: Possible unit mistake: read it as 96 mg/L",
+    ]
+    expect run == saved_run("singled_out", exit_code: 1)
+  })
+}
+
+test "advice may extend to the sample's other fraction" with scenarios {
+  given = MonthRows {
+    substances: ["Ca,40,+2,yes,180d", "SO4,96,-2,yes,28d"],
+    samples: ["Up,stream,2027-01-04,,7", "Weir,stream,2027-01-04,,7"],
+    batches: ["A,2027-01-06"],
+    results: [
+      "Up,Ca,dissolved,40,ug/L,,A", "Up,Ca,total,41,ug/L,,A", "Up,SO4,,96,mg/L,,A",
+      "Weir,Ca,,44,mg/L,,A", "Weir,SO4,,100,mg/L,,A",
+    ],
+  }
+
+  with_month(given, () => {
+    run = run_command(check)
+    expect advice_in(run.stdout)
+      == ["Line 2: Possible unit mistake: read it as 40 mg/L, and likewise the other Ca in Up"]
+    expect run == saved_run("both_fractions", exit_code: 1)
   })
 }
 
