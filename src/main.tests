@@ -2,6 +2,7 @@
 // share the helpers here.
 import server/scenarios { CommandResult, run_command, start_command, write_file }
 import ./fixtures { MonthRows }
+import ./report { lines_under }
 
 pub const check = "jan --constants constants.csv"
 
@@ -50,6 +51,38 @@ test "each doubtful result is listed with its causes" with scenarios {
         + "      Cause: holding time not met (F3)\n"
     )
     expect run == saved_run("several_causes", exit_code: 1)
+  })
+}
+
+test "each kind of line under Not checked has its place" with scenarios {
+  given = MonthRows {
+    substances: ["Ca,40,+2,yes,180d", "NO3,,,,48h", "Zn,,,,180d", "B,,,,"],
+    samples: [
+      "Up,stream,2027-01-04,,", "Up-2,duplicate,2027-01-04,Up,", "Weir,stream,2027-01-04,,",
+      "FB,blank,2027-01-04,,",
+    ],
+    batches: ["A,2027-01-06"],
+    results: [
+      "FB,Zn,,3,ug/L,5,A", "Up,Ca,,40,mg/L,,A", "Up,NO3,,1.9,mg/L,,A", "Up,Zn,,2,ug/L,,A",
+      "Up-2,B,,40,ug/L,,A",
+    ],
+  }
+
+  with_month(given, () => {
+    run = run_command(check)
+    expect lines_under("Not checked", run.stdout) == [
+      "Up has no ion balance, which needs ions of both signs.",
+      "Up-2 has no ion balance, since it lacks Ca.",
+      "Weir has no results.",
+      "B (total) in Up-2 has no result in Up to pair with.",
+      "Batch A has no blank for Ca, NO3, B.",
+      "Batch A has no blank sensitive enough for Zn.",
+      "B has no holding time.",
+      "NO3 (total) in Up may be late: sampled on 2027-01-04 "
+        + "and analyzed on 2027-01-06 (limit 2,880 minutes).",
+      "Batch A has numbers for Zn that were read as below the detection limit.",
+    ]
+    expect run == saved_run("every_kind_of_note", exit_code: 0)
   })
 }
 

@@ -54,3 +54,25 @@ test "a duplicate that has its original's pH isn't said to lack one" with scenar
     expect run == saved_run("duplicate_with_its_originals_ph", exit_code: 1)
   })
 }
+
+test "acid water balances by its pH, and the option sets the limit" with scenarios {
+  given = MonthRows {
+    substances: ["Ca,40,+2,yes,180d", "SO4,96,-2,yes,28d", "Na,23,+1,no,180d"],
+    samples: [
+      "Adit,stream,2027-01-04,,3", "Adit-2,duplicate,2027-01-04,Adit,", "Weir,stream,2027-01-04,,7",
+    ],
+    batches: ["A,2027-01-06"],
+    results: [
+      "Adit,Ca,,20,mg/L,,A", "Adit,SO4,,96,mg/L,,A", "Adit-2,Ca,,21,mg/L,,A",
+      "Adit-2,SO4,,98,mg/L,,A", "Weir,Ca,,20,mg/L,,A", "Weir,Na,,<23,mg/L,,A",
+      "Weir,SO4,,144,mg/L,,A",
+    ],
+  }
+
+  with_month(given, () => {
+    run = run_command("{check} --balance 12.5")
+    expect run.stdout.count("meq/L") == 1
+    expect run.stdout.contains("20.0% apart at best (limit 12.5%).")
+    expect run == saved_run("balance_with_its_option", exit_code: 1)
+  })
+}

@@ -4,6 +4,22 @@ import ../fixtures { MonthRows, short_and_long_holding_times, trace_substances }
 import ../main { check, saved_run, with_month }
 import ../report { lines_under }
 
+test "times with different UTC offsets are compared in whole minutes" with scenarios {
+  given = MonthRows {
+    substances: ["NO3,,,,48h", "Zn,,,,180d"],
+    samples: ["Up,stream,2027-01-04T09:00+01:00,,"],
+    batches: ["A1,2027-01-06T08:00:59Z", "A2,2027-01-06T08:01Z", "A3,2027-01-04T07:59Z"],
+    results: ["Up,NO3,total,1.9,mg/L,,A1", "Up,NO3,dissolved,1.8,mg/L,,A2", "Up,Zn,,14,ug/L,,A3"],
+  }
+
+  with_month(given, () => {
+    run = run_command(check)
+    expect run.stdout.contains("NO3 (dissolved) in Up was analyzed 2,881 minutes after sampling")
+    expect run.stdout.contains("Zn (total) in Up was analyzed 1 minute before sampling")
+    expect run == saved_run("utc_offsets", exit_code: 1)
+  })
+}
+
 test "dates and full times may be mixed" with scenarios {
   given = MonthRows {
     substances: short_and_long_holding_times,

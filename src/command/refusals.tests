@@ -46,6 +46,22 @@ test "a table of tolerances that's wrong or can't be read exits with 2" with sce
   })
 }
 
+test "a pH that no water has is refused with its line" with scenarios {
+  given = MonthRows {
+    substances: ["Zn,,,,180d"],
+    samples: ["Up,stream,2027-01-04,,", "Adit,stream,2027-01-04,,65"],
+    batches: ["A,2027-01-06"],
+    results: ["Up,Zn,,14,ug/L,,A"],
+  }
+
+  with_month(given, () => {
+    expect run_command(check) == CommandResult {
+      exit_code: 2,
+      stderr: "waterqc: samples.csv, line 3: ph \"65\" must be a number from -4 to 15\n",
+    }
+  })
+}
+
 test "a bad date, or one beside an offset, is refused with its line" with scenarios {
   (samples, batches, place): (List<Str>, List<Str>, Str) = each(
     (["Up,stream,2027-01-04,,"], ["M1,2027-02-01", "M2,2027-02-29"], "batches.csv, line 3"),
