@@ -73,27 +73,37 @@ fn Planting.is_mislabeled(self, measurement: Measurement, clean: Month) -> Bool 
   }
 }
 
+// Gives the wrong unit to the results that `is_chosen` picks, and reviews that month.
+fn Planting.review(self, take clean: Month, is_chosen: fn(Measurement) -> Bool) -> Review {
+  for edit measurement in clean.measurements {
+    if is_chosen(measurement) {
+      measurement.reading.unit = @wrong_unit(measurement.reading.unit)
+    }
+  }
+
+  Review.of(clean, controls.defaults)
+}
+
+// A piece of advice, and whether it gives its result the unit that the clean month has.
+data Advice { is_right: Bool, is_likely: Bool }
+
+fn advice_in(found: Review, clean: Month) -> List<Advice> {
+  clean.measurements.filter_map(right => {
+    mistake = try found.mistakes_by_line.get(right.line)
+    Advice { is_right: mistake.rereading.meant == right.reading.unit, is_likely: mistake.is_likely }
+  })
+}
+
 test "one wrong label never makes a right result a likely mistake" (planting: Planting) {
   clean = planting.clean_month()
   expect Review.of(clean, controls.defaults).failures.is_empty()
 
-  var given = copy clean
-  for edit measurement in given.measurements {
-    if not planting.is_mislabeled(measurement, clean) { continue }
-    measurement.reading.unit = planting.wrong_unit(measurement.reading.unit)
-  }
-
-  found = Review.of(given, controls.defaults)
-  var is_named = false
-  for right in clean.measurements {
-    mistake = found.mistakes_by_line.get(right.line) else continue
-    is_right = mistake.rereading.meant == right.reading.unit
-    expect is_right or not mistake.is_likely
-    is_named = is_named or is_right
-  }
+  found = planting.review(clean, each => planting.is_mislabeled(each, clean))
+  advice = advice_in(found, clean)
+  expect advice.all(each => each.is_right or not each.is_likely)
 
   // Silence would meet that too, so the true mistake has to be among the suggestions.
-  expect is_named or found.failures.is_empty()
+  expect advice.any(each => each.is_right) or found.failures.is_empty()
 }
 
 test "a whole bottle's wrong unit never makes a right result a likely mistake" (
@@ -101,15 +111,6 @@ test "a whole bottle's wrong unit never makes a right result a likely mistake" (
 ) {
   clean = planting.clean_month()
   bottle = planting.target_in(clean).sample
-  var given = copy clean
-  for edit measurement in given.measurements {
-    if measurement.sample != bottle { continue }
-    measurement.reading.unit = planting.wrong_unit(measurement.reading.unit)
-  }
-
-  found = Review.of(given, controls.defaults)
-  for right in clean.measurements {
-    mistake = found.mistakes_by_line.get(right.line) else continue
-    expect mistake.rereading.meant == right.reading.unit or not mistake.is_likely
-  }
+  found = planting.review(clean, each => each.sample == bottle)
+  expect advice_in(found, clean).all(each => each.is_right or not each.is_likely)
 }
