@@ -10,7 +10,7 @@ pub type Scope = line(Int) | sample(Text) | batch(Text)
 pub data Rereading { substance: Text, scope: Scope, written: Unit, meant: Unit }
 
 // Returns the ways to give this result another unit, with the narrowest first.
-pub fn into_unit(measurement: Measurement, meant: Unit) -> List<Rereading> {
+fn into_unit(measurement: Measurement, meant: Unit) -> List<Rereading> {
   claim every rereading: Rereading {
     result.has(rereading) == (rereading.covers(measurement) and rereading.meant == meant)
   }
@@ -60,4 +60,18 @@ fn Rereading.apply_to_control(self, control: Control) -> Control {
     :pair(original, duplicate) => :pair(@apply(original), @apply(duplicate))
     :blank(_, _) | :holding_time(_) => control  // No unit changes these verdicts.
   }
+}
+
+pub spec fn is_one_step(rereading: Rereading) -> Bool {
+  rereading.meant.nanograms == rereading.written.nanograms * 1000
+    or rereading.written.nanograms == rereading.meant.nanograms * 1000
+}
+
+// Returns every way to make this result 1,000 times larger or smaller.
+pub fn covering(measurement: Measurement) -> List<Rereading> {
+  claim every rereading: Rereading {
+    result.has(rereading) == (rereading.covers(measurement) and is_one_step(rereading))
+  }
+
+  measurement.reading.unit.neighbors().flat_map(unit => into_unit(measurement, unit))
 }

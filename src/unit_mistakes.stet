@@ -2,6 +2,7 @@
 import ./controls { Control, Tolerances }
 import ./month { Measurement }
 import ./rereadings { Rereading }
+import ./unit_yardsticks { Yardsticks, moves_toward }
 
 // It's likely if nothing else explains a failure, a result from the same water bears it out, and it
 // mends two of its own result's failures.
@@ -15,9 +16,6 @@ data Candidate { line: Int, rereading: Rereading, support: Support }
 type Support = nothing | other_samples | same_water
 
 fn Candidate.is_borne_out(self) -> Bool { @support is not :nothing }
-
-// Two amounts that differ by this factor are nearer to being 1,000 times apart than to being equal.
-const telling_factor = 32
 
 // Returns at most one mistake for each result, by its line.
 pub fn find(
@@ -65,7 +63,7 @@ pub fn find(
 // It makes the detected result on `line`, which the control compares, 1,000 times larger or
 // smaller.
 spec fn is_about(rereading: Rereading, line: Int, control: Control) -> Bool {
-  is_one_step(rereading) and any each in control.compares() {
+  rereadings.is_one_step(rereading) and any each in control.compares() {
     each.line == line and each.reading.is_detected and rereading.covers(each)
   }
 }
@@ -342,19 +340,6 @@ fn breadth(candidate: Candidate) -> Int {
   }
 }
 
-spec fn is_one_step(rereading: Rereading) -> Bool {
-  rereading.meant.nanograms == rereading.written.nanograms * 1000
-    or rereading.written.nanograms == rereading.meant.nanograms * 1000
-}
-
-fn rereadings_of(measurement: Measurement) -> List<Rereading> {
-  claim every rereading: Rereading {
-    result.has(rereading) == (rereading.covers(measurement) and is_one_step(rereading))
-  }
-
-  measurement.reading.unit.neighbors().flat_map(unit => rereadings.into_unit(measurement, unit))
-}
-
 // Dividing by 1,000 would mend any dissolved amount that's a little over its total, and many a
 // balance by chance. So a rereading also has to bring the result nearer to its yardstick.
 fn find_candidates(
@@ -378,11 +363,12 @@ fn find_candidates(
 
     // A large enough detection limit would excuse anything, so that it does is no evidence.
     if not measurement.reading.is_detected { continue }
-    for rereading in rereadings_of(measurement) {
+    for rereading in rereadings.covering(measurement) {
       if not rereading.passes(failed, tolerances) { continue }
       in_same_water = yardsticks.in_same_water(measurement, rereading, failed)
       yardstick = in_same_water else yardsticks.middling(measurement, rereading)
       if yardstick is some(other) and not moves_toward(rereading, measurement, other) { continue }
+
       support: Support = match yardstick {
         some(other) if other.reading.span().low > 0 => if in_same_water is none {
           :other_samples
@@ -399,23 +385,13 @@ fn find_candidates(
   candidates
 }
 
-fn moves_toward(rereading: Rereading, measurement: Measurement, yardstick: Measurement) -> Bool {
-  written = measurement.reading.amount()
-  expected = yardstick.reading.amount()
-  if rereading.meant.nanograms > rereading.written.nanograms {
-    written * telling_factor <= expected
-  } else {
-    written >= expected * telling_factor
-  }
-}
-
 // Returns those of `proposed` that would make a control fail that now passes.
 fn find_harmful(
   proposed: Set<Rereading>,
   planned: [Control],
   tolerances: Tolerances,
 ) -> Set<Rereading> {
-  proved require every rereading in proposed { is_one_step(rereading) }
+  proved require every rereading in proposed { rereadings.is_one_step(rereading) }
   claim every control in planned {
     every rereading in proposed {
       control.has_failed(tolerances)
@@ -433,7 +409,7 @@ fn find_harmful(
     }
 
     if control.has_failed(tolerances) { continue }
-    touching = control.compares().flat_map(rereadings_of)
+    touching = control.compares().flat_map(rereadings.covering)
     prove every each in proposed {
       touching.has(each) or control.compares().all(compared => not each.covers(compared))
     }
@@ -457,74 +433,4 @@ fn find_harmful(
   }
 
   harmful
-}
-
-// Other results that show roughly how large a result should be.
-type Yardsticks {
-  total_by_dissolved_line: Map<Int, Measurement>,
-  middling_by_substance: Map<Text, Middling>,
-}
-
-// A substance's median result. For each rereading that would change it, `stand_ins` has the next
-// result that's left alone, if any. That's found just once, since a batch may be most of a month.
-data Middling { median: Measurement, stand_ins: Map<Rereading, Measurement> }
-
-fn Middling.of(results: [Measurement]) -> Middling {
-  rising = results.sorted_by(each => each.reading.amount())
-  middle = rising.size / 2
-  var stand_ins = Map<Rereading, Measurement>()
-  for rereading in rereadings_of(rising[middle]) {
-    stand_in = rising[middle..].first_where(other => not rereading.covers(other))
-      else rising[..middle].last_where(other => not rereading.covers(other))
-    if stand_in is some(other) { stand_ins[rereading] = other }
-  }
-
-  Middling { median: rising[middle], stand_ins }
-}
-
-fn Yardsticks.of(measurements: [Measurement], planned: [Control]) -> Yardsticks {
-  claim every line, total in result.total_by_dissolved_line {
-    any control in planned {
-      control is :fractions(dissolved, whole) and dissolved.line == line and whole == total
-    }
-  }
-
-  var totals = Map<Int, Measurement>()
-  for control in planned {
-    if control is :fractions(dissolved, total) { totals[dissolved.line] = total }
-  }
-
-  from_streams = measurements.filter(each => each.sample.kind is not :blank)
-  var middling = Map<Text, Middling>()
-  for substance, results in from_streams.group_by(each => each.substance.name) {
-    middling[substance] = Middling.of(results)
-  }
-
-  Yardsticks { total_by_dissolved_line: totals, middling_by_substance: middling }
-}
-
-// Returns the result's partner in the control, or else its total if the rereading leaves that
-// alone.
-fn Yardsticks.in_same_water(
-  self,
-  measurement: Measurement,
-  rereading: Rereading,
-  failed: Control,
-) -> Measurement? {
-  if failed is :fractions(first, second) | :pair(first, second) {
-    return if first.line == measurement.line { second } else { first }
-  }
-
-  total = try @total_by_dissolved_line.get(measurement.line)
-  if rereading.covers(total) { none } else { total }
-}
-
-// Returns a middling result for the substance, of those that the rereading leaves alone.
-fn Yardsticks.middling(self, measurement: Measurement, rereading: Rereading) -> Measurement? {
-  middling = @middling_by_substance[measurement.substance.name]
-  if rereading.covers(middling.median) {
-    middling.stand_ins.get(rereading)
-  } else {
-    middling.median
-  }
 }
