@@ -2,20 +2,12 @@
 import ./controls { Control, Tolerances }
 import ./month { Measurement }
 import ./rereadings { Rereading }
-import ./unit_yardsticks { Yardsticks, moves_toward }
+import ./unit_search { Candidate }
+import ./unit_yardsticks { Yardsticks }
 
 // It's likely if nothing else explains a failure, a result from the same water bears it out, and it
 // mends two of its own result's failures.
 pub data Mistake { rereading: Rereading, is_likely: Bool }
-
-// A rereading of the result on `line` that would mend a failed control.
-data Candidate { line: Int, rereading: Rereading, support: Support }
-
-// What bears a rereading out. Other samples are weak evidence, since an adit may really carry 1,000
-// times as much as a clean stream.
-type Support = nothing | other_samples | same_water
-
-fn Candidate.is_borne_out(self) -> Bool { @support is not :nothing }
 
 // Returns at most one mistake for each result, by its line.
 pub fn find(
@@ -28,7 +20,7 @@ pub fn find(
     any control in planned {
       control.has_failed(tolerances)
         and mistake.rereading.passes(control, tolerances)
-        and is_about(mistake.rereading, line, control)
+        and unit_search.is_about(mistake.rereading, line, control)
     }
   }
 
@@ -48,9 +40,10 @@ pub fn find(
     if mistake.is_likely { mends_two(mistake.rereading, line, planned, tolerances) }
   }
 
-  by_failure = candidates_by_failure(planned, Yardsticks.of(measurements, planned), tolerances)
-  proposed = proposals(by_failure)
-  harmful = find_harmful(proposed, planned, tolerances)
+  by_failure =
+    unit_search.candidates_by_failure(planned, Yardsticks.of(measurements, planned), tolerances)
+  proposed = unit_search.proposals(by_failure)
+  harmful = unit_search.find_harmful(proposed, planned, tolerances)
   mistakes = demote_unconfirmed(choose(by_failure, harmful), planned, tolerances)
   prove are_harmless_candidates(mistakes, by_failure, harmful)
   prove every _, mistake in mistakes {
@@ -58,14 +51,6 @@ pub fn find(
   }
 
   mistakes
-}
-
-// It makes the detected result on `line`, which the control compares, 1,000 times larger or
-// smaller.
-spec fn is_about(rereading: Rereading, line: Int, control: Control) -> Bool {
-  rereadings.is_one_step(rereading) and any each in control.compares() {
-    each.line == line and each.reading.is_detected and rereading.covers(each)
-  }
 }
 
 spec fn mends_two(
@@ -92,57 +77,11 @@ spec fn mends(rereading: Rereading, line: Int, control: Control, tolerances: Tol
 // The evidence is the result's own total, or its partner in a control that failed.
 spec fn same_water_bears_out(line: Int, planned: [Control], tolerances: Tolerances) -> Bool {
   any control in planned {
-    (control is :fractions(dissolved, total) and dissolved.line == line and is_evidence(total))
-      or (control.has_failed(tolerances) and partner_bears_out(line, control))
+    (control is :fractions(dissolved, total)
+        and dissolved.line == line
+        and unit_search.is_evidence(total))
+      or (control.has_failed(tolerances) and unit_search.partner_bears_out(line, control))
   }
-}
-
-spec fn partner_bears_out(line: Int, control: Control) -> Bool {
-  control is :fractions(first, second) | :pair(first, second)
-    and ((first.line == line and is_evidence(second))
-      or (second.line == line and is_evidence(first)))
-}
-
-spec fn Candidate.has_its_support(self, failed: Control, yardsticks: Yardsticks) -> Bool {
-  if @support is :same_water {
-    partner_bears_out(@line, failed)
-      or (yardsticks.total_by_dissolved_line.get(@line) is some(total) and is_evidence(total))
-  }
-}
-
-spec fn is_evidence(other: Measurement) -> Bool {
-  other.reading.is_detected and other.reading.number > 0
-}
-
-fn candidates_by_failure(
-  planned: [Control],
-  yardsticks: Yardsticks,
-  tolerances: Tolerances,
-) -> List<List<Candidate>> {
-  claim every candidates in result {
-    every each in candidates {
-      any control in planned {
-        control.has_failed(tolerances)
-          and each.rereading.passes(control, tolerances)
-          and is_about(each.rereading, each.line, control)
-          and each.has_its_support(control, yardsticks)
-      }
-    }
-  }
-
-  planned
-    .filter(control => control.has_failed(tolerances))
-    .map(control => find_candidates(control, yardsticks, tolerances))
-}
-
-fn proposals(by_failure: [List<Candidate>]) -> Set<Rereading> {
-  claim every rereading: Rereading {
-    result.has(rereading) == any candidates in by_failure {
-      any each in candidates { each.rereading == rereading }
-    }
-  }
-
-  Set.of(by_failure.flat_map(candidates => candidates.map(each => each.rereading)))
 }
 
 fn choose(by_failure: [List<Candidate>], harmful: Set<Rereading>) -> Map<Int, Mistake> {
@@ -338,99 +277,4 @@ fn breadth(candidate: Candidate) -> Int {
     :sample(_) => 1
     :batch(_) => 2
   }
-}
-
-// Dividing by 1,000 would mend any dissolved amount that's a little over its total, and many a
-// balance by chance. So a rereading also has to bring the result nearer to its yardstick.
-fn find_candidates(
-  failed: Control,
-  yardsticks: Yardsticks,
-  tolerances: Tolerances,
-) -> List<Candidate> {
-  claim every each in result {
-    is_about(each.rereading, each.line, failed) and each.rereading.passes(failed, tolerances)
-  }
-
-  claim every each in result { each.has_its_support(failed, yardsticks) }
-
-  var candidates = List<Candidate>()
-  for measurement in failed.compares() {
-    invariant every each in candidates {
-      is_about(each.rereading, each.line, failed) and each.rereading.passes(failed, tolerances)
-    }
-
-    invariant every each in candidates { each.has_its_support(failed, yardsticks) }
-
-    // A large enough detection limit would excuse anything, so that it does is no evidence.
-    if not measurement.reading.is_detected { continue }
-    for rereading in rereadings.covering(measurement) {
-      if not rereading.passes(failed, tolerances) { continue }
-      in_same_water = yardsticks.in_same_water(measurement, rereading, failed)
-      yardstick = in_same_water else yardsticks.middling(measurement, rereading)
-      if yardstick is some(other) and not moves_toward(rereading, measurement, other) { continue }
-
-      support: Support = match yardstick {
-        some(other) if other.reading.span().low > 0 => if in_same_water is none {
-          :other_samples
-        } else {
-          :same_water
-        }
-        else => :nothing
-      }
-
-      candidates.push(Candidate { line: measurement.line, rereading, support })
-    }
-  }
-
-  candidates
-}
-
-// Returns those of `proposed` that would make a control fail that now passes.
-fn find_harmful(
-  proposed: Set<Rereading>,
-  planned: [Control],
-  tolerances: Tolerances,
-) -> Set<Rereading> {
-  proved require every rereading in proposed { rereadings.is_one_step(rereading) }
-  claim every control in planned {
-    every rereading in proposed {
-      control.has_failed(tolerances)
-        or result.has(rereading)
-        or rereading.passes(control, tolerances)
-    }
-  }
-
-  var harmful = Set<Rereading>()
-  for at, control in planned {
-    invariant every done in planned[..at] {
-      every each in proposed {
-        done.has_failed(tolerances) or harmful.has(each) or each.passes(done, tolerances)
-      }
-    }
-
-    if control.has_failed(tolerances) { continue }
-    touching = control.compares().flat_map(rereadings.covering)
-    prove every each in proposed {
-      touching.has(each) or control.compares().all(compared => not each.covers(compared))
-    }
-
-    prove every each in proposed { touching.has(each) or each.passes(control, tolerances) }
-    for index, rereading in touching {
-      invariant every done in planned[..at] {
-        every each in proposed {
-          done.has_failed(tolerances) or harmful.has(each) or each.passes(done, tolerances)
-        }
-      }
-
-      invariant every each in touching[..index] {
-        not proposed.has(each) or harmful.has(each) or each.passes(control, tolerances)
-      }
-
-      if proposed.has(rereading) and not rereading.passes(control, tolerances) {
-        harmful.add(rereading)
-      }
-    }
-  }
-
-  harmful
 }
