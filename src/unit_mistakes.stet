@@ -2,12 +2,34 @@
 import ./controls { Control, Tolerances }
 import ./month { Measurement }
 import ./rereadings { Rereading }
-import ./unit_search { Candidate }
+import ./unit_search { Candidate, Support }
 import ./unit_yardsticks { Yardsticks }
 
-// It's likely if nothing else explains a failure, a result from the same water bears it out, and it
-// mends two of its own result's failures.
 pub data Mistake { rereading: Rereading, is_likely: Bool }
+
+// One of the best explanations of a failure. It has a rival if `best_of` leaves any other.
+data Suspect { rereading: Rereading, support: Support, has_rival: Bool }
+
+// The whole rule for "likely". One failed control can't settle which of its results is wrong, so
+// the suspect has to mend two that its own result is in. Any such failure counts, even one that
+// wouldn't have suggested this unit.
+fn Suspect.is_likely(self, own_failures: [read Control], tolerances: Tolerances) -> Bool {
+  claim result
+    == (@is_singled_out() and any first in own_failures {
+      any second in own_failures {
+        first != second
+          and @rereading.passes(first, tolerances)
+          and @rereading.passes(second, tolerances)
+      }
+    })
+
+  if not @is_singled_out() { return false }
+  mended = own_failures.filter(control => @rereading.passes(control, tolerances))
+  mended.any(control => control != mended[0])
+}
+
+// Nothing else explains its failure as well, and a result from the same water bears it out.
+fn Suspect.is_singled_out(self) -> Bool { not @has_rival and @support is :same_water }
 
 // Returns at most one mistake for each result, by its line.
 pub fn find(
@@ -42,10 +64,22 @@ pub fn find(
 
   by_failure =
     unit_search.candidates_by_failure(planned, Yardsticks.of(measurements, planned), tolerances)
-  proposed = unit_search.proposals(by_failure)
+  proposed = unit_search.count_proposals(by_failure)
   harmful = unit_search.find_harmful(proposed, planned, tolerances)
-  mistakes = demote_unconfirmed(choose(by_failure, harmful), planned, tolerances)
-  prove are_harmless_candidates(mistakes, by_failure, harmful)
+  suspects = choose(by_failure, proposed, harmful)
+  prove every line, suspect in suspects {
+    any control in planned {
+      control.has_failed(tolerances)
+        and suspect.rereading.passes(control, tolerances)
+        and unit_search.is_about(suspect.rereading, line, control)
+    }
+  }
+
+  prove every line, suspect in suspects {
+    if suspect.support is :same_water { same_water_bears_out(line, planned, tolerances) }
+  }
+
+  mistakes = judge(suspects, planned, tolerances)
   prove every _, mistake in mistakes {
     proposed.has(mistake.rereading) and not harmful.has(mistake.rereading)
   }
@@ -69,9 +103,11 @@ spec fn mends_two(
 }
 
 spec fn mends(rereading: Rereading, line: Int, control: Control, tolerances: Tolerances) -> Bool {
-  control.compares().any(each => each.line == line)
-    and control.has_failed(tolerances)
-    and rereading.passes(control, tolerances)
+  is_own_failure(control, line, tolerances) and rereading.passes(control, tolerances)
+}
+
+spec fn is_own_failure(control: Control, line: Int, tolerances: Tolerances) -> Bool {
+  control.compares().any(each => each.line == line) and control.has_failed(tolerances)
 }
 
 // The evidence is the result's own total, or its partner in a control that failed.
@@ -84,180 +120,135 @@ spec fn same_water_bears_out(line: Int, planned: [Control], tolerances: Toleranc
   }
 }
 
-fn choose(by_failure: [List<Candidate>], harmful: Set<Rereading>) -> Map<Int, Mistake> {
+// Returns one suspect for each result that any failure blames. If several do, the last that singles
+// it out decides, or else the first of all.
+fn choose(
+  by_failure: [List<Candidate>],
+  times_proposed: Map<Rereading, Int>,
+  harmful: Set<Rereading>,
+) -> Map<Int, Suspect> {
   claim are_harmless_candidates(result, by_failure, harmful)
 
-  mended = count_mended(by_failure)
-  var mistakes = Map<Int, Mistake>()
+  var suspects = Map<Int, Suspect>()
   for candidates in by_failure {
-    best = best_of(candidates.filter(each => not harmful.has(each.rereading)), mended)
-    for candidate in best {
-      is_likely = best.size == 1 and candidate.support is :same_water
-      if is_likely or not mistakes.has(candidate.line) {
-        mistakes[candidate.line] = Mistake { rereading: candidate.rereading, is_likely }
+    best = best_of(candidates.filter(each => not harmful.has(each.rereading)), times_proposed)
+    for each in best {
+      suspect = Suspect {
+        rereading: each.rereading,
+        support: each.support,
+        has_rival: best.size > 1,
+      }
+
+      if suspect.is_singled_out() or not suspects.has(each.line) { suspects[each.line] = suspect }
+    }
+  }
+
+  suspects
+}
+
+spec fn are_harmless_candidates(
+  suspects: Map<Int, Suspect>,
+  by_failure: [List<Candidate>],
+  harmful: Set<Rereading>,
+) -> Bool {
+  every line, suspect in suspects {
+    not harmful.has(suspect.rereading) and any candidates in by_failure {
+      any each in candidates {
+        each.line == line
+          and each.rereading == suspect.rereading
+          and each.support == suspect.support
       }
     }
+  }
+}
+
+// Returns each suspect as advice that's either likely or just possible.
+fn judge(
+  suspects: Map<Int, Suspect>,
+  planned: [Control],
+  tolerances: Tolerances,
+) -> Map<Int, Mistake> {
+  claim every line, _ in suspects { result.has(line) }
+  claim every line, mistake in result {
+    suspects.get(line) is some(suspect)
+      and mistake.rereading == suspect.rereading
+      and mistake.is_likely
+        == (not suspect.has_rival
+          and suspect.support is :same_water
+          and mends_two(suspect.rereading, line, planned, tolerances))
+  }
+
+  failures = failures_by_line(suspects, planned, tolerances)
+  var mistakes = Map<Int, Mistake>()
+  for line, suspect in suspects {
+    invariant every done, mistake in mistakes {
+      suspects.get(done) is some(each)
+        and mistake.rereading == each.rereading
+        and mistake.is_likely
+          == (each.is_singled_out() and mends_two(each.rereading, done, planned, tolerances))
+    }
+
+    is_likely = failures.get(line) is some(own) and suspect.is_likely(own, tolerances)
+    mistakes[line] = Mistake { rereading: suspect.rereading, is_likely }
   }
 
   mistakes
 }
 
-spec fn are_harmless_candidates(
-  mistakes: Map<Int, Mistake>,
-  by_failure: [List<Candidate>],
-  harmful: Set<Rereading>,
-) -> Bool {
-  every line, mistake in mistakes {
-    not harmful.has(mistake.rereading) and any candidates in by_failure {
-      any each in candidates {
-        each.line == line
-          and each.rereading == mistake.rereading
-          and if mistake.is_likely { each.support is :same_water }
-      }
-    }
-  }
-}
-
-// One failed control can't settle which of its results is wrong, so likely advice needs a second.
-fn demote_unconfirmed(
-  mistakes: Map<Int, Mistake>,
+// Returns the failed controls that compare each suspect's result.
+fn failures_by_line(
+  suspects: Map<Int, Suspect>,
   planned: [Control],
   tolerances: Tolerances,
-) -> Map<Int, Mistake> {
-  // The same results get the same advice.
-  claim every line, _ in mistakes { result.has(line) }
-  claim every line, mistake in result {
-    mistakes.get(line) is some(chosen)
-      and mistake.rereading == chosen.rereading
-      and mistake.is_likely
-        == (chosen.is_likely and mends_two(chosen.rereading, line, planned, tolerances))
+) -> Map<Int, List<read Control>> {
+  claim every line: Int, control: Control {
+    is_listed(result, line, control)
+      == (suspects.has(line) and planned.has(control) and is_own_failure(control, line, tolerances))
   }
 
-  mended = find_mended(mistakes, planned, tolerances)
-  prove every control in planned {
-    every line, mistake in mistakes {
-      if mistake.is_likely and mends(mistake.rereading, line, control, tolerances) {
-        mended.has(Mended { control, line })
-      }
-    }
-  }
-
-  confirmed = lines_in_two(mended)
-  prove every line, mistake in mistakes {
-    confirmed.has(line)
-      == (mistake.is_likely and mends_two(mistake.rereading, line, planned, tolerances))
-  }
-
-  var demoted = Map<Int, Mistake>()
-  for line, mistake in mistakes {
-    invariant every done, each in demoted {
-      mistakes.get(done) is some(chosen)
-        and each.rereading == chosen.rereading
-        and each.is_likely == confirmed.has(done)
-    }
-
-    demoted[line] = Mistake { ..mistake, is_likely: confirmed.has(line) }
-  }
-
-  demoted
-}
-
-// A failed control that the likely advice on one of its own results would mend.
-data Mended { control: Control, line: Int }
-
-fn find_mended(
-  mistakes: Map<Int, Mistake>,
-  planned: [Control],
-  tolerances: Tolerances,
-) -> List<Mended> {
-  claim are_all_mended(result, mistakes, planned, tolerances)
-
-  var mended = List<Mended>()
+  var failures = Map<Int, List<read Control>>()
   for at, control in planned {
-    invariant are_all_mended(mended, mistakes, planned[..at], tolerances)
+    invariant every line: Int, other: Control {
+      is_listed(failures, line, other)
+        == (suspects.has(line)
+          and planned[..at].has(other)
+          and is_own_failure(other, line, tolerances))
+    }
 
     if not control.has_failed(tolerances) { continue }
-    lines = control.compares()
-      .map(each => each.line)
-      .filter(
-        line => mistakes.get(line) is some(mistake)
-          and mistake.is_likely
-          and mistake.rereading.passes(control, tolerances)
-      )
-    prove every line, mistake in mistakes {
-      lines.has(line) == (mistake.is_likely and mends(mistake.rereading, line, control, tolerances))
+    compared = control.compares()
+    spec before = failures
+    for index, each in compared {
+      invariant every line: Int, other: Control {
+        is_listed(failures, line, other)
+          == (is_listed(before, line, other)
+            or (other == control
+              and suspects.has(line)
+              and compared[..index].any(done => done.line == line)))
+      }
+
+      if suspects.has(each.line) { failures.get_or_insert(each.line, []).push(control) }
     }
-
-    found = lines.map(line => Mended { control, line })
-    prove every each: Mended {
-      found.has(each) == (each.control == control and lines.has(each.line))
-    }
-
-    mended += found
   }
 
-  mended
+  failures
 }
 
-spec fn are_all_mended(
-  mended: [Mended],
-  mistakes: Map<Int, Mistake>,
-  planned: [Control],
-  tolerances: Tolerances,
-) -> Bool {
-  every each: Mended {
-    mended.has(each)
-      == (planned.has(each.control)
-        and mistakes.get(each.line) is some(mistake)
-        and mistake.is_likely
-        and mends(mistake.rereading, each.line, each.control, tolerances))
-  }
-}
-
-fn lines_in_two(mended: [Mended]) -> Set<Int> {
-  claim every line: Int { result.has(line) == is_in_two(line, mended) }
-
-  var first_by_line = Map<Int, Control>(), lines = Set<Int>()
-  for at, each in mended {
-    invariant every line, control in first_by_line { mended[..at].has(Mended { control, line }) }
-    invariant every done in mended[..at] {
-      first_by_line.get(done.line) is some(first)
-        and (first == done.control or lines.has(done.line))
-    }
-
-    invariant every line in lines { is_in_two(line, mended) }
-
-    if first_by_line.get_or_insert(each.line, each.control) != each.control { lines.add(each.line) }
-  }
-
-  lines
-}
-
-spec fn is_in_two(line: Int, mended: [Mended]) -> Bool {
-  any a in mended {
-    any b in mended { a.line == line and b.line == line and a.control != b.control }
-  }
-}
-
-// Returns how many failures each rereading explains.
-fn count_mended(by_failure: [List<Candidate>]) -> Map<Rereading, Int> {
-  var counts = Map<Rereading, Int>()
-  for candidates in by_failure {
-    for candidate in candidates { counts.increment(candidate.rereading) }
-  }
-
-  counts
+spec fn is_listed(failures: Map<Int, List<read Control>>, line: Int, control: Control) -> Bool {
+  failures.get(line) is some(own) and own.has(control)
 }
 
 // Prefers an explanation that's borne out. Of those, one may be simplest because it needs the
 // fewest labels to be wrong, and another because it explains the most failures. If they blame
 // different results, neither rules the other out.
-fn best_of(candidates: [Candidate], mended: Map<Rereading, Int>) -> List<Candidate> {
+fn best_of(candidates: [Candidate], times_proposed: Map<Rereading, Int>) -> List<Candidate> {
   claim every candidate in result { candidates.has(candidate) }
 
   narrowest = least_by(candidates, each => (not each.is_borne_out(), breadth(each)))
-  fullest =
-    least_by(candidates, each => (not each.is_borne_out(), -mended[each.rereading], breadth(each)))
+  fullest = least_by(
+    candidates,
+    each => (not each.is_borne_out(), -times_proposed[each.rereading], breadth(each)),
+  )
   narrowest + fullest.filter(rival => narrowest.all(each => each.line != rival.line))
 }
 

@@ -59,14 +59,35 @@ pub fn candidates_by_failure(
     .map(control => find_candidates(control, yardsticks, tolerances))
 }
 
-pub fn proposals(by_failure: [List<Candidate>]) -> Set<Rereading> {
+// Returns how many failures each rereading was proposed for.
+pub fn count_proposals(by_failure: [List<Candidate>]) -> Map<Rereading, Int> {
   claim every rereading: Rereading {
     result.has(rereading) == any candidates in by_failure {
       any each in candidates { each.rereading == rereading }
     }
   }
 
-  Set.of(by_failure.flat_map(candidates => candidates.map(each => each.rereading)))
+  var counts = Map<Rereading, Int>()
+  for at, candidates in by_failure {
+    invariant every rereading: Rereading {
+      counts.has(rereading) == any done in by_failure[..at] {
+        any each in done { each.rereading == rereading }
+      }
+    }
+
+    for index, candidate in candidates {
+      invariant every rereading: Rereading {
+        counts.has(rereading)
+          == ((any done in by_failure[..at] {
+            any each in done { each.rereading == rereading }
+          }) or any each in candidates[..index] { each.rereading == rereading })
+      }
+
+      counts.increment(candidate.rereading)
+    }
+  }
+
+  counts
 }
 
 // Dividing by 1,000 would mend any dissolved amount that's a little over its total, and many a
@@ -113,15 +134,15 @@ fn find_candidates(
   candidates
 }
 
-// Returns those of `proposed` that would make a control fail that now passes.
+// Returns the rereadings in `proposed` that would make a control fail that now passes.
 pub fn find_harmful(
-  proposed: Set<Rereading>,
+  proposed: Map<Rereading, Int>,
   planned: [Control],
   tolerances: Tolerances,
 ) -> Set<Rereading> {
-  proved require every rereading in proposed { rereadings.is_one_step(rereading) }
+  proved require every rereading, _ in proposed { rereadings.is_one_step(rereading) }
   claim every control in planned {
-    every rereading in proposed {
+    every rereading, _ in proposed {
       control.has_failed(tolerances)
         or result.has(rereading)
         or rereading.passes(control, tolerances)
@@ -131,21 +152,21 @@ pub fn find_harmful(
   var harmful = Set<Rereading>()
   for at, control in planned {
     invariant every done in planned[..at] {
-      every each in proposed {
+      every each, _ in proposed {
         done.has_failed(tolerances) or harmful.has(each) or each.passes(done, tolerances)
       }
     }
 
     if control.has_failed(tolerances) { continue }
     touching = control.compares().flat_map(rereadings.covering)
-    prove every each in proposed {
+    prove every each, _ in proposed {
       touching.has(each) or control.compares().all(compared => not each.covers(compared))
     }
 
-    prove every each in proposed { touching.has(each) or each.passes(control, tolerances) }
+    prove every each, _ in proposed { touching.has(each) or each.passes(control, tolerances) }
     for index, rereading in touching {
       invariant every done in planned[..at] {
-        every each in proposed {
+        every each, _ in proposed {
           done.has_failed(tolerances) or harmful.has(each) or each.passes(done, tolerances)
         }
       }
