@@ -194,11 +194,6 @@ pub fn holding_fault(measurement: Measurement) -> holding.Fault? {
   holding.fault(sampled_at, measurement.batch.analyzed_at, measurement.substance.holding_time)
 }
 
-pub fn may_be_late(measurement: Measurement) -> Bool {
-  sampled_at = measurement.sample.sampled_at else return false
-  holding.may_be_late(sampled_at, measurement.batch.analyzed_at, measurement.substance.holding_time)
-}
-
 // `after` is `before` with the row for the substance `name` added, changed or removed.
 spec fn differ_only_for(name: Text, before: Tolerances, after: Tolerances) -> Bool {
   Tolerances { ..before, by_substance: after.by_substance } == after and every other: Text {

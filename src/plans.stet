@@ -1,11 +1,13 @@
-// Finds the controls that a month's results allow, and those that can't be run.
+// Finds the controls that a month's results allow, and the caveats on what those can show.
 import ./blanks
 import ./controls { Control, Tolerances }
+import ./holding
 import ./ions { Balance, Term }
-import ./month { Fraction, Measurement, Month, Sample, Substance, are_unambiguous }
+import ./month { Fraction, Measurement, Minutes, Month, Sample, Substance, Time, are_unambiguous }
 
-// A check that couldn't be made. It's reported so that nobody takes it for one that passed.
-pub type Omission =
+// A line under "Not checked": a control that can't be run, or one that runs but may pass a bad
+// result. It's reported so that nobody takes the silence for a clean result.
+pub type Caveat =
   | missing_ions(sample: Text, ions: List<Text>)
   | one_sided(sample: Text)
   | no_original(duplicate: Measurement, original: Text)
@@ -13,10 +15,10 @@ pub type Omission =
   | no_sensitive_blank(batch: Text, substances: List<Text>)
   | no_holding_time(substance: Text)
   | no_results(sample: Text)
-  | may_be_late(Measurement)
+  | may_be_late(measurement: Measurement, sampled_at: Time, limit: Minutes)
   | hidden_numbers(batch: Text, substances: List<Text>)
 
-pub data Plan { controls: List<Control> = [], omissions: List<Omission> = [] }
+pub data Plan { controls: List<Control> = [], caveats: List<Caveat> = [] }
 
 // Results by their sample, substance and fraction.
 type Index = Map<(Text, Text, Fraction), Measurement>
@@ -123,14 +125,13 @@ pub fn Plan.of(month: Month) -> Plan {
   // **The plan.** It has every control that the month allows, and no other.
   claim every control: Control { result.controls.has(control) == is_due(control, month) }
 
-  claim every each in month.measurements {
-    if controls.may_be_late(each) { result.omissions.has(:may_be_late(each)) }
-  }
+  claim every each in month.measurements { is_listed_if_may_be_late(each, result.caveats) }
 
   from_streams = month.measurements.filter(each => each.sample.kind is not :blank)
   index: Index =
     Map.of(from_streams, each => ((each.sample.name, each.substance.name, each.fraction), each))
 
+  // The report keeps the order in which controls and caveats are added.
   var plan = Plan {}
   measured = Set.of(month.measurements.map(each => each.sample.name))
   for at, sample in month.samples {
@@ -142,7 +143,7 @@ pub fn Plan.of(month: Month) -> Plan {
     }
 
     if not measured.has(sample.name) {
-      plan.omissions.push(:no_results(sample.name))
+      plan.caveats.push(:no_results(sample.name))
     } else if sample.kind is not :blank {
       plan.add_balance(sample, month, index)
     }
@@ -152,9 +153,8 @@ pub fn Plan.of(month: Month) -> Plan {
   plan.add_pairs(month, index)
   plan.add_blanks(month, from_streams)
   plan.add_holding_times(month)
-  plan.omissions += month.measurements.filter(controls.may_be_late)
-    .map(each => Omission.may_be_late(each))
-  plan.omissions += note_hidden_numbers(month.measurements)
+  plan.add_results_that_may_be_late(month)
+  plan.add_hidden_numbers(month)
   plan
 }
 
@@ -187,9 +187,9 @@ fn Plan.add_balance(edit self, sample: Frozen<Sample>, month: Month, index: Inde
   }
 
   if not missing.is_empty() {
-    @omissions.push(:missing_ions(sample.name, missing))
+    @caveats.push(:missing_ions(sample.name, missing))
   } else if terms.all(term => term.ion.charge > 0) or terms.all(term => term.ion.charge < 0) {
-    @omissions.push(:one_sided(sample.name))
+    @caveats.push(:one_sided(sample.name))
   } else {
     @controls.push(:balance(Balance { sample, terms }))
   }
@@ -236,7 +236,7 @@ fn Plan.add_pairs(edit self, month: Month, index: Index) {
     :duplicate(sample) = duplicate.sample.kind else continue
     match index.get((sample, substance, fraction)) {
       some(original) => @controls.push(:pair(original, duplicate))
-      none => @omissions.push(:no_original(duplicate, sample))
+      none => @caveats.push(:no_original(duplicate, sample))
     }
   }
 }
@@ -266,15 +266,15 @@ fn Plan.add_blanks(edit self, month: Month, from_streams: [Measurement]) {
 
   blanks_by_run = from_blanks.group_by(run_of)
   uncovered = runs.keys().filter(run => not blanks_by_run.has(run))
-  for batch, missing in uncovered.group_by(run => run.batch) {
-    @omissions.push(:no_blank(batch, missing.map(run => run.substance)))
+  for batch, substances in substances_by_batch(uncovered) {
+    @caveats.push(:no_blank(batch, substances))
   }
 
   coarse = runs.keys().filter(
     run => blanks_by_run.get(run) is some(found) and blanks.are_too_coarse(found, runs[run])
   )
-  for batch, missing in coarse.group_by(run => run.batch) {
-    @omissions.push(:no_sensitive_blank(batch, missing.map(run => run.substance)))
+  for batch, substances in substances_by_batch(coarse) {
+    @caveats.push(:no_sensitive_blank(batch, substances))
   }
 }
 
@@ -283,6 +283,13 @@ data Run { batch: Text, substance: Text }
 
 fn run_of(measurement: Measurement) -> Run {
   Run { batch: measurement.batch.name, substance: measurement.substance.name }
+}
+
+// Batches, and the substances in each, keep the order of `runs`.
+fn substances_by_batch(runs: [Run]) -> Map<Text, List<Text>> {
+  var substances = Map<Text, List<Text>>()
+  for run in runs { substances.get_or_insert(run.batch, []).push(run.substance) }
+  substances
 }
 
 fn group_by_run(measurements: [Measurement]) -> Map<Run, Frozen<List<Measurement>>> {
@@ -317,15 +324,37 @@ fn Plan.add_holding_times(edit self, month: Month) {
     @controls.push(:holding_time(measurement))
     substance = measurement.substance
     if substance.holding_time is none and unlimited.add(substance.name) {
-      @omissions.push(:no_holding_time(substance.name))
+      @caveats.push(:no_holding_time(substance.name))
     }
   }
 }
 
+fn Plan.add_results_that_may_be_late(edit self, month: Month) {
+  claim every each in month.measurements { is_listed_if_may_be_late(each, @caveats) }
+
+  for measurement in month.measurements {
+    sampled_at = measurement.sample.sampled_at else continue
+    limit = measurement.substance.holding_time else continue
+    if holding.may_be_late(sampled_at, measurement.batch.analyzed_at, limit) {
+      @caveats.push(:may_be_late(measurement, sampled_at, limit))
+    }
+  }
+}
+
+spec fn is_listed_if_may_be_late(measurement: Measurement, caveats: [Caveat]) -> Bool {
+  if measurement.sample.sampled_at is some(sampled_at)
+      and measurement.substance.holding_time is some(limit)
+      and holding.may_be_late(sampled_at, measurement.batch.analyzed_at, limit) {
+    caveats.has(:may_be_late(measurement, sampled_at, limit))
+  }
+}
+
 // A detection limit in the wrong unit can put every number under it, and then any control passes.
-fn note_hidden_numbers(measurements: [Measurement]) -> List<Omission> {
-  runs = Set.of(measurements.filter(each => each.reading.hides_number).map(run_of)).keys()
-  runs
-    .group_by(run => run.batch)
-    .map((batch, found) => Omission.hidden_numbers(batch, found.map(run => run.substance)))
+fn Plan.add_hidden_numbers(edit self, month: Month) {
+  claim every caveat in old @caveats { @caveats.has(caveat) }
+
+  runs = Set.of(month.measurements.filter(each => each.reading.hides_number).map(run_of)).keys()
+  for batch, substances in substances_by_batch(runs) {
+    @caveats.push(:hidden_numbers(batch, substances))
+  }
 }

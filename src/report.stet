@@ -6,7 +6,7 @@ import ./controls { Control, Tolerances }
 import ./holding
 import ./ions { Balance }
 import ./month { Measurement }
-import ./plans { Omission }
+import ./plans { Caveat }
 import ./readings { Reading, Span }
 import ./reviews { Doubt, Failure, Review }
 import ./unit_mistakes { Mistake }
@@ -19,7 +19,7 @@ pub fn write(review: Review, tolerances: Tolerances) -> Text {
   lines = section("Failed controls", failures)
     + section("Doubtful results", review.doubts.flat_map(doubt => doubt_lines(doubt, review)))
     + section("Passed near the detection limit", excused)
-    + section("Not checked", review.plan.omissions.map(omission => omission_line(omission)))
+    + section("Not checked", review.plan.caveats.map(caveat => caveat_line(caveat)))
     + [summary(review)]
 
   // Names come from the laboratory's files, and mustn't be able to drive the terminal.
@@ -188,8 +188,8 @@ fn advice(mistake: Mistake, written: Reading) -> Text {
   "{if mistake.is_likely { "Likely" } else { "Possible" }} unit mistake: read it as {meant}{others}"
 }
 
-fn omission_line(omission: Omission) -> Text {
-  match omission {
+fn caveat_line(caveat: Caveat) -> Text {
+  match caveat {
     :missing_ions(sample, missing) =>
       "{sample} has no ion balance, since it lacks {missing.join(", ")}."
     :one_sided(sample) => "{sample} has no ion balance, which needs ions of both signs."
@@ -200,15 +200,9 @@ fn omission_line(omission: Omission) -> Text {
       "Batch {batch} has no blank sensitive enough for {substances.join(", ")}."
     :no_holding_time(substance) => "{substance} has no holding time."
     :no_results(sample) => "{sample} has no results."
-    :may_be_late(measurement) => may_be_late_line(measurement)
+    :may_be_late(measurement, sampled_at, limit) => "{subject(measurement)} may be late: "
+      + "{days_and_limit(sampled_at.day(), measurement.batch.analyzed_at.day(), limit)}."
     :hidden_numbers(batch, substances) => "Batch {batch} has numbers for {substances.join(", ")} "
       + "that were read as below the detection limit."
   }
-}
-
-fn may_be_late_line(measurement: Measurement) -> Text {
-  sampled_at = measurement.sample.sampled_at else panic("a late result has a sampling time")
-  limit = measurement.substance.holding_time else panic("a late result has a limit")
-  when = days_and_limit(sampled_at.day(), measurement.batch.analyzed_at.day(), limit)
-  "{subject(measurement)} may be late: {when}."
 }

@@ -32,7 +32,7 @@ fn report_for(world: World) -> Text {
   write(Review.of(tables_of(world).read(), tolerances), tolerances)
 }
 
-test "the report has just the failures, doubts and omissions of a plain model" (draw: Draw) {
+test "the report has just the failures, doubts and caveats of a plain model" (draw: Draw) {
   world = World.of(draw)
   report = report_for(world)
   checks = world.checks()

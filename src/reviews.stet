@@ -41,7 +41,8 @@ pub fn Review.of(month: Month, tolerances: Tolerances) -> Review {
     if each.sample.sampled_at is some(sampled_at)
         and holding.can_be_late(sampled_at, each.batch.analyzed_at, each.substance.holding_time) {
       has_control(result.failures, :holding_time(each))
-        or result.plan.omissions.has(:may_be_late(each))
+        or (each.substance.holding_time is some(limit)
+          and result.plan.caveats.has(:may_be_late(each, sampled_at, limit)))
     }
   }
 

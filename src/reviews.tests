@@ -45,9 +45,9 @@ test "a result with two causes is listed once, with both" {
 test "checks that can't be made are noted, and doubt nothing" {
   found = review(["A2,Si,,1,mg/L,,B1", "W,Si,,1,mg/L,,B1"])
   expect found.doubts.is_empty()
-  expect found.plan.omissions.count(each => each is :no_original(_, "A")) == 1
-  expect found.plan.omissions.count(each => each is :no_holding_time("Si")) == 1
-  expect found.plan.omissions.has(:no_results("A"))
+  expect found.plan.caveats.count(each => each is :no_original(_, "A")) == 1
+  expect found.plan.caveats.count(each => each is :no_holding_time("Si")) == 1
+  expect found.plan.caveats.has(:no_results("A"))
 }
 
 test "a contaminated blank weakens only the same substance in its own batch" {
@@ -76,7 +76,7 @@ test "a blank below its detection limit is clean" {
 
 test "a blank vouches for no other substance or batch" {
   found = review(["FB,Zn,,<1,ug/L,,B1", "A,Zn,,3,ug/L,,B1", "A,Cu,,3,ug/L,,B1", "W,Zn,,3,ug/L,,B2"])
-  expect found.plan.omissions.filter(each => each is :no_blank(_, _))
+  expect found.plan.caveats.filter(each => each is :no_blank(_, _))
     == [:no_blank("B1", ["Cu"]), :no_blank("B2", ["Zn"])]
 }
 
@@ -87,7 +87,7 @@ test "a coarse blank isn't noted beside one that gave an amount, or for a result
     ["A,Zn,,0,ug/L,,B1"],
   )
   found = review(rows + ["FB,Zn,total,<5,ug/L,,B1"])
-  expect not found.plan.omissions.any(each => each is :no_sensitive_blank(_, _))
+  expect not found.plan.caveats.any(each => each is :no_sensitive_blank(_, _))
 }
 
 test "a failed balance weakens the results that were added up" {
@@ -117,14 +117,14 @@ test "a blank, or a sample that lacks a major ion, isn't balanced" {
   found =
     review(["A,Ca,,20,mg/L,,B1", "A,Cl,,1,mg/L,,B1", "FB,Ca,,9,mg/L,,B2", "FB,SO4,,1,mg/L,,B2"])
   expect not found.plan.controls.any(control => control is :balance(_))
-  expect found.plan.omissions.has(:missing_ions("A", ["SO4"]))
+  expect found.plan.caveats.has(:missing_ions("A", ["SO4"]))
 }
 
 test "with no major ions, a balance still needs both signs" {
   var given = sample_tables("A,Ca,,20,mg/L,,B1")
   given.constants.text = given.constants.text.replace("yes", "no")
   found = Review.of(given.read(), controls.defaults)
-  expect found.failures.is_empty() and found.plan.omissions.has(:one_sided("A"))
+  expect found.failures.is_empty() and found.plan.caveats.has(:one_sided("A"))
 }
 
 test "following any advice on units mends a control and breaks none" (draw: Draw) {
