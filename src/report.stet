@@ -69,8 +69,9 @@ fn failure_lines(at: Int, failure: Failure, tolerances: Tolerances) -> List<Text
   lines + ["    Weakens {weakened}."]
 }
 
-fn excused_line(excused: Failure, tolerances: Tolerances) -> Text {
-  "Lines {numbers(excused.lines)}: {evidence(excused.control, tolerances)}."
+fn excused_line(control: Control, tolerances: Tolerances) -> Text {
+  compared = control.compares().map(each => each.line).sorted()
+  "Lines {numbers(compared)}: {evidence(control, tolerances)}."
 }
 
 fn numbers(lines: [Int]) -> Text { lines.map(line => "{line}").join(", ") }

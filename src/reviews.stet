@@ -11,12 +11,12 @@ pub data Failure { control: Control, lines: List<Int> }
 // Each cause is a position in the review's failures.
 pub data Doubt { measurement: Measurement, causes: List<Int> }
 
-// `excused` has the failures that would have been, but for an allowance.
+// `excused` has the controls that passed only by their allowance. They weaken nothing.
 pub data Review {
   result_count: Int,
   plan: Plan,
   failures: List<Failure>,
-  excused: List<Failure>,
+  excused: List<Control>,
   doubts: List<Doubt>,
   mistakes_by_line: Map<Int, Mistake>,
 }
@@ -26,14 +26,13 @@ pub fn Review.of(month: Month, tolerances: Tolerances) -> Review {
 
   // **Failures.** They're exactly the controls that the month allows and its results can't meet.
   claim every control: Control {
-    result.failures.any(failure => failure.control == control)
+    has_control(result.failures, control)
       == (plans.is_due(control, month) and control.has_failed(tolerances))
   }
 
   // **Excused controls.** Every one that passed only by its allowance is listed, and no other.
   claim every control: Control {
-    result.excused.any(each => each.control == control)
-      == (plans.is_due(control, month) and control.is_excused(tolerances))
+    result.excused.has(control) == (plans.is_due(control, month) and control.is_excused(tolerances))
   }
 
   // **Late results.** Whatever a missing time of day was, a late one fails or is listed.
@@ -88,7 +87,7 @@ pub fn Review.of(month: Month, tolerances: Tolerances) -> Review {
     plans.reaches_only_the_month(failure.control, month, tolerances)
   }
 
-  excused = find_excused(plan.controls, tolerances)
+  excused = plan.controls.filter(control => control.is_excused(tolerances))
   doubts = find_doubts(month.measurements, failures)
   mistakes_by_line = unit_mistakes.find(month.measurements, plan.controls, tolerances)
   Review {
@@ -116,7 +115,7 @@ pub proof fn nothing_is_excused_silently(
   // **Never silently.** What would fail with no allowances is what still fails, and what's listed.
   claim if Review.of(month, strict) returns without and Review.of(month, given) returns review {
     has_control(without.failures, control)
-      == (has_control(review.failures, control) or has_control(review.excused, control))
+      == (has_control(review.failures, control) or review.excused.has(control))
   }
 
   controls.allowances_only_excuse(control, given, strict)
@@ -131,7 +130,7 @@ spec fn Review.blames(self, measurement: Measurement, failure_at: Int) -> Bool {
 fn find_failures(planned: [Control], tolerances: Tolerances) -> List<Failure> {
   // **No failure is lost or made up.**
   claim every control in planned {
-    control.has_failed(tolerances) == result.any(failure => failure.control == control)
+    control.has_failed(tolerances) == has_control(result, control)
   }
 
   claim every failure in result { planned.has(failure.control) }
@@ -145,18 +144,6 @@ fn find_failures(planned: [Control], tolerances: Tolerances) -> List<Failure> {
 
   planned
     .filter(control => control.has_failed(tolerances))
-    .map(control => Failure { control, lines: weakened_lines(control, tolerances) })
-}
-
-fn find_excused(planned: [Control], tolerances: Tolerances) -> List<Failure> {
-  claim every control in planned {
-    control.is_excused(tolerances) == result.any(each => each.control == control)
-  }
-
-  claim every each in result { planned.has(each.control) }
-
-  planned
-    .filter(control => control.is_excused(tolerances))
     .map(control => Failure { control, lines: weakened_lines(control, tolerances) })
 }
 
