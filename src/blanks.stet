@@ -8,7 +8,7 @@ pub fn is_contaminated(blank: Reading) -> Bool {
   // **Clean blanks.** A blank is contaminated only if it can't be zero.
   claim result == not blank.span().holds(0)
 
-  blank.is_detected and blank.number > 0
+  blank.is_detected() and blank.number > 0
 }
 
 // The rule for one result: a detected amount from a stream, of the blank's substance and in its
@@ -17,8 +17,8 @@ pub spec fn weakens(blank: Measurement, other: Measurement, factor: Factor) -> B
   other.substance.name == blank.substance.name
     and other.batch.name == blank.batch.name
     and other.sample.kind is not :blank
-    and blank.reading.is_detected
-    and other.reading.is_detected
+    and blank.reading.is_detected()
+    and other.reading.is_detected()
     and 0 < other.reading.amount() <= blank.reading.amount() * factor
 }
 
@@ -59,12 +59,12 @@ pub fn are_too_coarse(blanks: [Measurement], others: [Measurement]) -> Bool {
   // **Coarse blanks.** Some result is so small that every blank could have missed as much.
   claim result
     == (not blanks.is_empty() and any other in others {
-      other.reading.is_detected and other.reading.amount() > 0 and every blank in blanks {
-        not blank.reading.is_detected and other.reading.amount() < blank.reading.amount()
+      other.reading.is_detected() and other.reading.amount() > 0 and every blank in blanks {
+        not blank.reading.is_detected() and other.reading.amount() < blank.reading.amount()
       }
     })
 
-  if blanks.any(blank => blank.reading.is_detected) { return false }
+  if blanks.any(blank => blank.reading.is_detected()) { return false }
   finest = blanks.min_by(blank => blank.reading.amount()) else return false
   others.any(other => 0 < other.reading.span().low < finest.reading.amount())
 }

@@ -22,7 +22,7 @@ pub fn exceeds_total(dissolved: Reading, total: Reading, margin: Percent) -> Boo
   }
 
   // A dissolved amount that wasn't detected is never too large, however high its limit is.
-  claim if not dissolved.is_detected { not result }
+  claim if not dissolved.is_detected() { not result }
 
   least = dissolved.span().low
   most = total.span().high
@@ -42,7 +42,7 @@ pub fn disagree(first: Reading, second: Reading, tolerance: Percent) -> Bool {
   }
 
   // Two results below their detection limits always agree, whatever those limits are.
-  claim if not first.is_detected and not second.is_detected { not result }
+  claim if not first.is_detected() and not second.is_detected() { not result }
 
   // The rule is easiest to meet for the two values that are nearest to each other.
   spec near_first = nearest(first.span(), second.span().low)

@@ -10,7 +10,7 @@ pub data Balance { sample: Frozen<Sample>, terms: List<Term> }
 
 // The least and the most charge that a term allows. One that wasn't detected may have none.
 pub spec fn Term.least(self) -> i128 {
-  if not @measurement.reading.is_detected { return 0 }
+  if not @measurement.reading.is_detected() { return 0 }
   @measurement.reading.amount() * Int(@ion.charge).abs() / @ion.molar_mass.units
 }
 

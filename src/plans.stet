@@ -353,8 +353,8 @@ spec fn is_listed_if_may_be_late(measurement: Measurement, caveats: [Caveat]) ->
 fn Plan.add_hidden_numbers(edit self, month: Month) {
   claim every caveat in old @caveats { @caveats.has(caveat) }
 
-  runs = Set.of(month.measurements.filter(each => each.reading.hides_number).map(run_of)).keys()
-  for batch, substances in substances_by_batch(runs) {
+  hidden = month.measurements.filter(each => each.reading.detection is :hidden_number)
+  for batch, substances in substances_by_batch(Set.of(hidden.map(run_of)).keys()) {
     @caveats.push(:hidden_numbers(batch, substances))
   }
 }

@@ -31,20 +31,21 @@ pub data Span { low: i128, high: i128 } where 0 <= low <= high
 
 pub spec fn Span.holds(self, value: i128) -> Bool { @low <= value <= @high }
 
-// `limit` is the detection limit, or zero if there's none. It's in the same unit as `number`, and
-// equals it if the substance wasn't detected. `hides_number` says that it wasn't, although the row
-// gave an amount above zero.
-pub data Reading {
-  number: Number,
-  limit: Number,
-  unit: Unit,
-  is_detected: Bool,
-  hides_number: Bool = false,
-} where limit <= number
+pub type Detection =
+  | detected
+  | not_detected   // such as "ND" or "<0.05"
+  | hidden_number  // a number above zero, which is taken as not detected since it's under its limit
+
+// `number` is the amount that was detected, or else the detection limit. `limit` is zero if there's
+// none. Both are in `unit`.
+pub data Reading { number: Number, limit: Number, unit: Unit, detection: Detection }
+  where limit <= number
+
+pub fn Reading.is_detected(self) -> Bool { @detection is :detected }
 
 pub Reading is Shown {
   fn text(self) -> Text {
-    "{if @is_detected { "" } else { "<" }}{@number.text().without_trailing_zeros()} {@unit.symbol}"
+    "{if @is_detected() { "" } else { "<" }}{@number.text().without_trailing_zeros()} {@unit.symbol}"
   }
 }
 
@@ -73,10 +74,10 @@ spec fn scale(unit: Unit) -> Int {
 
 pub fn Reading.span(self) -> Span {
   // **Detection limits.** A result below the limit is anything from zero to that limit.
-  claim if not @is_detected { result.low == 0 and result.high == @amount() }
-  claim if @is_detected { result.low == @amount() and result.high == @amount() }
+  claim if not @is_detected() { result.low == 0 and result.high == @amount() }
+  claim if @is_detected() { result.low == @amount() and result.high == @amount() }
 
-  Span { low: if @is_detected { @amount() } else { 0 }, high: @amount() }
+  Span { low: if @is_detected() { @amount() } else { 0 }, high: @amount() }
 }
 
 pub fn parse_number(text: Str) -> Number? { Number.of(try Figure.read(text)) }
@@ -107,20 +108,18 @@ spec fn written_number(value: Str, limit: Number) -> Number? {
 
 // Reads a value such as "1.5", "<0.01", "-0.002" or "ND". The detection limit is in the same unit.
 pub fn Reading.parse(value: Str, unit: Unit, detection_limit: Number?) -> Reading {
-  // **Under the limit.** No number below the stated detection limit counts as detected.
-  claim if succeeds and detection_limit is some(stated) { result.number >= stated }
-
-  // A result is detected exactly when it's a bare number that reaches the limit.
+  // **Under the limit.** A result is detected exactly when it's a bare number that reaches it.
   spec stated_limit = detection_limit else 0
   spec bare = bare_number(value)
   claim if succeeds {
-    result.is_detected == (bare is some(number) and number >= stated_limit)
+    result.is_detected() == (bare is some(number) and number >= stated_limit)
   }
 
   // **Hidden numbers.** An amount above zero is either detected or marked, and nothing else is
   // marked.
   claim if succeeds {
-    result.hides_number == (bare is some(number) and number > 0 and not result.is_detected)
+    (result.detection is :hidden_number)
+      == (bare is some(number) and number > 0 and not result.is_detected())
   }
 
   // It's read as the largest amount that its row allows, in the unit that its row gives.
@@ -143,7 +142,7 @@ pub fn Reading.parse(value: Str, unit: Unit, detection_limit: Number?) -> Readin
     if figure.units + stated_limit.units >= 0 {
       succeeds
         and result
-          == Reading { number: stated_limit, limit: stated_limit, unit, is_detected: false }
+          == Reading { number: stated_limit, limit: stated_limit, unit, detection: :not_detected }
     } else {
       fails
     }
@@ -162,14 +161,12 @@ pub fn Reading.parse(value: Str, unit: Unit, detection_limit: Number?) -> Readin
   // Clean water can measure a little below zero, but a value such as -9999 may be a code.
   if limit > 0 and figure < -limit { fail BadValue.too_negative }
   number = Number.of(figure) else return below(limit, unit)
-  if number < limit {
-    return Reading { ..below(limit, unit), hides_number: number > 0 }
-  }
-
-  Reading { number, limit, unit, is_detected: true }
+  if number >= limit { return Reading { number, limit, unit, detection: :detected } }
+  if number == 0 { return below(limit, unit) }
+  Reading { number: limit, limit, unit, detection: :hidden_number }
 }
 
 fn below(limit: Number, unit: Unit) -> Reading {
   if limit == 0 { fail BadValue.no_limit }
-  Reading { number: limit, limit, unit, is_detected: false }
+  Reading { number: limit, limit, unit, detection: :not_detected }
 }

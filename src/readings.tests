@@ -29,7 +29,7 @@ test "only a bare number between zero and the limit is marked as hidden" {
 }
 
 fn hides_number(value: Str) -> Bool {
-  Reading.parse(value, :milligrams_per_liter, 0.05).hides_number
+  Reading.parse(value, :milligrams_per_liter, 0.05).detection is :hidden_number
 }
 
 test "of two limits, the larger counts" {

@@ -93,7 +93,7 @@ fn balance_evidence(balance: Balance, tolerance: Percent) -> Text {
   positive = balance.positive()
   negative = balance.negative()
   gap = Gap.between(positive, negative) else panic("charges that are out of balance don't overlap")
-  is_exact = balance.terms.all(term => term.measurement.reading.is_detected)
+  is_exact = balance.terms.all(term => term.measurement.reading.is_detected())
   "{balance.sample.name} has {milliequivalents(positive)} meq/L positive and "
     + "{milliequivalents(negative)} negative: "
     + difference(gap.width(), gap.sum(), is_exact, tolerance)
@@ -108,7 +108,7 @@ fn milliequivalents(charge: Span) -> Text {
 fn pair_evidence(original: Measurement, duplicate: Measurement, tolerance: Percent) -> Text {
   gap = Gap.between(original.reading.span(), duplicate.reading.span())
     else panic("results that disagree don't overlap")
-  is_exact = original.reading.is_detected and duplicate.reading.is_detected
+  is_exact = original.reading.is_detected() and duplicate.reading.is_detected()
   "{subject(original)} is {original.reading}, but {duplicate.reading} in {duplicate.sample.name}: "
     + difference(2 * gap.width(), gap.sum(), is_exact, tolerance)
 }

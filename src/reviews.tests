@@ -1,6 +1,6 @@
 import ./fixtures { sample_tables, tables_of, tolerances_of }
 import ./model { Draw, World }
-import ./readings { Reading, Unit }
+import ./readings { Detection, Reading, Unit }
 import ./rereadings { Rereading }
 
 fn review(rows: [Str]) -> Review {
@@ -165,7 +165,7 @@ test "advice is given whenever one unit would reconcile two results, and break n
     if failure.control is not :fractions(_, _) | :pair(_, _) { continue }
     [small, large] = failure.control.compares().sorted_by(each => each.reading.amount())
       else panic("it compares two results")
-    if not small.reading.is_detected or not large.reading.is_detected { continue }
+    if not small.reading.is_detected() or not large.reading.is_detected() { continue }
     if large.reading.amount() < 32 * small.reading.amount() { continue }
 
     for (wrong, step) in [(small, 1), (large, -1)] {
@@ -186,15 +186,15 @@ test "advice is given whenever one unit would reconcile two results, and break n
   }
 }
 
-test "results that may be zero never bear out a unit mistake" (draw: Draw, is_detected: Bool) {
+test "results that may be zero never bear out a unit mistake" (draw: Draw, detection: Detection) {
   given = tables_of(World.of(draw)).read()
   tolerances = tolerances_of(draw.limits)
   for line, mistake in Review.of(given, tolerances).mistakes_by_line {
     var bare = copy given
     for edit other in bare.measurements {
       if other.substance.name == mistake.rereading.substance and other.line != line {
-        other.reading.is_detected = is_detected
-        if is_detected {
+        other.reading.detection = detection
+        if detection is :detected {
           other.reading = Reading { ..other.reading, number: 0, limit: 0 }
         }
       }

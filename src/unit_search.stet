@@ -17,7 +17,7 @@ pub fn Candidate.is_borne_out(self) -> Bool { @support is not :nothing }
 // smaller.
 pub spec fn is_about(rereading: Rereading, line: Int, control: Control) -> Bool {
   rereadings.is_one_step(rereading) and any each in control.compares() {
-    each.line == line and each.reading.is_detected and rereading.covers(each)
+    each.line == line and each.reading.is_detected() and rereading.covers(each)
   }
 }
 
@@ -35,7 +35,7 @@ spec fn Candidate.has_its_support(self, failed: Control, yardsticks: Yardsticks)
 }
 
 pub spec fn is_evidence(other: Measurement) -> Bool {
-  other.reading.is_detected and other.reading.number > 0
+  other.reading.is_detected() and other.reading.number > 0
 }
 
 pub fn candidates_by_failure(
@@ -112,7 +112,7 @@ fn find_candidates(
     invariant every each in candidates { each.has_its_support(failed, yardsticks) }
 
     // A large enough detection limit would excuse anything, so that it does is no evidence.
-    if not measurement.reading.is_detected { continue }
+    if not measurement.reading.is_detected() { continue }
     for rereading in rereadings.covering(measurement) {
       if not rereading.passes(failed, tolerances) { continue }
       in_same_water = yardsticks.in_same_water(measurement, rereading, failed)
