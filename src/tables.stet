@@ -90,6 +90,13 @@ fn look_up<T: Owned>(
   known.get(row.filled(column)) else fail row.misfit(column, "listed in {source.name}")
 }
 
+// Returns none for an empty cell, and refuses one that `parse` can't read.
+fn read_optional<T: Plain>(row: Row, column: Str, parse: fn(Str) -> T?, expected: Str) -> T? {
+  if row.cell(column).is_empty() { return none }
+  value = parse(row.cell(column)) else fail row.misfit(column, expected)
+  value
+}
+
 fn add_new<T: Owned>(edit known: Map<Text, T>, name: Str, take item: T) {
   if known.has(name) { fail BadRow { message: "\"{name}\" is listed twice" } }
   known[name] = item
@@ -99,8 +106,14 @@ fn read_substances(sheet: Sheet) -> Map<Text, Frozen<Substance>> {
   var substances = Map<Text, Frozen<Substance>>()
   sheet.each_row(["substance", "molar_mass", "charge", "major", "holding_time"], row => {
     name = row.filled("substance")
-    substance = Substance { name, ion: read_ion(row), holding_time: read_holding_time(row) }
-    add_new(edit substances, name, Frozen.of(substance))
+    ion = read_ion(row)
+    holding_time = read_optional(
+      row,
+      "holding_time",
+      parse_minutes,
+      "a whole number of min, h or d, such as 48h",
+    )
+    add_new(edit substances, name, Frozen.of(Substance { name, ion, holding_time }))
   })
 
   substances
@@ -135,14 +148,8 @@ table Period | suffix: Str | minutes: Int {
   day        | "d"         | 1440
 }
 
-fn read_holding_time(row: Row) -> Minutes? {
-  if row.cell("holding_time").is_empty() { return none }
-  minutes = parse_minutes(row.cell("holding_time").lower_ascii())
-    else fail row.misfit("holding_time", "a whole number of min, h or d, such as 48h")
-  minutes
-}
-
-fn parse_minutes(text: Str) -> Minutes? {
+fn parse_minutes(cell: Str) -> Minutes? {
+  text = cell.lower_ascii()
   period = try Period.all.first_where(period => text.ends_with(period.suffix))
   count = try text.trim_suffix(period.suffix).trim().to_int()
   Minutes.of(try count.checked_mul(period.minutes))
@@ -155,7 +162,8 @@ fn read_samples(sheet: Sheet, edit times: TimeReader) -> Map<Text, Frozen<Sample
     kind = read_kind(row)
     is_untimed = kind is :blank and row.cell("sampled_at").is_empty()
     sampled_at: Time? = if is_untimed { none } else { times.read(row, "sampled_at") }
-    add_new(edit samples, name, Frozen.of(Sample { name, kind, sampled_at, ph: read_ph(row) }))
+    ph = read_optional(row, "ph", parse_ph, "a number from -4 to 15")
+    add_new(edit samples, name, Frozen.of(Sample { name, kind, sampled_at, ph }))
     if kind is :duplicate(original) { duplicates.push((row.line, name, original)) }
   })
 
@@ -191,12 +199,6 @@ fn read_kind(row: Row) -> Kind {
   }
 
   kind
-}
-
-fn read_ph(row: Row) -> Ph? {
-  if row.cell("ph").is_empty() { return none }
-  ph = parse_ph(row.cell("ph")) else fail row.misfit("ph", "a number from -4 to 15")
-  ph
 }
 
 fn parse_ph(text: Str) -> Ph? { Ph.of(try PhScale.read(text)) }
@@ -242,25 +244,17 @@ fn parse_time(text: Str) -> (Time, Bool)? {
 }
 
 fn read_fraction(row: Row) -> Fraction {
-  if row.cell("fraction").is_empty() { return :total }
-  Fraction.from_name(row.cell("fraction").lower_ascii())
-    else fail row.misfit("fraction", "dissolved, total or empty")
+  read_optional(row, "fraction", parse_fraction, "dissolved, total or empty") else :total
 }
+
+fn parse_fraction(text: Str) -> Fraction? { Fraction.from_name(text.lower_ascii()) }
 
 fn read_reading(row: Row) -> Reading {
   unit = Unit.parse(row.filled("unit")) else fail row.misfit("unit", "ng/L, ug/L, mg/L or g/L")
-  limit = read_detection_limit(row)
+  number = "a number from 0 to 9 billion with up to 9 decimal places"
+  limit = read_optional(row, "detection_limit", readings.parse_number, number)
   value = row.filled("value")
   Reading.parse(value, unit, limit) catch e { fail row.misfit("value", e.expected) }
-}
-
-fn read_detection_limit(row: Row) -> Number? {
-  if row.cell("detection_limit").is_empty() { return none }
-  limit = readings.parse_number(row.cell("detection_limit")) else fail row.misfit(
-    "detection_limit",
-    "a number from 0 to 9 billion with up to 9 decimal places",
-  )
-  limit
 }
 
 // Reads the table of tolerances. `known` has the substances of the table named `constants_name`.
@@ -283,12 +277,6 @@ pub fn read_overrides(sheet: Sheet, known: Set<Text>, constants_name: Str) -> Ma
   })
 
   by_substance
-}
-
-fn read_optional<T: Plain>(row: Row, column: Str, parse: fn(Str) -> T?, expected: Str) -> T? {
-  if row.cell(column).is_empty() { return none }
-  value = parse(row.cell(column)) else fail row.misfit(column, expected)
-  value
 }
 
 fn parse_percent(text: Str) -> Percent? { Percent.of(try Hundredths.read(text)) }
