@@ -2,6 +2,7 @@
 import ./comparisons { Hundredths, Percent }
 import ./controls { Tolerances }
 import ./model { Chemical, Limits, Share, World }
+import ./month { Substance }
 import ./sheets { Sheet }
 import ./tables { Tables }
 
@@ -72,7 +73,12 @@ pub fn tables_of(world: World) -> Tables {
 }
 
 pub fn tolerances_of(limits: Limits) -> Tolerances {
-  known: List<Text> = Chemical.all.map(chemical => "{chemical.label}")
+  known = Chemical.all.map(each => Frozen.of(Substance {
+    name: each.label,
+    ion: none,
+    holding_time: none,
+  }))
+
   sheet = Sheet { name: "tolerances.csv", text: limits.tolerances() }
   Tolerances {
     balance: percent(limits.balance),
@@ -80,7 +86,7 @@ pub fn tolerances_of(limits: Limits) -> Tolerances {
     duplicate: percent(limits.duplicate),
     blank_factor: limits.blank.times,
     allowance: Hundredths.units(limits.slack.hundredths),
-    by_substance: tables.read_overrides(sheet, Set.of(known), "constants.csv"),
+    by_substance: tables.read_overrides(sheet, known, "constants.csv"),
   }
 }
 

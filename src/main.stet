@@ -55,13 +55,12 @@ fn read_tables(options: Options) -> Tables {
   }
 }
 
-fn read_overrides(options: Options, month: Month) -> Map<Text, Overrides> {
+fn read_tolerances_file(options: Options, month: Month) -> Map<Text, Overrides> {
   claim if options.tolerances is none { succeeds and result.is_empty() }
 
   file = options.tolerances else return Map()
-  known = Set.of(month.substances.map(each => each.name))
   sheet = Sheet.decode(file.text(), io.read(file.path()))
-  tables.read_overrides(sheet, known, options.constants.text())
+  tables.read_overrides(sheet, month.substances, options.constants.text())
 }
 
 fn stop(exit: Exit, message: Str) -> u8 {
@@ -82,7 +81,7 @@ fn main() -> u8 {
 
   // Each substance's tolerances are those that were read.
   claim before Review.of(_, used) {
-    any read_overrides(_, _) returned found { used.by_substance == found }
+    any read_tolerances_file(_, _) returned found { used.by_substance == found }
   }
 
   // **Exit code.** After a review, it's 0 only if no control failed, and 1 only if one did.
@@ -95,7 +94,7 @@ fn main() -> u8 {
 
   options = cli.read<Options>("waterqc") catch e { return cli.report(e) }
   month = read_tables(options).read() catch e { return stop(:bad_input, "{e}") }
-  by_substance = read_overrides(options, month) catch e { return stop(:bad_input, "{e}") }
+  by_substance = read_tolerances_file(options, month) catch e { return stop(:bad_input, "{e}") }
   tolerances = Tolerances {
     balance: options.balance,
     dissolved: options.dissolved,

@@ -50,10 +50,10 @@ pub fn Tables.read(self) -> Month {
     last_line = row.line
     measurement = Measurement {
       line: row.line,
-      sample: look_up(row, "sample", samples, @samples),
-      substance: look_up(row, "substance", substances, @constants),
+      sample: look_up(row, "sample", samples, @samples.name),
+      substance: look_up(row, "substance", substances, @constants.name),
       fraction: read_fraction(row),
-      batch: look_up(row, "batch", batches, @batches),
+      batch: look_up(row, "batch", batches, @batches.name),
       reading: read_reading(row),
     }
 
@@ -81,13 +81,8 @@ fn Slot.of(measurement: Measurement) -> Slot {
   }
 }
 
-fn look_up<T: Owned>(
-  row: Row,
-  column: Str,
-  known: Map<Text, Frozen<T>>,
-  source: Sheet,
-) -> Frozen<T> {
-  known.get(row.filled(column)) else fail row.misfit(column, "listed in {source.name}")
+fn look_up<T: Owned>(row: Row, column: Str, known: Map<Text, Frozen<T>>, source: Str) -> Frozen<T> {
+  known.get(row.filled(column)) else fail row.misfit(column, "listed in {source}")
 }
 
 // Returns none for an empty cell, and refuses one that `parse` can't read.
@@ -257,12 +252,16 @@ fn read_reading(row: Row) -> Reading {
   Reading.parse(value, unit, limit) catch e { fail row.misfit("value", e.expected) }
 }
 
-// Reads the table of tolerances. `known` has the substances of the table named `constants_name`.
-pub fn read_overrides(sheet: Sheet, known: Set<Text>, constants_name: Str) -> Map<Text, Overrides> {
+// Reads the table of tolerances. `substances` came from the table named `constants_name`.
+pub fn read_overrides(
+  sheet: Sheet,
+  substances: [Frozen<Substance>],
+  constants_name: Str,
+) -> Map<Text, Overrides> {
+  known = Map.of(substances, each => (each.name, each))
   var by_substance = Map<Text, Overrides>()
   sheet.each_row(["substance", "duplicate", "dissolved", "blank_factor", "allowance"], row => {
-    name = row.filled("substance")
-    if not known.has(name) { fail row.misfit("substance", "listed in {constants_name}") }
+    substance = look_up(row, "substance", known, constants_name)
     percent = "a percentage from 0 to 200, with up to 2 decimal places"
     factor = "a whole number from 1 to 4294967295"
     allowance = "a number from 0 to 10, with up to 2 decimal places"
@@ -273,7 +272,7 @@ pub fn read_overrides(sheet: Sheet, known: Set<Text>, constants_name: Str) -> Ma
       allowance: read_optional(row, "allowance", parse_allowance, allowance),
     }
 
-    add_new(edit by_substance, name, overrides)
+    add_new(edit by_substance, substance.name, overrides)
   })
 
   by_substance

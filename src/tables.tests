@@ -186,8 +186,8 @@ test "a duplicate with no pH of its own has its original's" {
 }
 
 fn overrides_in(text: Str) -> Map<Text, Overrides> {
-  known: List<Text> = ["Cd", "Zn"]
-  read_overrides(Sheet { name: "t.csv", text }, Set.of(known), "constants.csv")
+  known = read_substances(constants("Cd,,,,\nZn,,,,")).values()
+  read_overrides(Sheet { name: "t.csv", text }, known, "constants.csv")
 }
 
 const tolerance_headings = "substance,duplicate,dissolved,blank_factor,allowance"
