@@ -34,6 +34,7 @@ pub fn Tables.read(self) -> Month {
   var measurements = List<Measurement>(), lines = Map<Slot, Int>(), last_line = 0
   columns = ["sample", "substance", "fraction", "value", "unit", "detection_limit", "batch"]
   @results.each_row(columns, row => {
+    // This is the first claim, for the rows so far. The invariant on `lines` is why it lasts.
     invariant month.are_unambiguous(measurements)
     invariant every each in measurements {
       samples.values().has(each.sample) and substances.values().has(each.substance)

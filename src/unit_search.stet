@@ -69,12 +69,6 @@ pub fn count_proposals(by_failure: [List<Candidate>]) -> Map<Rereading, Int> {
 
   var counts = Map<Rereading, Int>()
   for at, candidates in by_failure {
-    invariant every rereading: Rereading {
-      counts.has(rereading) == any done in by_failure[..at] {
-        any each in done { each.rereading == rereading }
-      }
-    }
-
     for index, candidate in candidates {
       invariant every rereading: Rereading {
         counts.has(rereading)
@@ -151,12 +145,6 @@ pub fn find_harmful(
 
   var harmful = Set<Rereading>()
   for at, control in planned {
-    invariant every done in planned[..at] {
-      every each, _ in proposed {
-        done.has_failed(tolerances) or harmful.has(each) or each.passes(done, tolerances)
-      }
-    }
-
     if control.has_failed(tolerances) { continue }
     touching = control.compares().flat_map(rereadings.covering)
     prove every each, _ in proposed {
