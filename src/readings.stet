@@ -45,7 +45,8 @@ pub fn Reading.is_detected(self) -> Bool { @detection is :detected }
 
 pub Reading is Shown {
   fn text(self) -> Text {
-    "{if @is_detected() { "" } else { "<" }}{@number.text().without_trailing_zeros()} {@unit.symbol}"
+    sign = if @is_detected() { "" } else { "<" }
+    "{sign}{@number.text().without_trailing_zeros()} {@unit.symbol}"
   }
 }
 
