@@ -26,7 +26,7 @@ None.
 - A table in the month's folder can't be a link that leads out of it.
 
 ### Controls
-- Seconds are dropped from the time that passed, and not from each clock time. So 48 hours and 59 seconds meets a limit of 48 hours. Without UTC offsets, a change of the clocks isn't seen.
+- Seconds are dropped from the time that passed, and not from each clock time. So 48 hours and 59 seconds meets a limit of 48 hours, and an analysis may be up to 59 seconds before its sampling if both have full times. Without UTC offsets, a change of the clocks isn't seen.
 - A date alone runs to the last instant of its day. So a sample of 2027-01-04 with a limit of 48 hours is late from 2027-01-07 00:01, or from 2027-01-08 if the analysis has only a date too.
 - Hydroxide isn't counted, so limed water near pH 12 fails its balance unless its alkalinity is given.
 - A pair's pH and sampling times aren't compared.

@@ -37,7 +37,7 @@ A report has up to four sections, and leaves out any that's empty. Its last line
         Cd in Adit is 21 mg/L dissolved, but 23 ug/L in total.
         Weakens lines 17, 18.
 
-**Doubtful results** lists each weakened result once, with all of its causes. If a wrong unit would explain a failure, it adds [advice](#advice-on-units).
+**Doubtful results** lists each weakened result once, with all of its causes. If a wrong unit seems to be behind a failure, it adds [advice](#advice-on-units).
 
     Line 17: Cd (dissolved) in Adit, 21 mg/L, batch Metals-1
         Cause: dissolved above total (F1)
@@ -113,7 +113,7 @@ Near the detection limit, noise is a large share of a result. With `--allowance 
 
 ### Advice on units
 
-The report suggests a unit that's 1,000 times larger or smaller if that would mend a failed control and break none. It tries the unit under the same tolerances and allowances as the verdicts. The advice may extend to that substance in the whole sample or batch.
+For a detected result, the report may suggest a unit that's 1,000 times larger or smaller, but only if that would mend a failed control and break none. It tries the unit under the same tolerances and allowances as the verdicts. The advice may extend to that substance in the whole sample or batch.
 
 A unit mistake is "likely" only if all of these hold, and any other advice is "possible":
 
