@@ -180,6 +180,13 @@ fn Plan.add_balance(edit self, sample: Frozen<Sample>, month: Month, index: Inde
     // Only what's dissolved carries charge, but anions are often reported with no fraction.
     found = index.get((sample.name, substance.name, :dissolved))
       else index.get((sample.name, substance.name, :total))
+
+    // The index finds what a search of the month would. Saying so keeps the proof quick.
+    prove every fraction: Fraction {
+      index.get((sample.name, substance.name, fraction))
+        == result_for(sample.name, substance.name, fraction, month)
+    }
+
     match found {
       some(measurement) => terms.push(Term { ion, measurement })
       none => if ion.is_major { missing.push(substance.name) }
